@@ -1,0 +1,51 @@
+// What a parent has told us. The types rule out any answers that can't be planned for.
+import json { Json }
+import ./days { Workweek }
+
+pub const max_salary = 10_000_000
+pub const max_vacation_days = 60
+pub const max_partner_weeks = 52
+
+// A day in the years 1950 to 2099, which leaves out a year that's only half typed.
+pub type LikelyDay = Int where -7305 <= it <= 47_481
+pub type Salary = Int where 1 <= it <= max_salary
+pub type VacationDays = Int where 0 <= it <= max_vacation_days
+pub type PartnerWeeks = Int where 0 <= it <= max_partner_weeks
+pub type Cents = Int
+
+pub type Role = gives_birth | has_cesarean | other_parent
+pub type Partner = nobody | works_elsewhere | colleague
+pub type Priority = pay | balance | time
+
+// When someone who gives birth would like to stop work.
+pub table StopWork | days_before_due: Int? {
+  at_birth         | none
+  one_week_before  | 7
+  two_weeks_before | 14
+}
+
+pub Role is Json
+pub Partner is Json
+pub Priority is Json
+pub StopWork is Json
+
+pub data Answers is Json {
+  due: LikelyDay,
+  role: Role,
+  stop_work: StopWork,
+  hired: LikelyDay,
+  workweek: Workweek,
+  salary: Salary,
+  vacation_days: VacationDays,
+  partner: Partner,
+  partner_weeks_at_birth: PartnerWeeks,
+  partner_weeks_after: PartnerWeeks,
+  priority: Priority,
+}
+
+// Normal pay for one working day, rounded down to the cent. A year has 52 weeks.
+pub fn Answers.daily_pay(self) -> Cents {
+  claim 0 <= result <= @salary * 100
+
+  @salary * 100 / (52 * @workweek.days_a_week())
+}

@@ -1,0 +1,51 @@
+// Dates and working weeks. The rules count in whole days, so that a date is just a number.
+import json { Json }
+import time
+
+// The number of days since January 1, 1970.
+pub type Day = Int
+
+// Monday is 0, and Sunday is 6.
+pub type Weekday = Int where 0 <= it < 7
+
+pub fn date_of(day: Day) -> time.Date { time.Date.from_day_number(day) }
+
+pub fn weekday_of(day: Day) -> Weekday {
+  // Day 0 was a Thursday.
+  (day.floor_mod(7) + 3) % 7
+}
+
+pub fn monday_of(day: Day) -> Day { day - weekday_of(day) }
+
+// The days that someone works each week, from Monday to Sunday.
+pub data Workweek is Json { is_worked: [Bool; 7] } where is_worked.has(true)
+
+pub fn Workweek.days_a_week(self) -> Int {
+  claim 1 <= result <= 7
+
+  @is_worked.count(is_worked => is_worked)
+}
+
+pub fn Workweek.includes(self, day: Day) -> Bool { @is_worked[weekday_of(day)] }
+
+// The first working day that's on or after `day`.
+pub fn Workweek.first_from(self, day: Day) -> Day {
+  claim day <= result < day + 7 and @includes(result)
+  claim every skipped in day..result { not @includes(skipped) }
+
+  for candidate in day..day + 7 {
+    if @includes(candidate) { return candidate }
+  }
+
+  panic("every week has a working day")
+}
+
+// The working days from `from`, up to but not including `until`.
+pub fn Workweek.days_between(self, from: Day, until: Day) -> List<Day> {
+  var found = List<Day>()
+  for day in from..until {
+    if @includes(day) { found.push(day) }
+  }
+
+  found
+}

@@ -1,0 +1,72 @@
+// The handbook of a made-up employer: who may take each kind of leave, for how long, and at what
+// pay.
+import ./answers { Answers, Cents, Role }
+import ./days { Day }
+
+pub const employer = "Alder & Finch"
+
+pub const prenatal_weeks = 5
+pub const disability_wait_weeks = 1
+pub const bonding_weeks_each = 8
+pub const bonding_weeks_per_couple = 12
+pub const family_weeks = 20
+
+pub table Kind | title: Str | service_days: Int | min_days_a_week: Int | needs_birth: Bool
+    | pay_percent: Int {
+  prenatal   | "Prenatal leave" | 90  | 1 | true  | 100
+  recovery   | "Recovery leave" | 0   | 1 | true  | 0
+  disability | "Disability pay" | 90  | 1 | true  | 60
+  bonding    | "Bonding leave"  | 180 | 1 | false | 80
+  family     | "Family leave"   | 365 | 3 | false | 0
+  vacation   | "Vacation"       | 0   | 1 | false | 100
+}
+
+pub table recovery_weeks(role: Role) -> Int {
+  :gives_birth  => 6
+  :has_cesarean => 8
+  :other_parent => 0
+}
+
+pub type Reason = not_giving_birth | too_few_days_a_week | too_new
+
+// The first day on which someone has worked here long enough for a kind of leave.
+pub fn qualifying_day(answers: Answers, kind: Kind) -> Day { answers.hired + kind.service_days }
+
+// Why a kind of leave can't start on a day, or none if it can.
+pub fn reason_against(answers: Answers, kind: Kind, start: Day) -> Reason? {
+  if kind.needs_birth and answers.role == :other_parent { return :not_giving_birth }
+  if answers.workweek.days_a_week() < kind.min_days_a_week { return :too_few_days_a_week }
+  if start < qualifying_day(answers, kind) { return :too_new }
+  none
+}
+
+// Two parents who both work here share their bonding leave. The partner's weeks are counted first.
+pub fn bonding_weeks(answers: Answers) -> Int {
+  // Whatever a partner takes, four weeks are left.
+  claim 4 <= result <= 8
+
+  if answers.partner != :colleague { return bonding_weeks_each }
+  planned = answers.partner_weeks_at_birth + answers.partner_weeks_after
+  min(bonding_weeks_each, bonding_weeks_per_couple - min(planned, bonding_weeks_each))
+}
+
+// The working days of a kind of leave that someone may take, if they qualify for it.
+pub fn allowance(answers: Answers, kind: Kind) -> Int {
+  claim result >= 0
+
+  weeks = match kind {
+    :prenatal => prenatal_weeks
+    :recovery => recovery_weeks(answers.role)
+    :disability => max(0, recovery_weeks(answers.role) - disability_wait_weeks)
+    :bonding => bonding_weeks(answers)
+    :family => family_weeks
+    :vacation => return answers.vacation_days
+  }
+
+  weeks * answers.workweek.days_a_week()
+}
+
+// What a kind of leave pays for a day that nothing else pays for.
+pub fn daily_benefit(answers: Answers, kind: Kind) -> Cents {
+  answers.daily_pay() * kind.pay_percent / 100
+}
