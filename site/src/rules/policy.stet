@@ -68,5 +68,7 @@ pub fn allowance(answers: Answers, kind: Kind) -> Int {
 
 // What a kind of leave pays for a day that nothing else pays for.
 pub fn daily_benefit(answers: Answers, kind: Kind) -> Cents {
+  claim 0 <= result <= answers.daily_pay()
+
   answers.daily_pay() * kind.pay_percent / 100
 }

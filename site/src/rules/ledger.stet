@@ -1,0 +1,79 @@
+// The record of which days are taken under which kinds of leave. Every plan is one of these, and
+// its claims are the rules that no plan can break, whatever the planner asks for.
+import ./answers { Answers, Cents }
+import ./days { Day }
+import ./policy { Kind, allowance, daily_benefit, reason_against }
+
+// One day under one kind of leave. A day under two kinds has two bookings.
+pub data Booking { day: Day, kind: Kind, pay: Cents }
+
+pub type Ledger { pub readonly answers: Answers, pub readonly bookings: List<Booking> }
+  // No allowance is overdrawn.
+  claim every kind: Kind {
+    @bookings.count(booking => booking.kind == kind) <= allowance(@answers, kind)
+  }
+  // No day is charged twice to the same allowance.
+  claim every day: Day {
+    every kind: Kind {
+      @bookings.count(booking => booking.day == day and booking.kind == kind) <= 1
+    }
+  }
+  // Combined pay never exceeds normal pay, and no kind of leave takes pay away.
+  claim every day: Day {
+    @bookings.sum(booking => booking.pay_on(day)) <= @answers.daily_pay()
+  }
+  claim every booking in @bookings { booking.pay >= 0 }
+  // Leave is only taken by someone who qualifies for it.
+  claim every booking in @bookings { reason_against(@answers, booking.kind, booking.day) is none }
+  // Nobody is charged for a day that they wouldn't have worked.
+  claim every booking in @bookings {
+    @answers.workweek.includes(booking.day) and booking.day >= @answers.hired
+  }
+
+fn Booking.pay_on(self, day: Day) -> Cents {
+  if @day == day { @pay } else { 0 }
+}
+
+pub fn Ledger.new(answers: Answers) -> Ledger { Ledger { answers, bookings: [] } }
+
+pub fn Ledger.has(self, day: Day, kind: Kind) -> Bool {
+  @bookings.any(booking => booking.day == day and booking.kind == kind)
+}
+
+pub fn Ledger.days_used(self, kind: Kind) -> Int {
+  @bookings.count(booking => booking.kind == kind)
+}
+
+pub fn Ledger.days_left(self, kind: Kind) -> Int { allowance(@answers, kind) - @days_used(kind) }
+
+pub fn Ledger.pay_on(self, day: Day) -> Cents { @bookings.sum(booking => booking.pay_on(day)) }
+
+pub fn Ledger.can_book(self, day: Day, kind: Kind) -> Bool {
+  @answers.workweek.includes(day)
+    and reason_against(@answers, kind, day) is none
+    and @days_left(kind) > 0
+    and not @has(day, kind)
+}
+
+// Takes a day under a kind of leave, or does nothing if the handbook doesn't allow that.
+pub fn Ledger.book(edit self, day: Day, kind: Kind) {
+  spec is_allowed = old @can_book(day, kind)
+  claim @answers == old @answers
+  claim if not is_allowed { identical(self, old self) }
+
+  // It costs a whole day of this kind, however many other kinds already cover the day.
+  claim if is_allowed {
+    @has(day, kind) and @days_left(kind) == old @days_left(kind) - 1
+  }
+
+  claim every other: Kind { other == kind or @days_left(other) == old @days_left(other) }
+
+  // The day's pay rises by this kind's benefit, until it reaches normal pay.
+  claim if is_allowed {
+    @pay_on(day) == min(old @pay_on(day) + daily_benefit(@answers, kind), @answers.daily_pay())
+  }
+
+  if not @can_book(day, kind) { return }
+  shortfall = @answers.daily_pay() - @pay_on(day)
+  @bookings.push(Booking { day, kind, pay: min(daily_benefit(@answers, kind), shortfall) })
+}
