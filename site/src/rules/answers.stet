@@ -13,6 +13,11 @@ pub type VacationDays = Int where 0 <= it <= max_vacation_days
 pub type PartnerWeeks = Int where 0 <= it <= max_partner_weeks
 pub type Cents = Int
 
+// How many days after the due date a baby is born. It's negative for an early birth.
+pub const earliest_shift = -140
+pub const latest_shift = 21
+pub type Shift = Int where earliest_shift <= it <= latest_shift
+
 pub type Role = gives_birth | has_cesarean | other_parent
 pub type Partner = nobody | works_elsewhere | colleague
 pub type Priority = pay | balance | time
@@ -41,7 +46,7 @@ pub data Answers is Json {
   partner_weeks_at_birth: PartnerWeeks,
   partner_weeks_after: PartnerWeeks,
   priority: Priority,
-}
+} where hired <= due
 
 // Normal pay for one working day, rounded down to the cent. A year has 52 weeks.
 pub fn Answers.daily_pay(self) -> Cents {

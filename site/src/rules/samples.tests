@@ -1,7 +1,7 @@
 // Parents and dates that the other tests share.
 import time
-import ./answers { Answers }
-import ./days { Day, Workweek }
+import ./answers { Answers, Partner, Priority, Role, Salary, StopWork, VacationDays }
+import ./days { Day, Weekday, Workweek }
 
 pub fn day(text: Str) -> Day {
   (time.Date.parse(text) else panic("not a date")).day_number()
@@ -27,5 +27,39 @@ pub fn ada() -> Answers {
     partner_weeks_at_birth: 2,
     partner_weeks_after: 4,
     priority: :time,
+  }
+}
+
+type Service = Int where 0 <= it <= 450
+type FewWeeks = Int where 0 <= it <= 9
+
+// A generated parent, who was hired recently enough for the handbook's thresholds to matter.
+pub data AnyParent {
+  due_weekday: Weekday,
+  service: Service,
+  role: Role,
+  stop_work: StopWork,
+  workweek: Workweek,
+  salary: Salary,
+  vacation_days: VacationDays,
+  partner: Partner,
+  partner_weeks: (FewWeeks, FewWeeks),
+  priority: Priority,
+}
+
+pub fn AnyParent.answers(self) -> Answers {
+  due = day("2027-06-07") + @due_weekday
+  Answers {
+    due,
+    role: @role,
+    stop_work: @stop_work,
+    hired: due - @service,
+    workweek: @workweek,
+    salary: @salary,
+    vacation_days: @vacation_days,
+    partner: @partner,
+    partner_weeks_at_birth: @partner_weeks.0,
+    partner_weeks_after: @partner_weeks.1,
+    priority: @priority,
   }
 }
