@@ -7,7 +7,9 @@ pub const max_vacation_days = 60
 pub const max_partner_weeks = 52
 
 // A day in the years 1950 to 2099, which leaves out a year that's only half typed.
-pub type LikelyDay = Int where -7305 <= it <= 47_481
+const first_likely_day = -7305
+const last_likely_day = 47_481
+pub type LikelyDay = Int where first_likely_day <= it <= last_likely_day
 pub type Salary = Int where 1 <= it <= max_salary
 pub type VacationDays = Int where 0 <= it <= max_vacation_days
 pub type PartnerWeeks = Int where 0 <= it <= max_partner_weeks
@@ -17,6 +19,9 @@ pub type Cents = Int
 pub const earliest_shift = -140
 pub const latest_shift = 21
 pub type Shift = Int where earliest_shift <= it <= latest_shift
+
+pub type Birthday = Int
+  where first_likely_day + earliest_shift <= it <= last_likely_day + latest_shift
 
 pub type Role = gives_birth | has_cesarean | other_parent
 pub type Partner = nobody | works_elsewhere | colleague

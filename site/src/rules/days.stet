@@ -5,6 +5,9 @@ import time
 // The number of days since January 1, 1970.
 pub type Day = Int
 
+// A day in the years 0 to 9999, to which weeks can be added without overflow.
+pub type CalendarDay = time.DayNumber
+
 // Monday is 0, and Sunday is 6.
 pub type Weekday = Int where 0 <= it < 7
 
@@ -29,12 +32,18 @@ pub fn Workweek.days_a_week(self) -> Int {
 pub fn Workweek.includes(self, day: Day) -> Bool { @is_worked[weekday_of(day)] }
 
 // The first working day that's on or after `day`.
-pub fn Workweek.first_from(self, day: Day) -> Day {
+pub fn Workweek.first_from(self, day: CalendarDay) -> Day {
+  claim never panics
   claim day <= result < day + 7 and @includes(result)
   claim every skipped in day..result { not @includes(skipped) }
 
   for candidate in day..day + 7 {
     if @includes(candidate) { return candidate }
+  }
+
+  // The loop has tried each day of the week.
+  prove every weekday in 0..7 { not @is_worked[weekday] } by {
+    prove not @includes(day + (weekday + 7 - weekday_of(day)) % 7)
   }
 
   panic("every week has a working day")
@@ -48,4 +57,20 @@ pub fn Workweek.days_between(self, from: Day, until: Day) -> List<Day> {
   }
 
   found
+}
+
+pub spec fn Workweek.count_between(self, from: Day, until: Day) -> Int {
+  decreases until - from
+
+  if until <= from { return 0 }
+  @count_between(from, until - 1) + if @includes(until - 1) { 1 } else { 0 }
+}
+
+// Whole weeks hold the same number of working days, whichever day they start on.
+pub proof fn whole_weeks(week: Workweek, from: CalendarDay, weeks: Int) {
+  require 0 <= weeks <= 52
+  claim week.count_between(from, from + 7 * weeks) == weeks * week.days_a_week()
+  decreases weeks
+
+  if weeks > 0 { whole_weeks(week, from, weeks - 1) }
 }

@@ -1,7 +1,7 @@
 // The record of which days are taken under which kinds of leave. Every plan is one of these, and
 // its claims are the rules that no plan can break, whatever the planner asks for.
 import ./answers { Answers, Cents }
-import ./days { Day }
+import ./days { CalendarDay, Day }
 import ./policy { Kind, allowance, daily_benefit, reason_against }
 
 // One day under one kind of leave. A day under two kinds has two bookings.
@@ -58,7 +58,7 @@ pub fn Ledger.can_book(self, day: Day, kind: Kind) -> Bool {
 // Takes a day under a kind of leave, or does nothing if the handbook doesn't allow that.
 pub fn Ledger.book(edit self, day: Day, kind: Kind) {
   spec is_allowed = old @can_book(day, kind)
-  claim @answers == old @answers
+  claim @only_adds([kind], old self)
   claim if not is_allowed { identical(self, old self) }
 
   // It costs a whole day of this kind, however many other kinds already cover the day.
@@ -76,4 +76,49 @@ pub fn Ledger.book(edit self, day: Day, kind: Kind) {
   if not @can_book(day, kind) { return }
   shortfall = @answers.daily_pay() - @pay_on(day)
   @bookings.push(Booking { day, kind, pay: min(daily_benefit(@answers, kind), shortfall) })
+}
+
+// Books each working day up to `until`, while the allowance lasts.
+pub fn Ledger.book_range(edit self, from: CalendarDay, until: Day, kind: Kind) {
+  spec week = old @answers.workweek
+  spec first_day = week.first_from(from)
+  spec qualifies = reason_against(old @answers, kind, first_day) is none
+  claim @only_adds([kind], old self)
+  claim if qualifies { @fills(from, until, kind, old @days_left(kind)) }
+
+  for day in from..until {
+    invariant @only_adds([kind], old self)
+    invariant if day <= first_day { identical(self, old self) }
+    invariant @days_left(kind) >= old @days_left(kind) - week.count_between(from, day)
+    invariant if qualifies { @fills(from, day, kind, old @days_left(kind)) }
+
+    prove if day < first_day { not @answers.workweek.includes(day) }
+    prove if qualifies and week.includes(day) { reason_against(@answers, kind, day) is none }
+    @book(day, kind)
+  }
+}
+
+// No day has been given up since `earlier`, and only these kinds' allowances have been drawn on.
+pub spec fn Ledger.only_adds(self, kinds: [Kind], earlier: Ledger) -> Bool {
+  @answers == earlier.answers
+    and (every kind: Kind {
+      kinds.has(kind) or @days_used(kind) == earlier.days_used(kind)
+    })
+    and (every kind: Kind {
+      every day: Day {
+        if earlier.has(day, kind) { @has(day, kind) }
+      }
+    })
+}
+
+// With a budget of any days at all, the range's first working day is booked, and with enough of
+// them, every working day is.
+pub spec fn Ledger.fills(self, from: CalendarDay, until: Day, kind: Kind, budget: Int) -> Bool {
+  week = @answers.workweek
+  is_started = budget <= 0 or week.first_from(from) >= until or @has(week.first_from(from), kind)
+  is_filled = every day in from..until {
+    if week.includes(day) { @has(day, kind) }
+  }
+
+  is_started and (is_filled or budget < week.count_between(from, until))
 }

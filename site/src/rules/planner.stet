@@ -1,7 +1,7 @@
 // Fits the kinds of leave together around a birth date. A plan is always made from nothing, so a
 // different birth date tests each kind's eligibility again.
-import ./answers { Answers }
-import ./days { Day }
+import ./answers { Answers, Birthday }
+import ./days { CalendarDay, Day, whole_weeks }
 import ./ledger { Ledger }
 import ./policy {
   Kind, Reason, disability_wait_weeks, qualifying_day, reason_against, recovery_weeks,
@@ -11,7 +11,7 @@ import ./policy {
 pub data Refusal { kind: Kind, day: Day, reason: Reason }
 
 pub type Plan {
-  pub readonly birth: Day,
+  pub readonly birth: Birthday,
   pub readonly ledger: Ledger,
   pub readonly refusals: List<Refusal>,
 }
@@ -20,7 +20,13 @@ pub type Plan {
     reason_against(@ledger.answers, refusal.kind, refusal.day) == refusal.reason
   }
 
-pub fn Plan.new(answers: Answers, birth: Day) -> Plan {
+pub fn Plan.new(answers: Answers, birth: Birthday) -> Plan {
+  claim result.birth == birth and result.ledger.answers == answers
+  claim result.rests_for_six_weeks()
+  claim result.has_disability_pay_if_due()
+  claim result.has_family_leave_if_due()
+  claim result.has_bonding_leave_if_due()
+
   var plan = Plan { birth, ledger: Ledger(answers), refusals: [] }
   plan.take_medical_leave()
   plan.take_bonding_leave()
@@ -29,15 +35,64 @@ pub fn Plan.new(answers: Answers, birth: Day) -> Plan {
   plan
 }
 
+// No employee is expected at work in the six weeks after giving birth.
+pub spec fn Plan.rests_for_six_weeks(self) -> Bool {
+  answers = @ledger.answers
+  answers.role == :other_parent or @birth < answers.hired or every day in @birth..@birth + 42 {
+    if answers.workweek.includes(day) { @ledger.has(day, :recovery) }
+  }
+}
+
+// These two go by this plan's birth date. The leave starts on time for someone who qualifies on
+// that day, and anyone else gets none of it.
+pub spec fn Plan.has_disability_pay_if_due(self) -> Bool {
+  answers = @ledger.answers
+  start = answers.workweek.first_from(@birth + 7)
+  is_due = answers.role != :other_parent and start - answers.hired >= 90
+  if is_due { @ledger.has(start, :disability) } else { @ledger.days_used(:disability) == 0 }
+}
+
+pub spec fn Plan.has_family_leave_if_due(self) -> Bool {
+  answers = @ledger.answers
+  start = answers.workweek.first_from(@birth)
+  is_due = answers.workweek.days_a_week() >= 3 and start - answers.hired >= 365
+  if is_due { @ledger.has(start, :family) } else { @ledger.days_used(:family) == 0 }
+}
+
+// Someone who already qualifies for bonding leave at the birth always gets it.
+pub spec fn Plan.has_bonding_leave_if_due(self) -> Bool {
+  start = @ledger.answers.workweek.first_from(@birth)
+  start - @ledger.answers.hired < 180
+    or any day: Day { day >= start and @ledger.has(day, :bonding) }
+}
+
+spec fn Plan.only_adds(self, kinds: [Kind], earlier: Plan) -> Bool {
+  @birth == earlier.birth and @ledger.only_adds(kinds, earlier.ledger)
+}
+
 // The first working day after all the leave, or after the birth if there's none.
 pub fn Plan.back_at_work(self) -> Day {
-  var free = @birth
-  for booking in @ledger.bookings { free = max(free, booking.day + 1) }
+  claim result >= @ledger.answers.workweek.first_from(@birth)
+    and @ledger.answers.workweek.includes(result)
+  claim every booking in @ledger.bookings { booking.day < result }
+
+  earliest = @ledger.answers.workweek.first_from(@birth)
+  var free = earliest
+  for i, booking in @ledger.bookings {
+    invariant free >= earliest and every earlier in @ledger.bookings[..i] { earlier.day < free }
+
+    free = max(free, booking.day + 1)
+  }
 
   @ledger.answers.workweek.first_from(free)
 }
 
 fn Plan.take_medical_leave(edit self) {
+  proved require @ledger.bookings.is_empty()
+  claim @only_adds([:prenatal, :recovery, :disability], old self)
+  claim @rests_for_six_weeks()
+  claim @has_disability_pay_if_due()
+
   answers = @ledger.answers
   if answers.role == :other_parent { return }
   if answers.stop_work.days_before_due is some(days) {
@@ -45,6 +100,7 @@ fn Plan.take_medical_leave(edit self) {
   }
 
   recovered = @birth + 7 * recovery_weeks(answers.role)
+  proof whole_weeks(answers.workweek, @birth, recovery_weeks(answers.role))
   @take_leave(:recovery, @birth, recovered)
   @take_leave(:disability, @birth + 7 * disability_wait_weeks, recovered)
 }
@@ -52,18 +108,31 @@ fn Plan.take_medical_leave(edit self) {
 // Someone who is a little too new for bonding leave takes vacation until they qualify, provided
 // that they have enough to get there.
 fn Plan.take_bonding_leave(edit self) {
-  start = @back_at_work()
+  proved require @ledger.days_used(:bonding) == 0
+  claim @only_adds([:bonding, :vacation], old self)
+  claim @has_bonding_leave_if_due()
+
+  earliest = @back_at_work()
   qualifies = qualifying_day(@ledger.answers, :bonding)
-  gap = @ledger.answers.workweek.days_between(start, qualifies)
-  if gap.size <= @ledger.days_left(:vacation) { @take_leave(:vacation, start, qualifies) }
-  @take_all(:bonding, @back_at_work())
+  gap = @ledger.answers.workweek.days_between(earliest, qualifies)
+  if gap.size <= @ledger.days_left(:vacation) { @take_leave(:vacation, earliest, qualifies) }
+  start = @back_at_work()
+  @take_all(:bonding, start)
+  prove start >= @ledger.answers.workweek.first_from(@birth)
+  prove if start >= qualifies { @ledger.has(start, :bonding) }
 }
 
 // Spends vacation on days that are off already, beginning with the worst paid.
 fn Plan.top_up_pay(edit self) {
+  claim @only_adds([:vacation], old self)
+
   days_off = @ledger.answers.workweek.days_between(@birth, @back_at_work())
   wanted = days_off.filter(day => @is_worth_topping_up(day)).sorted_by(day => @ledger.pay_on(day))
-  for day in wanted { @ledger.book(day, :vacation) }
+  for day in wanted {
+    invariant @only_adds([:vacation], old self)
+
+    @ledger.book(day, :vacation)
+  }
 }
 
 fn Plan.is_worth_topping_up(self, day: Day) -> Bool {
@@ -79,6 +148,10 @@ fn Plan.is_worth_topping_up(self, day: Day) -> Bool {
 // Family leave runs alongside every day off from the birth. So the longest plan holds its vacation
 // back until family leave has run out, while the others end with their last paid day.
 fn Plan.take_remaining_leave(edit self) {
+  proved require @ledger.days_used(:family) == 0 and @has_bonding_leave_if_due()
+  claim @only_adds([:family, :vacation], old self)
+  claim @has_family_leave_if_due()
+
   if @ledger.answers.priority == :time {
     @take_all(:family, @birth)
     @take_all(:vacation, @back_at_work())
@@ -88,14 +161,29 @@ fn Plan.take_remaining_leave(edit self) {
   }
 }
 
-fn Plan.take_all(edit self, kind: Kind, from: Day) {
+fn Plan.take_all(edit self, kind: Kind, from: CalendarDay) {
+  spec first_day = (old @ledger.answers.workweek).first_from(from)
+  spec qualifies = reason_against(old @ledger.answers, kind, first_day) is none
+  claim @only_adds([kind], old self)
+  claim if not qualifies { identical(@ledger, old @ledger) }
+  claim if qualifies and old @ledger.days_left(kind) > 0 { @ledger.has(first_day, kind) }
+
   // Even at one working day a week, that's long enough to use it up.
   @take_leave(kind, from, from + 7 * @ledger.days_left(kind))
 }
 
 // Takes the working days up to `until`, while the allowance lasts. Eligibility is tested on the
 // first of them, and qualifying on a later one doesn't count.
-fn Plan.take_leave(edit self, kind: Kind, from: Day, until: Day) {
+fn Plan.take_leave(edit self, kind: Kind, from: CalendarDay, until: Day) {
+  spec first_day = (old @ledger.answers.workweek).first_from(from)
+  spec qualifies = reason_against(old @ledger.answers, kind, first_day) is none
+  claim @only_adds([kind], old self)
+  claim if qualifies {
+    @ledger.fills(from, until, kind, old @ledger.days_left(kind))
+  } else {
+    identical(@ledger, old @ledger)
+  }
+
   start = @ledger.answers.workweek.first_from(from)
   if start >= until { return }
   if reason_against(@ledger.answers, kind, start) is some(reason) {
@@ -103,5 +191,5 @@ fn Plan.take_leave(edit self, kind: Kind, from: Day, until: Day) {
     return
   }
 
-  for day in start..until { @ledger.book(day, kind) }
+  @ledger.book_range(from, until, kind)
 }
