@@ -1,0 +1,63 @@
+// Reads a plan's bookings as the days, stages and totals that a parent wants to see.
+import ./answers { Cents }
+import ./days { Day }
+import ./planner { Plan }
+import ./policy { Kind }
+
+// A working day away, with every kind of leave that covers it, in the handbook's order.
+pub data DayOff { day: Day, kinds: List<Kind> = [], pay: Cents = 0 }
+
+pub fn days_off(plan: Plan) -> List<DayOff> {
+  var days = Map<Day, DayOff>()
+  for booking in plan.ledger.bookings.sorted_by(it => (it.day, Int(it.kind))) {
+    edit day_off = days.get_or_insert(booking.day, DayOff { day: booking.day })
+    day_off.kinds.push(booking.kind)
+    day_off.pay += booking.pay
+  }
+
+  days.values()
+}
+
+pub data Totals { first_day: Day?, back_at_work: Day, days_off: Int, pay: Cents, pay_lost: Cents }
+
+pub fn totals(plan: Plan) -> Totals {
+  days = days_off(plan)
+  pay = days.sum(day_off => day_off.pay)
+  Totals {
+    first_day: days.first()?.day,
+    back_at_work: plan.back_at_work(),
+    days_off: days.size,
+    pay,
+    pay_lost: days.size * plan.ledger.answers.daily_pay() - pay,
+  }
+}
+
+// Working days in a row that are under the same kinds of leave, and so have the same pay.
+pub data Stage { key first: Day, last: Day, days: Int, kinds: List<Kind>, daily_pay: Cents }
+
+pub fn stages(plan: Plan) -> List<Stage> {
+  var found = List<Stage>()
+  for off in days_off(plan) {
+    if found.last()?.kinds == off.kinds {
+      edit stage = found[found.size - 1]
+      stage.last = off.day
+      stage.days += 1
+    } else {
+      found.push(Stage {
+        first: off.day,
+        last: off.day,
+        days: 1,
+        kinds: off.kinds,
+        daily_pay: off.pay,
+      })
+    }
+  }
+
+  found
+}
+
+// Whether this is vacation that's there to reach the day when bonding leave can start.
+pub fn Stage.is_bridge(self, plan: Plan) -> Bool {
+  start = plan.ledger.answers.workweek.first_from(@last + 1)
+  @kinds == [:vacation] and plan.ledger.has(start, :bonding)
+}
