@@ -1,6 +1,6 @@
 // What a parent has told us. The types rule out any answers that can't be planned for.
 import json { Json }
-import ./days { Workweek }
+import ./days { Day, Workweek, monday_of }
 
 pub const max_salary = 10_000_000
 pub const max_vacation_days = 60
@@ -58,4 +58,23 @@ pub fn Answers.daily_pay(self) -> Cents {
   claim 0 <= result <= @salary * 100
 
   @salary * 100 / (52 * @workweek.days_a_week())
+}
+
+// The answers that a first visit starts from. This parent's first anniversary at work is a week
+// before the due date, so an early birth has something to change.
+pub fn example(today: Day) -> Answers {
+  due = monday_of(today) + 14 * 7
+  Answers {
+    due,
+    role: :gives_birth,
+    stop_work: :two_weeks_before,
+    hired: due - 372,
+    workweek: Workweek { is_worked: [true, true, true, true, true, false, false] },
+    salary: 78_000,
+    vacation_days: 12,
+    partner: :works_elsewhere,
+    partner_weeks_at_birth: 2,
+    partner_weeks_after: 4,
+    priority: :time,
+  }
 }

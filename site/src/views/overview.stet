@@ -1,0 +1,29 @@
+// The plan in one headline and a few figures.
+import ../rules/planner { Plan }
+import ../rules/schedule
+import ../words
+
+pub view Overview(plan: Plan) {
+  live totals = schedule.totals(plan)
+
+  <section class="overview" id="plan" aria-label="Your plan">
+    if @totals.first_day is some(first_day) {
+      <hgroup aria-live="polite">
+        <h2>"{words.length(@totals.days_off, plan.ledger.answers.workweek)} off"</h2>
+        <p>
+          "Your leave starts on " <strong>{words.full_date(first_day)}</strong>
+          ", and you're back on " <strong>{words.full_date(@totals.back_at_work)}</strong> "."
+        </p>
+      </hgroup>
+      <dl class="figures">
+        <div><dt>"Pay while away"</dt><dd>{words.dollars(@totals.pay)}</dd></div>
+        <div><dt>"Pay you give up"</dt><dd>{words.dollars(@totals.pay_lost)}</dd></div>
+      </dl>
+    } else {
+      <hgroup aria-live="polite">
+        <h2>"No leave applies"</h2>
+        <p>"Nothing in the handbook covers you for a birth on {words.date(plan.birth)}."</p>
+      </hgroup>
+    }
+  </section>
+}
