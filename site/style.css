@@ -20,7 +20,20 @@ h1, h2, h3 { letter-spacing: -0.01em }
 .kind-vacation { --kind: light-dark(#83a832, #a6c95b) }
 .kind-tags { display: flex; flex-wrap: wrap; gap: 0.3rem }
 
-.page { display: grid; gap: 1.5rem 2rem; max-width: 88rem; margin-inline: auto; padding: 1.5rem clamp(0.75rem, 2.5vw, 2rem) }
+.page {
+  display: grid;
+  grid-template-columns: minmax(0, 1fr);
+  gap: 1.5rem 2rem;
+  max-width: 88rem;
+  margin-inline: auto;
+  padding: 1.5rem clamp(0.75rem, 2.5vw, 2rem);
+}
+
+@media screen and (width >= 64rem) {
+  .page { grid-template-columns: 21rem minmax(0, 1fr) }
+}
+
+.out-of-date > :not(.alert) { opacity: 0.55 }
 .results { display: grid; grid-template-columns: minmax(0, 1fr); gap: 1.25rem; align-content: start }
 .sheet { padding: clamp(0.9rem, 2vw, 1.4rem); border: 1px solid var(--border); border-radius: 16px; background: var(--card) }
 

@@ -3,6 +3,7 @@ import icons { Icon }
 import ./rules/policy { employer }
 import ./state
 import ./views/overview { Overview }
+import ./views/questions { Questions }
 import ./views/sequence { Sequence }
 
 view Page() {
@@ -14,12 +15,18 @@ view Page() {
         <p>"Six kinds of leave from the {employer} handbook, fitted around your due date."</p>
       </hgroup>
     </header>
-    <main class="results">
+    <Questions key={state.form_version}/>
+    <main class="results" class.out-of-date={state.is_out_of_date}>
+      if state.is_out_of_date {
+        <p class="alert warning" role="status">
+          "An answer needs fixing. Until then, this is the plan for your last complete answers."
+        </p>
+      }
       <Overview plan={state.plan}/>
       <section class="sheet"><Sequence plan={state.plan}/></section>
     </main>
     <footer class="small-print">
-      "{employer} and its policy are made up, so this isn't advice about a real job. Pay is before tax."
+      "{employer} and its policy are made up, so this isn't advice about a real job. Pay is before tax. Your answers stay in this browser."
     </footer>
   </div>
 }

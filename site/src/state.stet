@@ -1,13 +1,41 @@
 // All that the page knows. The plans are worked out afresh from it, and are never stored.
+import json { Json }
 import locale
-import ./rules/answers { example }
+import storage
+import ./rules/answers { Answers, example }
 import ./rules/days { Day }
+import ./rules/entries { Entries }
 import ./rules/planner { Plan }
+
+// `answers` is none until someone changes the example.
+data Saved is Json { answers: Answers? = none }
+
+live saved = storage.slot("leave-plan", Saved {}, on.outside_change: refill_form())
 
 pub var today = read_today()
 
-pub live given = example(@today)
+// The form is filled from the answers again whenever this changes.
+pub var form_version = 0
+
+// Whether a field has a problem, so that the plan doesn't match the form.
+pub var is_out_of_date = false
+
+// The last answers that made sense. The plan stays on these while a field is half typed.
+pub live given = @saved.value.answers else example(@today)
+pub live is_example = @saved.value.answers is none
+
 pub live plan = Plan(@given, @given.due)
+
+pub fn enter(form: Entries) {
+  entered = form.answers(@given.priority)
+  @is_out_of_date = entered is none
+  if entered is not none { @saved.change(it => it.answers = copy entered) }
+}
+
+fn refill_form() {
+  @form_version += 1
+  @is_out_of_date = false
+}
 
 fn read_today() -> Day {
   (locale.local_date(Clock.now()) else panic("the clock gives a date")).day_number()

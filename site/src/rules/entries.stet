@@ -1,0 +1,108 @@
+// The form as it stands, which may be half filled, and how it becomes a set of answers.
+import time
+import ./answers {
+  Answers, LikelyDay, Partner, PartnerWeeks, Priority, Role, Salary, StopWork, VacationDays,
+  max_partner_weeks, max_salary, max_vacation_days,
+}
+import ./days { Workweek, date_of }
+
+pub data Entries {
+  due: time.Date?,
+  role: Role,
+  stop_work: StopWork,
+  hired: time.Date?,
+  is_worked: [Bool; 7],
+  salary: Text,
+  vacation_days: Text,
+  partner: Partner,
+  partner_weeks_at_birth: Text,
+  partner_weeks_after: Text,
+}
+
+pub type Field =
+  | due
+  | hired
+  | workweek
+  | salary
+  | vacation_days
+  | partner_weeks_at_birth
+  | partner_weeks_after
+
+pub fn Entries.new(answers: Answers) -> Entries {
+  Entries {
+    due: date_of(answers.due),
+    role: answers.role,
+    stop_work: answers.stop_work,
+    hired: date_of(answers.hired),
+    is_worked: answers.workweek.is_worked,
+    salary: answers.salary.with_commas(),
+    vacation_days: "{answers.vacation_days}",
+    partner: answers.partner,
+    partner_weeks_at_birth: "{answers.partner_weeks_at_birth}",
+    partner_weeks_after: "{answers.partner_weeks_after}",
+  }
+}
+
+// Returns none while any field has a problem.
+pub fn Entries.answers(self, priority: Priority) -> Answers? {
+  (due, hired) = (try read_day(@due), try read_day(@hired))
+  if hired > due or not @is_worked.has(true) { return none }
+  Answers {
+    due,
+    role: @role,
+    stop_work: @stop_work,
+    hired,
+    workweek: Workweek { is_worked: @is_worked },
+    salary: try @read_salary(),
+    vacation_days: try @read_vacation_days(),
+    partner: @partner,
+    partner_weeks_at_birth: try @read_partner_weeks(@partner_weeks_at_birth),
+    partner_weeks_after: try @read_partner_weeks(@partner_weeks_after),
+    priority,
+  }
+}
+
+pub fn Entries.problem(self, field: Field) -> Text? {
+  weeks_hint = "Enter whole weeks, from 0 to {max_partner_weeks}."
+  match field {
+    :due if read_day(@due) is none => "Enter a due date between 1950 and 2099."
+    :hired if read_day(@hired) is none => "Enter a hire date between 1950 and 2099."
+    :hired if @is_hired_too_late() => "Your hire date can't be after the due date."
+    :workweek if not @is_worked.has(true) => "Choose at least one working day."
+    :salary if @read_salary() is none =>
+      "Enter whole dollars, from $1 to ${max_salary.with_commas()}."
+    :vacation_days if @read_vacation_days() is none =>
+      "Enter whole days, from 0 to {max_vacation_days}."
+    :partner_weeks_at_birth if @read_partner_weeks(@partner_weeks_at_birth) is none => weeks_hint
+    :partner_weeks_after if @read_partner_weeks(@partner_weeks_after) is none => weeks_hint
+    else => none
+  }
+}
+
+fn Entries.is_hired_too_late(self) -> Bool {
+  read_day(@due) is some(due) and read_day(@hired) is some(hired) and hired > due
+}
+
+fn read_day(date: time.Date?) -> LikelyDay? { LikelyDay.of((try date).day_number()) }
+
+// A comma has to come before three digits, so that "78000,50" isn't taken for millions.
+fn Entries.read_salary(self) -> Salary? {
+  typed = @salary.trim()
+  groups = (typed.strip_prefix("$") else typed).split(',').list()
+  if groups[1..].any(group => group.size != 3) { return none }
+  Salary.of(try groups.join("").to_int())
+}
+
+fn Entries.read_vacation_days(self) -> VacationDays? {
+  VacationDays.of(try read_count(@vacation_days))
+}
+
+// Without a partner these fields are hidden, so what's left in them mustn't hold up the plan.
+fn Entries.read_partner_weeks(self, typed: Str) -> PartnerWeeks? {
+  if @partner == :nobody { return 0 }
+  PartnerWeeks.of(try read_count(typed))
+}
+
+fn read_count(typed: Str) -> Int? {
+  if typed.is_blank() { 0 } else { typed.trim().to_int() }
+}

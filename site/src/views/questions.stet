@@ -1,0 +1,137 @@
+// The questions about the baby, the job and the partner. The plan follows each answer at once.
+import locale
+import time
+import ../rules/entries { Entries }
+import ../rules/policy { bonding_weeks_per_couple }
+import ../state
+
+pub view Questions() {
+  var typed = Entries(state.given)
+
+  <form
+    class="questions sheet"
+    aria-label="Your answers"
+    on.input={state.enter(@typed)}
+    on.change={state.enter(@typed)}
+  >
+    if state.is_example {
+      <p class="example-note">
+        "These answers are an example. Make them yours, and the plan follows."
+      </p>
+    }
+    <BabyQuestions typed={edit @typed}/>
+    <JobQuestions typed={edit @typed}/>
+    <PartnerQuestions typed={edit @typed}/>
+    <button type="button" class="primary to-plan" on.click={Window.scroll_to("plan")}>
+      "See my plan"
+    </button>
+  </form>
+}
+
+view BabyQuestions(edit typed: Entries) {
+  <fieldset>
+    <legend>"Your baby"</legend>
+    <DateField label="Due date" date={edit @typed.due} problem={@typed.problem(:due)}/>
+    <label class="whole-row">
+      "Who is giving birth?"
+      <select value={edit @typed.role}>
+        <option value="gives_birth">"I am"</option>
+        <option value="has_cesarean">"I am, by cesarean"</option>
+        <option value="other_parent">"Someone else is"</option>
+      </select>
+    </label>
+    if @typed.role != :other_parent {
+      <label class="whole-row">
+        "When would you like to stop work?"
+        <select value={edit @typed.stop_work}>
+          <option value="two_weeks_before">"2 weeks before the due date"</option>
+          <option value="one_week_before">"1 week before the due date"</option>
+          <option value="at_birth">"When the baby arrives"</option>
+        </select>
+      </label>
+    }
+  </fieldset>
+}
+
+view JobQuestions(edit typed: Entries) {
+  <fieldset>
+    <legend>"Your job"</legend>
+    <DateField label="Hire date" date={edit @typed.hired} problem={@typed.problem(:hired)}/>
+    <div class="field whole-row" role="group" aria-labelledby="working-days">
+      <span id="working-days">"Working days"</span>
+      <div class="weekdays">
+        for weekday in 0..7 {
+          <label>
+            <input
+              type="checkbox"
+              aria-label={locale.weekday_name(weekday + 1)}
+              checked={edit @typed.is_worked[weekday]}
+            />
+            {locale.weekday_name(weekday + 1, short: true)}
+          </label>
+        }
+      </div>
+      <Problem text={@typed.problem(:workweek)}/>
+    </div>
+    <NumberField
+      label="Yearly pay ($)"
+      text={edit @typed.salary}
+      problem={@typed.problem(:salary)}
+    />
+    <NumberField
+      label="Vacation days saved"
+      text={edit @typed.vacation_days}
+      problem={@typed.problem(:vacation_days)}
+    />
+  </fieldset>
+}
+
+view PartnerQuestions(edit typed: Entries) {
+  <fieldset>
+    <legend>"Your partner"</legend>
+    <div class="field whole-row">
+      <select aria-label="Where your partner works" value={edit @typed.partner}>
+        <option value="nobody">"No partner is taking leave"</option>
+        <option value="works_elsewhere">"My partner works elsewhere"</option>
+        <option value="colleague">"My partner works here too"</option>
+      </select>
+      if @typed.partner == :colleague {
+        <small class="muted">"You share {bonding_weeks_per_couple} weeks of bonding leave."</small>
+      }
+    </div>
+    if @typed.partner != :nobody {
+      <NumberField
+        label="Weeks off at birth"
+        text={edit @typed.partner_weeks_at_birth}
+        problem={@typed.problem(:partner_weeks_at_birth)}
+      />
+      <NumberField
+        label="Weeks after yours"
+        text={edit @typed.partner_weeks_after}
+        problem={@typed.problem(:partner_weeks_after)}
+      />
+    }
+  </fieldset>
+}
+
+view DateField(label: Str, edit date: time.Date?, problem: Text?) {
+  <div class="field whole-row">
+    <label>
+      {label} <input type="date" value={edit @date} aria-invalid={problem is not none}/>
+    </label>
+    <Problem text={problem}/>
+  </div>
+}
+
+view NumberField(label: Str, edit text: Text, problem: Text?) {
+  <div class="field">
+    <label>
+      {label} <input inputmode="numeric" value={edit @text} aria-invalid={problem is not none}/>
+    </label>
+    <Problem text={problem}/>
+  </div>
+}
+
+view Problem(text: Text?) {
+  if text is some(message) { <small class="problem" role="alert">{message}</small> }
+}

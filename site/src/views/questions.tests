@@ -1,0 +1,89 @@
+import test_tabs { css, open_tab }
+import ./reading { headline }
+
+with test_tabs
+
+const example = "24 weeks, 2 days off | $20,700 | $15,900"
+
+test "each answer changes the plan" {
+  (field, answer, expected) = each(
+    ("Due date", "2027-05-24", "18 weeks, 2 days off | $20,700 | $6,900"),
+    ("Hire date", "2027-05-03", "8 weeks, 2 days off | $3,600 | $9,000"),
+    ("Who is giving birth?", "I am, by cesarean", "24 weeks, 2 days off | $22,500 | $14,100"),
+    ("Who is giving birth?", "Someone else is", "22 weeks, 2 days off | $13,200 | $20,400"),
+    (
+      "When would you like to stop work?",
+      "1 week before the due date",
+      "23 weeks, 2 days off | $19,200 | $15,900",
+    ),
+    ("Yearly pay ($)", "$39,000", "24 weeks, 2 days off | $10,350 | $7,950"),
+    ("Vacation days saved", "", "22 weeks off | $17,100 | $15,900"),
+  )
+  tab = open_tab("/")
+  tab.type(field, answer)
+  expect headline(tab) == expected
+}
+
+test "a four-day week has longer vacation, and more pay for each day" {
+  tab = open_tab("/")
+  tab.click("Friday")
+  expect headline(tab) == "25 weeks off | $21,600 | $15,900"
+}
+
+test "a partner who works here uses up shared bonding leave" {
+  tab = open_tab("/")
+  tab.type("Where your partner works", "My partner works here too")
+  expect headline(tab) == "24 weeks, 2 days off | $18,300 | $18,300"
+  tab.type("Weeks after yours", "2")
+  expect headline(tab) == example
+}
+
+test "a mistake is explained, and the plan is marked as out of date until it's fixed" {
+  (field, wrong, right, message) = each(
+    ("Due date", "", "2027-06-07", "Enter a due date between 1950 and 2099."),
+    ("Hire date", "0020-05-31", "2026-05-31", "Enter a hire date between 1950 and 2099."),
+    ("Hire date", "2028-05-31", "2026-05-31", "Your hire date can't be after the due date."),
+    ("Yearly pay ($)", "lots", "78000", "Enter whole dollars, from $1 to $10,000,000."),
+    ("Weeks off at birth", "53", "2", "Enter whole weeks, from 0 to 52."),
+  )
+  tab = open_tab("/")
+  tab.type(field, wrong)
+  expect tab.texts(css(".problem")) == [message]
+  expect tab.count(css(".out-of-date")) == 1 and headline(tab) == example
+  tab.type(field, right)
+  expect tab.count(css(".problem, .out-of-date")) == 0 and headline(tab) == example
+}
+
+test "a date is typed a part at a time, and the plan stays on the last one that made sense" {
+  tab = open_tab("/")
+
+  // This passes through June 8, 2026, which is a day too late for family leave.
+  tab.type("Hire date", "2027-06-08")
+  expect tab.texts(css(".problem")) == ["Your hire date can't be after the due date."]
+  expect headline(tab) == "18 weeks, 2 days off | $20,700 | $6,900"
+}
+
+test "a week needs a working day" {
+  tab = open_tab("/")
+  for weekday in ["Monday", "Tuesday", "Wednesday", "Thursday", "Friday"] { tab.click(weekday) }
+  expect tab.texts(css(".problem")) == ["Choose at least one working day."]
+}
+
+test "a mistake in a field that's then hidden doesn't hold up the plan" {
+  tab = open_tab("/")
+  tab.type("Weeks off at birth", "many")
+  tab.type("Where your partner works", "No partner is taking leave")
+  expect tab.count(css(".problem, .out-of-date")) == 0
+}
+
+test "answers outlast a reload, and reach another tab" {
+  tab = open_tab("/")
+  other = open_tab("/")
+  expect tab.count(css(".example-note")) == 1
+  tab.type("Vacation days saved", "5")
+  expect other.value("Vacation days saved") == "5"
+  other.type("Yearly pay ($)", "39000")
+  tab.reload()
+  expect headline(tab) == "23 weeks off | $9,300 | $7,950"
+  expect tab.count(css(".example-note")) == 0
+}
