@@ -3,6 +3,7 @@ import icons { Icon }
 import ./rules/policy { employer }
 import ./state
 import ./views/overview { Overview }
+import ./views/priorities { Priorities }
 import ./views/questions { Questions }
 import ./views/sequence { Sequence }
 
@@ -23,6 +24,7 @@ view Page() {
         </p>
       }
       <Overview plan={state.plan}/>
+      <Priorities/>
       <section class="sheet"><Sequence plan={state.plan}/></section>
     </main>
     <footer class="small-print">

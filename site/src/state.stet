@@ -2,7 +2,7 @@
 import json { Json }
 import locale
 import storage
-import ./rules/answers { Answers, example }
+import ./rules/answers { Answers, Priority, example }
 import ./rules/days { Day }
 import ./rules/entries { Entries }
 import ./rules/planner { Plan }
@@ -30,6 +30,11 @@ pub fn enter(form: Entries) {
   entered = form.answers(@given.priority)
   @is_out_of_date = entered is none
   if entered is not none { @saved.change(it => it.answers = copy entered) }
+}
+
+pub fn choose(priority: Priority) {
+  chosen = Answers { ..@given, priority }
+  @saved.change(it => it.answers = copy chosen)
 }
 
 fn refill_form() {
