@@ -8,16 +8,17 @@
   --paper: light-dark(#faf6ef, #171614);
 }
 
-body { background: var(--paper); print-color-adjust: exact }
-h1, h2, h3 { letter-spacing: -0.01em }
+html, body { background: var(--paper); print-color-adjust: exact }
+h1, h2, h3 { font-family: var(--font-heading); letter-spacing: -0.01em }
 
 /* Each kind of leave has one color, wherever it's drawn. */
-.kind-prenatal { --kind: light-dark(#9572c9, #b093dd) }
-.kind-recovery { --kind: light-dark(#dc6a7c, #ea8b9a) }
-.kind-disability { --kind: light-dark(#dd9429, #edb057) }
-.kind-bonding { --kind: light-dark(#22958a, #49bcb0) }
-.kind-family { --kind: light-dark(#5480cf, #81a5e8) }
-.kind-vacation { --kind: light-dark(#83a832, #a6c95b) }
+.kind-prenatal { --kind: light-dark(#b596e0, #b093dd) }
+.kind-recovery { --kind: light-dark(#ee8f9d, #ea8b9a) }
+.kind-disability { --kind: light-dark(#eeb04f, #edb057) }
+.kind-bonding { --kind: light-dark(#4dbcaf, #49bcb0) }
+.kind-family { --kind: light-dark(#84a9ec, #81a5e8) }
+.kind-vacation { --kind: light-dark(#a7c957, #a6c95b) }
+.kind-other { --kind: light-dark(#cfc6b8, #a59c8f) }
 .kind-tags { display: flex; flex-wrap: wrap; gap: 0.3rem }
 
 .page {

@@ -1,11 +1,13 @@
 // Plan My Parental Leave: a few questions on one side, and the plan that they lead to on the other.
 import icons { Icon }
+import widgets/tooltips
 import ./rules/policy { employer }
 import ./state
 import ./views/overview { Overview }
 import ./views/priorities { Priorities }
 import ./views/questions { Questions }
 import ./views/sequence { Sequence }
+import ./views/timeline { Timeline }
 
 view Page() {
   <div class="page">
@@ -25,10 +27,12 @@ view Page() {
       }
       <Overview plan={state.plan}/>
       <Priorities/>
+      <section class="sheet stack" aria-label="Timeline"><Timeline plan={state.plan}/></section>
       <section class="sheet"><Sequence plan={state.plan}/></section>
     </main>
     <footer class="small-print">
       "{employer} and its policy are made up, so this isn't advice about a real job. Pay is before tax. Your answers stay in this browser."
     </footer>
+    <tooltips.Tooltips/>
   </div>
 }

@@ -19,6 +19,8 @@ pub fn date_range(first: Day, last: Day) -> Text {
 // A number of working days, in this person's own weeks.
 pub fn length(days: Int, week: Workweek) -> Text { weeks_and_days(days, week.days_a_week()) }
 
+pub fn calendar_length(days: Int) -> Text { weeks_and_days(days, 7) }
+
 fn weeks_and_days(days: Int, days_a_week: Int) -> Text {
   (weeks, rest) = (days / days_a_week, days % days_a_week)
   if weeks == 0 { return rest.with_noun("day", "days") }

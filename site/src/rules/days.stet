@@ -20,6 +20,9 @@ pub fn weekday_of(day: Day) -> Weekday {
 
 pub fn monday_of(day: Day) -> Day { day - weekday_of(day) }
 
+// The days from `from`, up to but not including `until`.
+pub data Span { key from: Day, until: Day }
+
 // The days that someone works each week, from Monday to Sunday.
 pub data Workweek is Json { is_worked: [Bool; 7] } where is_worked.has(true)
 
@@ -57,6 +60,11 @@ pub fn Workweek.days_between(self, from: Day, until: Day) -> List<Day> {
   }
 
   found
+}
+
+// The time away that a run of working days gives, which includes any weekend at its end.
+pub fn Workweek.absence(self, first: Day, last: Day) -> Span {
+  Span { from: first, until: @first_from(last + 1) }
 }
 
 pub spec fn Workweek.count_between(self, from: Day, until: Day) -> Int {

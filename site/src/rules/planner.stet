@@ -87,6 +87,10 @@ pub fn Plan.back_at_work(self) -> Day {
   @ledger.answers.workweek.first_from(free)
 }
 
+pub fn Plan.refusal(self, kind: Kind) -> Refusal? {
+  @refusals.first_where(refusal => refusal.kind == kind)
+}
+
 fn Plan.take_medical_leave(edit self) {
   proved require @ledger.bookings.is_empty()
   claim @only_adds([:prenatal, :recovery, :disability], old self)

@@ -21,6 +21,10 @@ pub table Kind | title: Str | service_days: Int | min_days_a_week: Int | needs_b
   vacation   | "Vacation"       | 0   | 1 | false | 100
 }
 
+pub fn kinds_for(role: Role) -> List<Kind> {
+  Kind.all.filter(kind => role != :other_parent or not kind.needs_birth)
+}
+
 pub table recovery_weeks(role: Role) -> Int {
   :gives_birth  => 6
   :has_cesarean => 8

@@ -61,3 +61,20 @@ pub fn Stage.is_bridge(self, plan: Plan) -> Bool {
   start = plan.ledger.answers.workweek.first_from(@last + 1)
   @kinds == [:vacation] and plan.ledger.has(start, :bonding)
 }
+
+// Working days in a row that are under one kind of leave, whatever else covers them.
+pub data Run { key first: Day, last: Day, days: Int }
+
+pub fn runs(plan: Plan, kind: Kind) -> List<Run> {
+  week = plan.ledger.answers.workweek
+  var found = List<Run>()
+  for booking in plan.ledger.bookings.filter(it => it.kind == kind).sorted_by(it => it.day) {
+    if found.last() is some(previous) and week.first_from(previous.last + 1) == booking.day {
+      found[found.size - 1] = Run { ..previous, last: booking.day, days: previous.days + 1 }
+    } else {
+      found.push(Run { first: booking.day, last: booking.day, days: 1 })
+    }
+  }
+
+  found
+}

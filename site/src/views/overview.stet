@@ -1,4 +1,5 @@
 // The plan in one headline and a few figures.
+import ../rules/household
 import ../rules/planner { Plan }
 import ../rules/schedule
 import ../words
@@ -18,6 +19,9 @@ pub view Overview(plan: Plan) {
       <dl class="figures">
         <div><dt>"Pay while away"</dt><dd>{words.dollars(@totals.pay)}</dd></div>
         <div><dt>"Pay you give up"</dt><dd>{words.dollars(@totals.pay_lost)}</dd></div>
+        <div>
+          <dt>"Childcare from"</dt><dd>{words.short_date(household.childcare_start(plan))}</dd>
+        </div>
       </dl>
     } else {
       <hgroup aria-live="polite">

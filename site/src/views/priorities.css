@@ -16,6 +16,8 @@ label {
 
 label:hover { border-color: var(--input) }
 label:has(:checked) { border-color: var(--ring); box-shadow: 0 0 0 1px var(--ring) }
+input { grid-area: 1 / 1; margin: 0 }
+strong { grid-area: 1 / 2 }
 small, .outcome { grid-column: 1 / -1; align-self: start }
 .outcome { display: flex; flex-wrap: wrap; column-gap: 0.75rem; justify-content: space-between; font-size: 0.85rem; font-weight: 600 }
 
