@@ -3,6 +3,7 @@ import icons { Icon }
 import widgets/tooltips
 import ./rules/policy { employer }
 import ./state
+import ./views/birth_date { BirthControl, WhatChanges }
 import ./views/overview { Overview }
 import ./views/priorities { Priorities }
 import ./views/questions { Questions }
@@ -27,7 +28,11 @@ view Page() {
       }
       <Overview plan={state.plan}/>
       <Priorities/>
-      <section class="sheet stack" aria-label="Timeline"><Timeline plan={state.plan}/></section>
+      <section class="sheet stack" aria-label="Timeline">
+        <BirthControl/>
+        <Timeline expected={state.expected} plan={state.plan}/>
+        <WhatChanges expected={state.expected} plan={state.plan}/>
+      </section>
       <section class="sheet"><Sequence plan={state.plan}/></section>
     </main>
     <footer class="small-print">

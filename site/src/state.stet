@@ -2,13 +2,13 @@
 import json { Json }
 import locale
 import storage
-import ./rules/answers { Answers, Priority, example }
+import ./rules/answers { Answers, Priority, Shift, example }
 import ./rules/days { Day }
 import ./rules/entries { Entries }
 import ./rules/planner { Plan }
 
 // `answers` is none until someone changes the example.
-data Saved is Json { answers: Answers? = none }
+data Saved is Json { answers: Answers? = none, shift: Shift = 0 }
 
 live saved = storage.slot("leave-plan", Saved {}, on.outside_change: refill_form())
 
@@ -24,7 +24,11 @@ pub var is_out_of_date = false
 pub live given = @saved.value.answers else example(@today)
 pub live is_example = @saved.value.answers is none
 
-pub live plan = Plan(@given, @given.due)
+pub live shift = @saved.value.shift
+
+// The plan for the due date, and the one for the birth date that's been chosen.
+pub live expected = Plan(@given, @given.due)
+pub live plan = Plan(@given, @given.due + @shift)
 
 pub fn enter(form: Entries) {
   entered = form.answers(@given.priority)
@@ -36,6 +40,8 @@ pub fn choose(priority: Priority) {
   chosen = Answers { ..@given, priority }
   @saved.change(it => it.answers = copy chosen)
 }
+
+pub fn move_birth(days: Shift) { @saved.change(it => it.shift = days) }
 
 fn refill_form() {
   @form_version += 1

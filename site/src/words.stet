@@ -1,7 +1,9 @@
-// How dates, lengths of time and money are written.
+// How dates, lengths of time, money and the handbook's decisions are written.
 import locale
-import ./rules/answers { Cents }
+import ./rules/answers { Answers, Cents }
 import ./rules/days { Day, Workweek, date_of }
+import ./rules/planner { Refusal }
+import ./rules/policy { Kind }
 
 // Jun 7
 pub fn short_date(day: Day) -> Text { locale.date(date_of(day), :month_and_day) }
@@ -34,4 +36,22 @@ pub fn dollars(cents: Cents) -> Text { "${((cents + 50) / 100).with_commas()}" }
 // To the nearest percent.
 pub fn percent(part: Cents, whole: Cents) -> Int {
   if whole == 0 { 0 } else { (part * 100 + whole / 2) / whole }
+}
+
+pub fn shift(days: Int) -> Text {
+  if days == 0 { return "On the due date" }
+  "{calendar_length(days.abs())} {if days < 0 { "early" } else { "late" }}"
+}
+
+// A kind of leave's name, for the middle of a sentence.
+pub fn kind(leave: Kind) -> Text { leave.title.lower_ascii() }
+
+pub fn refusal(refused: Refusal, answers: Answers) -> Text {
+  service = refused.day - answers.hired
+  match refused.reason {
+    :not_giving_birth => "It's only for a parent who gives birth."
+    :too_few_days_a_week => "It needs {refused.kind.min_days_a_week} working days a week, and you work {answers.workweek.days_a_week()}."
+    :too_new if service < 0 => "It would start on {short_date(refused.day)}, before your job does."
+    :too_new => "It would start on {short_date(refused.day)}, when you have {service} of the {refused.kind.service_days} days of service that it needs."
+  }
 }

@@ -14,6 +14,10 @@ pub fn Axis.around(plan: Plan) -> Axis {
   Axis { from: start - margin_days, until: household.childcare_start(plan) + margin_days }
 }
 
+pub fn Axis.joined(self, other: Axis) -> Axis {
+  Axis { from: min(@from, other.from), until: max(@until, other.until) }
+}
+
 // These two are percentages of the whole axis.
 pub fn Axis.position(self, day: Day) -> F64 { 100.0 * F64(day - @from) / F64(@until - @from) }
 

@@ -18,10 +18,11 @@
 .lane { display: grid; grid-template-columns: var(--titles) 1fr; align-items: center }
 .title { font-weight: 600; line-height: 1.05 }
 .track { position: relative; height: 1.6rem; line-height: 1.6rem }
-.nothing { position: absolute; right: 0; padding-inline: 0.4em; background: var(--card); color: var(--muted-foreground); font-style: italic }
+.nothing { position: absolute; top: 0.25rem; left: 50%; translate: -50%; line-height: 1.1rem; padding-inline: 0.4em; background: var(--card); color: var(--muted-foreground); font-style: italic }
 
 .bar, .column { position: absolute; inset-block: 0; color: var(--on-color); font-weight: 600; text-align: center; white-space: nowrap; container-type: inline-size }
 .bar { min-width: 3px; border-radius: 6px; background: var(--kind) }
+.outline { position: absolute; inset-block: 0; border: 1.5px dashed var(--kind); border-radius: 6px }
 
 .pay-lane { margin-top: 0.6rem }
 .pay-lane .track { height: 4.5rem; border-top: 1px dashed var(--input); border-bottom: 1px solid var(--input) }

@@ -8,13 +8,14 @@ import ../rules/schedule { Stage, runs, stages }
 import ../words
 import ./axis { Axis }
 
-pub view Timeline(plan: Plan) {
-  live scale = Axis.around(plan)
+// `expected` is the plan for the due date, which is outlined if the birth is on another day.
+pub view Timeline(expected: Plan, plan: Plan) {
+  live scale = Axis.around(plan).joined(Axis.around(expected))
 
   <div class="timeline">
     <Guides scale={@scale} plan={plan}/>
     for kind in kinds_for(plan.ledger.answers.role) {
-      <KindLane scale={@scale} plan={plan} kind={kind}/>
+      <KindLane scale={@scale} expected={expected} plan={plan} kind={kind}/>
     }
     if not household.partner_leave(plan).is_empty() { <PartnerLane scale={@scale} plan={plan}/> }
     <Lane title="Your pay" class="pay-lane">
@@ -43,12 +44,17 @@ view Lane(title: Str, children: view(), ...div) {
   </div>
 }
 
-view KindLane(scale: Axis, plan: Plan, kind: Kind) {
+view KindLane(scale: Axis, expected: Plan, plan: Plan, kind: Kind) {
   live taken = runs(plan, kind)
 
   week = plan.ledger.answers.workweek
 
   <Lane title={kind.title} class="kind-{kind.name}">
+    if expected.birth != plan.birth {
+      for run in runs(expected, kind) {
+        <Outline scale={scale} span={week.absence(run.first, run.last)}/>
+      }
+    }
     for i, run in @taken key i {
       <Bar
         scale={scale}
@@ -89,6 +95,14 @@ view Bar(scale: Axis, span: Span, length: Str, dates: Str) {
   >
     <span>{length}</span>
   </div>
+}
+
+view Outline(scale: Axis, span: Span) {
+  <div
+    class="outline"
+    style.left="{scale.position(span.from)}%"
+    style.width="{scale.width(span)}%"
+  ></div>
 }
 
 // The top of the lane is normal pay, and each kind of leave has its share of the column.

@@ -27,6 +27,13 @@ test "each bar is drawn at its dates" {
   expect tab.name_of(css(".kind-bonding .bar")) == "Jul 19 – Sep 10: 8 weeks"
 }
 
+test "an early birth leaves the due date's plan in outline" {
+  tab = open_tab("/")
+  tab.type("Days from the due date", "-7")
+  expect drawn(tab, ".kind-bonding .bar", 212.0) == [(42.0, 98.0)]
+  expect drawn(tab, ".kind-bonding .outline", 212.0) == [(49.0, 105.0)]
+}
+
 test "the pay chart stacks vacation on disability pay, up to normal pay" {
   tab = open_tab("/")
   tab.click(role(:radio, "Pay"))

@@ -1,0 +1,13 @@
+.birth-control { display: grid; grid-template-columns: 12rem 1fr auto auto; gap: 0.5rem 1rem; align-items: center }
+h3 { font-size: 1.2rem }
+output { color: var(--primary-text); font-weight: 600 }
+input { width: 100%; min-width: 0 }
+
+.changes { display: grid; gap: 0.5rem }
+.changes:not(:has(p)) { position: absolute }
+p { margin: 0 }
+
+@media (max-width: 44rem) {
+  .birth-control { grid-template-columns: 1fr auto }
+  .birth-control > div, [type="range"] { grid-column: 1 / -1 }
+}

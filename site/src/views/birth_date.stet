@@ -1,0 +1,101 @@
+// Moves the birth away from the due date, and says what that changes.
+import time
+import ../rules/answers { Shift, earliest_shift, latest_shift }
+import ../rules/days { date_of }
+import ../rules/early_birth { losses }
+import ../rules/planner { Plan }
+import ../rules/schedule
+import ../state
+import ../words
+
+// The slider covers the likelier dates, and an earlier one can be typed.
+const earliest_on_slider = -56
+
+pub view BirthControl() {
+  var typed: time.Date? = date_of(state.plan.birth)
+  live typed_shift = if @typed is some(date) {
+    Shift.of(date.day_number() - state.given.due)
+  } else {
+    none
+  }
+
+  task follow_plan {
+    restart on state.plan.birth
+
+    @typed = date_of(state.plan.birth)
+  }
+
+  fn reset() {
+    state.move_birth(0)
+    @typed = date_of(state.given.due)
+  }
+
+  <div class="birth-control">
+    <div>
+      <h3>"If the baby arrives…"</h3>
+      <output>{words.shift(state.shift)}</output>
+    </div>
+    <input
+      type="range"
+      aria-label="Days from the due date"
+      aria-valuetext={words.shift(state.shift)}
+      min={earliest_on_slider}
+      max={latest_shift}
+      value={state.shift}
+      on.input={state.move_birth(value)}
+    />
+    <input
+      type="date"
+      aria-label="Birth date"
+      aria-invalid={@typed_shift is none}
+      value={edit @typed}
+      on.input={if @typed_shift is some(days) { state.move_birth(days) }}
+    />
+    <button class="ghost" disabled={@typed_shift == 0} on.click={reset()}>"Use due date"</button>
+  </div>
+  if @typed_shift is none {
+    (earliest, latest) = (state.given.due + earliest_shift, state.given.due + latest_shift)
+    <small class="problem danger" role="alert">
+      "Enter a birth date from {words.date(earliest)} to {words.date(latest)}."
+    </small>
+  }
+}
+
+pub view WhatChanges(expected: Plan, plan: Plan) {
+  <div class="changes" role="status">
+    if plan.birth != expected.birth {
+      <p class="comparison">{compare(expected, plan)}</p>
+    }
+    for loss in losses(expected, plan) key loss.kind {
+      <p class="alert danger">
+        <span>
+          <strong>"You lose {words.kind(loss.kind)}. "</strong> {words.refusal(
+            loss, plan.ledger.answers,
+          )}
+        </span>
+      </p>
+    }
+    for gain in losses(plan, expected) key gain.kind {
+      <p class="alert success"><strong>"You now qualify for {words.kind(gain.kind)}."</strong></p>
+    }
+  </div>
+}
+
+fn compare(expected: Plan, plan: Plan) -> Text {
+  (before, after) = (schedule.totals(expected), schedule.totals(plan))
+  days = after.back_at_work - before.back_at_work
+  extra_cost = after.pay_lost - before.pay_lost
+  back = if days == 0 {
+    "on the same day"
+  } else {
+    "{words.calendar_length(days.abs())} {if days < 0 { "sooner" } else { "later" }}"
+  }
+
+  cost = if extra_cost == 0 {
+    "the same pay"
+  } else {
+    "{words.dollars(extra_cost.abs())} {if extra_cost < 0 { "less" } else { "more" }}"
+  }
+
+  "Against the due date's plan, which is outlined, you're back {back} and give up {cost}."
+}

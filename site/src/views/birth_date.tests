@@ -1,0 +1,58 @@
+import test_tabs { css, open_tab }
+import ./reading { headline }
+
+with test_tabs
+
+test "a week early only moves the dates, and two weeks early loses family leave" {
+  tab = open_tab("/")
+  tab.type("Days from the due date", "-7")
+  expect tab.value("Birth date") == "2027-05-31" and tab.is_visible("1 week early")
+  expect headline(tab) == "23 weeks, 2 days off | $19,200 | $15,900"
+  expect tab.texts(css(".changes p")) == [
+    "Against the due date's plan, which is outlined, you're back 1 week sooner and give up the same pay.",
+  ]
+
+  tab.type("Birth date", "2027-05-24")
+  expect tab.value("Days from the due date") == "-14"
+  expect headline(tab) == "16 weeks, 2 days off | $17,700 | $6,900"
+  expect tab.texts(css(".outcome"))[0] == "14 weeks costs $4,560"
+  expect tab.texts(css(".changes p")) == [
+    "Against the due date's plan, which is outlined, you're back 8 weeks sooner and give up $9,000 less.",
+    "You lose family leave. It would start on May 24, when you have 358 of the 365 days of service that it needs.",
+  ]
+}
+
+test "a late birth can bring eligibility" {
+  tab = open_tab("/")
+  tab.type("Hire date", "2026-06-10")
+  tab.type("Days from the due date", "2")
+  expect tab.count(css(".changes .alert")) == 0
+  tab.type("Days from the due date", "3")
+  expect tab.texts(css(".changes .alert")) == ["You now qualify for family leave."]
+}
+
+test "an impossible birth date is explained, and can be cleared" {
+  tab = open_tab("/")
+  tab.type("Birth date", each("2028-06-07", ""))
+  expect tab.texts(css(".problem")) == ["Enter a birth date from Jan 18, 2027 to Jun 28, 2027."]
+  tab.click("Use due date")
+  expect tab.count(css(".problem")) == 0 and tab.value("Birth date") == "2027-06-07"
+}
+
+test "the birth keeps its distance from a new due date, and outlasts a reload" {
+  tab = open_tab("/")
+  tab.type("Birth date", "2027-03-29")
+  tab.type("Due date", "2027-06-08")
+  expect tab.value("Birth date") == "2027-03-30"
+  tab.reload()
+  expect tab.is_visible("10 weeks early")
+}
+
+test "a birth before the job begins has no leave" {
+  tab = open_tab("/")
+  tab.type("Hire date", "2027-06-01")
+  tab.type("Days from the due date", "-14")
+  expect headline(tab) == "No leave applies" and tab.is_visible("There's no leave to put in order.")
+  expect tab.texts(css(".changes .alert"))[0]
+    == "You lose recovery leave. It would start on May 24, before your job does."
+}
