@@ -55,3 +55,10 @@ h1, h2, h3 { font-family: var(--font-heading); letter-spacing: -0.01em }
 
 .logo svg { width: 1.75rem; height: 1.75rem }
 .small-print { grid-column: 1 / -1; color: var(--muted-foreground); font-size: 0.8rem; text-align: center }
+
+.details [role="tabpanel"] { margin: 0; padding: 0.75rem 0 0 }
+.lead { margin: 0.25rem 0 1rem; color: var(--muted-foreground) }
+
+.tiles { display: grid; grid-template-columns: repeat(auto-fill, minmax(min(16rem, 100%), 1fr)); gap: 0.75rem; margin: 0; padding: 0 }
+.tiles > li { display: flex; flex-direction: column; gap: 0.6rem; margin: 0; padding: 0.9rem; border: 1px solid var(--border); border-radius: 12px }
+.tiles p { margin: 0 }

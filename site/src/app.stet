@@ -4,10 +4,10 @@ import widgets/tooltips
 import ./rules/policy { employer }
 import ./state
 import ./views/birth_date { BirthControl, WhatChanges }
+import ./views/details { Details }
 import ./views/overview { Overview }
 import ./views/priorities { Priorities }
 import ./views/questions { Questions }
-import ./views/sequence { Sequence }
 import ./views/timeline { Timeline }
 
 view Page() {
@@ -33,7 +33,7 @@ view Page() {
         <Timeline expected={state.expected} plan={state.plan}/>
         <WhatChanges expected={state.expected} plan={state.plan}/>
       </section>
-      <section class="sheet"><Sequence plan={state.plan}/></section>
+      <Details/>
     </main>
     <footer class="small-print">
       "{employer} and its policy are made up, so this isn't advice about a real job. Pay is before tax. Your answers stay in this browser."

@@ -1,0 +1,32 @@
+// The ways of looking closer at a plan, each under its own tab.
+import widgets/tabs
+import ../state
+import ./eligibility { Eligibility }
+import ./sequence { Sequence }
+
+table Topic   | title: Str {
+  sequence    | "Sequence"
+  eligibility | "Eligibility"
+}
+
+pub view Details() {
+  var topic = Topic.sequence
+
+  <section class="sheet details">
+    <tabs.Tabs
+      id="details"
+      aria-label="Details of your plan"
+      items={Topic.all}
+      selected={@topic}
+      on.select={@topic = value}
+    >
+      view label(item) { {item.title} }
+    </tabs.Tabs>
+    <tabs.Panel id="details">
+      match @topic {
+        :sequence => <Sequence plan={state.plan}/>
+        :eligibility => <Eligibility plan={state.plan}/>
+      }
+    </tabs.Panel>
+  </section>
+}

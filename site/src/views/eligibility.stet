@@ -1,0 +1,54 @@
+// For each kind of leave: the day it was tested on, the answer, and how much of it the plan uses.
+import ../rules/planner { Plan }
+import ../rules/policy { Kind, allowance, kinds_for }
+import ../rules/schedule { runs }
+import ../words
+import ./kind_tag { KindTag }
+
+pub view Eligibility(plan: Plan) {
+  <p class="lead">
+    "Each kind of leave is tested on the day it would start. A day under two kinds uses a day of each."
+  </p>
+  <ul class="tiles">
+    for kind in kinds_for(plan.ledger.answers.role) { <Verdict plan={plan} kind={kind}/> }
+  </ul>
+}
+
+view Verdict(plan: Plan, kind: Kind) {
+  answers = plan.ledger.answers
+
+  <li class="verdict kind-{kind.name}">
+    if runs(plan, kind).first() is some(run) {
+      <header><KindTag kind={kind}/><span class="badge success">"Eligible"</span></header>
+      <p>
+        "It starts on {words.short_date(run.first)}, when you have "
+        "{(run.first - answers.hired).with_noun("day", "days")} of service. "
+        if kind.service_days == 0 { "There's no minimum." } else { "It needs {kind.service_days}." }
+      </p>
+      <Usage used={plan.ledger.days_used(kind)} allowed={allowance(answers, kind)}/>
+    } else if plan.refusal(kind) is some(refusal) {
+      <header><KindTag kind={kind}/><span class="badge danger">"Not eligible"</span></header>
+      <p>{words.refusal(refusal, answers)}</p>
+    } else {
+      <header><KindTag kind={kind}/><span class="badge">"Not used"</span></header>
+      <p>{why_unused(plan, kind)}</p>
+    }
+  </li>
+}
+
+view Usage(used: Int, allowed: Int) {
+  <div class="usage">
+    <div class="gauge"><div style.width="{words.percent(used, allowed)}%"></div></div>
+    <small>"{used} of {allowed.with_noun("day", "days")} used"</small>
+  </div>
+}
+
+fn why_unused(plan: Plan, kind: Kind) -> Str {
+  match kind {
+    :prenatal if plan.ledger.answers.stop_work == :at_birth =>
+      "You've chosen to work until the baby arrives."
+    :prenatal => "The baby arrives before your first day of it."
+    :vacation => "You have none saved."
+    :recovery | :disability | :bonding | :family => "This plan has no days for it to cover."
+  }
+}

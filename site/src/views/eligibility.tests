@@ -1,0 +1,38 @@
+import test_tabs { css, open_tab }
+
+with test_tabs
+
+test "each kind shows its own start date, and overlapping days are charged to each" {
+  tab = open_tab("/")
+  tab.click("A bit of both")
+  tab.click("Eligibility")
+  expect tab.texts(css(".verdict p")) == [
+    "It starts on May 24, when you have 358 days of service. It needs 90.",
+    "It starts on Jun 7, when you have 372 days of service. There's no minimum.",
+    "It starts on Jun 14, when you have 379 days of service. It needs 90.",
+    "It starts on Jul 19, when you have 414 days of service. It needs 180.",
+    "It starts on Jun 7, when you have 372 days of service. It needs 365.",
+    "It starts on Jun 7, when you have 372 days of service. There's no minimum.",
+  ]
+  expect tab.texts(css(".usage")) == [
+    "10 of 25 days used",
+    "30 of 30 days used",
+    "25 of 25 days used",
+    "40 of 40 days used",
+    "77 of 100 days used",
+    "12 of 12 days used",
+  ]
+}
+
+test "leave that isn't taken says why" {
+  tab = open_tab("/")
+  for weekday in ["Monday", "Wednesday", "Friday"] { tab.click(weekday) }
+  tab.type("Vacation days saved", "0")
+  tab.type("Days from the due date", "-21")
+  tab.click("Eligibility")
+  expect tab.texts(css(".verdict:not(:has(.usage))")) == [
+    "Prenatal leave Not used The baby arrives before your first day of it.",
+    "Family leave Not eligible It needs 3 working days a week, and you work 2.",
+    "Vacation Not used You have none saved.",
+  ]
+}
