@@ -6,6 +6,7 @@
   --radius: 10px;
   --font-heading: "Iowan Old Style", "Palatino Linotype", Charter, "Liberation Serif", serif;
   --paper: light-dark(#faf6ef, #171614);
+  --on-kind: #14110d;
 }
 
 html, body { background: var(--paper); print-color-adjust: exact }

@@ -3,9 +3,11 @@ import widgets/tabs
 import ../state
 import ./eligibility { Eligibility }
 import ./sequence { Sequence }
+import ./week_by_week { WeekByWeek }
 
 table Topic   | title: Str {
   sequence    | "Sequence"
+  weeks       | "Week by week"
   eligibility | "Eligibility"
 }
 
@@ -25,6 +27,7 @@ pub view Details() {
     <tabs.Panel id="details">
       match @topic {
         :sequence => <Sequence plan={state.plan}/>
+        :weeks => <WeekByWeek plan={state.plan}/>
         :eligibility => <Eligibility plan={state.plan}/>
       }
     </tabs.Panel>

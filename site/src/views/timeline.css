@@ -1,4 +1,4 @@
-.timeline { --titles: 7rem; --on-color: #14110d; position: relative; display: grid; gap: 5px; padding-block: 1.5rem 1.6rem; font-size: 0.8rem }
+.timeline { --titles: 7rem; position: relative; display: grid; gap: 5px; padding-block: 1.5rem 1.6rem; font-size: 0.8rem }
 
 .guides { position: absolute; inset: 0 0 0 var(--titles); pointer-events: none }
 .month { position: absolute; inset-block: 0 1.6rem; padding-left: 0.3em; border-left: 1px solid var(--border); color: var(--muted-foreground) }
@@ -20,7 +20,7 @@
 .track { position: relative; height: 1.6rem; line-height: 1.6rem }
 .nothing { position: absolute; top: 0.25rem; left: 50%; translate: -50%; line-height: 1.1rem; padding-inline: 0.4em; background: var(--card); color: var(--muted-foreground); font-style: italic }
 
-.bar, .column { position: absolute; inset-block: 0; color: var(--on-color); font-weight: 600; text-align: center; white-space: nowrap; container-type: inline-size }
+.bar, .column { position: absolute; inset-block: 0; color: var(--on-kind); font-weight: 600; text-align: center; white-space: nowrap; container-type: inline-size }
 .bar { min-width: 3px; border-radius: 6px; background: var(--kind) }
 .outline { position: absolute; inset-block: 0; border: 1.5px dashed var(--kind); border-radius: 6px }
 

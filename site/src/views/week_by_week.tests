@@ -1,0 +1,38 @@
+import test_tabs { css, open_tab, role }
+import ./reading { rows }
+
+with test_tabs
+
+test "a week that's split between stages, or with work, adds up its days" {
+  tab = open_tab("/")
+  tab.type("Due date", "2027-06-09")
+  tab.click("Week by week")
+  weeks = rows(tab, "tbody td:not(:has(.days))", 4)
+  expect weeks.size == 25
+  expect [0, 2, 3, 8, 16, 17, 24].map(i => weeks[i]) == [
+    "May 24 | Prenatal leave | 3 | $1,500 100%",
+    "Jun 7 | Prenatal leave Recovery leave Family leave | 5 | $600 40%",
+    "Jun 14 | Recovery leave Disability pay Family leave | 5 | $540 36%",
+    "Jul 19 | Recovery leave Disability pay Bonding leave Family leave | 5 | $1,080 72%",
+    "Sep 13 | Bonding leave Family leave | 5 | $480 32%",
+    "Sep 20 | Family leave | 5 | $0 0%",
+    "Nov 8 | Vacation | 4 | $1,500 100%",
+  ]
+  for day in [
+    "May 25: at work",
+    "May 29: not a working day",
+    "Jun 9: recovery leave, family leave",
+  ] {
+    expect tab.is_visible(role(:img, day))
+  }
+}
+
+test "the longest plan has all its weeks listed" {
+  tab = open_tab("/")
+  for weekday in ["Tuesday", "Wednesday", "Thursday", "Friday"] { tab.click(weekday) }
+  tab.type("Who is giving birth?", "I am, by cesarean")
+  tab.type("Vacation days saved", "60")
+  tab.type("Days from the due date", "21")
+  tab.click("Week by week")
+  expect tab.count(css(".days")) == 5 + 8 + 8 + 60
+}
