@@ -63,3 +63,5 @@ h1, h2, h3 { font-family: var(--font-heading); letter-spacing: -0.01em }
 .tiles { display: grid; grid-template-columns: repeat(auto-fill, minmax(min(16rem, 100%), 1fr)); gap: 0.75rem; margin: 0; padding: 0 }
 .tiles > li { display: flex; flex-direction: column; gap: 0.6rem; margin: 0; padding: 0.9rem; border: 1px solid var(--border); border-radius: 12px }
 .tiles p { margin: 0 }
+
+tr:has(.chosen) { --row-background: var(--selected) }

@@ -4,6 +4,7 @@ import locale
 import storage
 import ./rules/answers { Answers, Priority, Shift, example }
 import ./rules/days { Day }
+import ./rules/early_birth
 import ./rules/entries { Entries }
 import ./rules/planner { Plan }
 
@@ -29,6 +30,7 @@ pub live shift = @saved.value.shift
 // The plan for the due date, and the one for the birth date that's been chosen.
 pub live expected = Plan(@given, @given.due)
 pub live plan = Plan(@given, @given.due + @shift)
+pub live cutoffs = early_birth.cutoffs(@expected)
 
 pub fn enter(form: Entries) {
   entered = form.answers(@given.priority)

@@ -2,6 +2,7 @@
 import locale
 import ./rules/answers { Answers, Cents }
 import ./rules/days { Day, Workweek, date_of }
+import ./rules/early_birth { Cutoff }
 import ./rules/planner { Refusal }
 import ./rules/policy { Kind }
 
@@ -54,4 +55,9 @@ pub fn refusal(refused: Refusal, answers: Answers) -> Text {
     :too_new if service < 0 => "It would start on {short_date(refused.day)}, before your job does."
     :too_new => "It would start on {short_date(refused.day)}, when you have {service} of the {refused.kind.service_days} days of service that it needs."
   }
+}
+
+pub fn cutoff(risk: Cutoff, answers: Answers) -> Text {
+  when = "{short_date(answers.due + risk.shift)} ({shift(risk.shift)})"
+  "A birth on or before {when} would lose you {kind(risk.kind)}."
 }

@@ -1,8 +1,56 @@
-// What a different birth date does to eligibility.
+// What a different birth date does to a plan.
+import fields
+import ./answers { Cents, Shift, earliest_shift }
+import ./days { Day }
 import ./planner { Plan, Refusal }
 import ./policy { Kind }
+import ./schedule
 
 // The refusals in `after` of leave that `before` takes.
 pub fn losses(before: Plan, after: Plan) -> List<Refusal> {
-  Kind.all.filter(kind => before.ledger.days_used(kind) > 0).filter_map(kind => after.refusal(kind))
+  taken = Kind.all.filter(kind => before.ledger.days_used(kind) > 0)
+  taken.filter_map(kind => after.refusal(kind))
+}
+
+// A kind of leave is lost if the baby is this early, or any earlier.
+pub data Cutoff { key kind: Kind, shift: Shift }
+
+// The cutoffs for the due date's plan, with the nearest first.
+pub fn cutoffs(expected: Plan) -> List<Cutoff> {
+  answers = expected.ledger.answers
+  shifts = List.filled_by(-earliest_shift, i => earliest_shift + i)
+  var found = List<Cutoff>()
+  for loss in losses(expected, Plan(answers, answers.due + earliest_shift)) {
+    // A later birth never has less service, so the dates that lose it all come first.
+    losing = shifts.partition_point(
+      shift => Plan(answers, answers.due + shift).refusal(loss.kind) is not none
+    )
+    found.push(Cutoff { kind: loss.kind, shift: shifts[losing - 1] })
+  }
+
+  found.sorted_by(cutoff => -cutoff.shift)
+}
+
+pub data Scenario {
+  shift: Shift,
+  back_at_work: Day,
+  days_off: Int,
+  pay_lost: Cents,
+  lost: List<Kind>,
+  gained: List<Kind>,
+}
+
+pub Scenario is fields.Fields
+
+pub fn scenario(expected: Plan, shift: Shift) -> Scenario {
+  plan = Plan(expected.ledger.answers, expected.birth + shift)
+  totals = schedule.totals(plan)
+  Scenario {
+    shift,
+    back_at_work: totals.back_at_work,
+    days_off: totals.days_off,
+    pay_lost: totals.pay_lost,
+    lost: losses(expected, plan).map(refusal => refusal.kind),
+    gained: losses(plan, expected).map(refusal => refusal.kind),
+  }
 }

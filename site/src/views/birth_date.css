@@ -6,6 +6,7 @@ input { width: 100%; min-width: 0 }
 .changes { display: grid; gap: 0.5rem }
 .changes:not(:has(p)) { position: absolute }
 p { margin: 0 }
+.link { flex: none; margin-left: auto; color: inherit; font-weight: 600; text-decoration: underline }
 
 @media (max-width: 44rem) {
   .birth-control { grid-template-columns: 1fr auto }

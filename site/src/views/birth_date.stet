@@ -37,6 +37,7 @@ pub view BirthControl() {
     </div>
     <input
       type="range"
+      id="birth-slider"
       aria-label="Days from the due date"
       aria-valuetext={words.shift(state.shift)}
       min={earliest_on_slider}
@@ -64,15 +65,17 @@ pub view BirthControl() {
 pub view WhatChanges(expected: Plan, plan: Plan) {
   <div class="changes" role="status">
     if plan.birth != expected.birth {
-      <p class="comparison">{compare(expected, plan)}</p>
+      <p>{compare(expected, plan)}</p>
+    } else if state.cutoffs.first() is some(nearest) {
+      <p class="alert warning">
+        <span>{words.cutoff(nearest, state.given)}</span>
+        <button class="link" on.click={show_cutoff(nearest.shift)}>"Show me"</button>
+      </p>
     }
     for loss in losses(expected, plan) key loss.kind {
+      reason = words.refusal(loss, plan.ledger.answers)
       <p class="alert danger">
-        <span>
-          <strong>"You lose {words.kind(loss.kind)}. "</strong> {words.refusal(
-            loss, plan.ledger.answers,
-          )}
-        </span>
+        <span><strong>"You lose {words.kind(loss.kind)}. "</strong> {reason}</span>
       </p>
     }
     for gain in losses(plan, expected) key gain.kind {
@@ -81,21 +84,25 @@ pub view WhatChanges(expected: Plan, plan: Plan) {
   </div>
 }
 
+// The button goes once it's pressed, so the focus moves to the slider that it has set.
+fn show_cutoff(shift: Shift) {
+  state.move_birth(shift)
+  Window.focus("birth-slider")
+}
+
 fn compare(expected: Plan, plan: Plan) -> Text {
   (before, after) = (schedule.totals(expected), schedule.totals(plan))
-  days = after.back_at_work - before.back_at_work
-  extra_cost = after.pay_lost - before.pay_lost
-  back = if days == 0 {
-    "on the same day"
-  } else {
-    "{words.calendar_length(days.abs())} {if days < 0 { "sooner" } else { "later" }}"
-  }
-
-  cost = if extra_cost == 0 {
-    "the same pay"
-  } else {
-    "{words.dollars(extra_cost.abs())} {if extra_cost < 0 { "less" } else { "more" }}"
-  }
-
+  back = sooner_or_later(after.back_at_work - before.back_at_work)
+  cost = more_or_less(after.pay_lost - before.pay_lost)
   "Against the due date's plan, which is outlined, you're back {back} and give up {cost}."
+}
+
+fn sooner_or_later(days: Int) -> Text {
+  if days == 0 { return "on the same day" }
+  "{words.calendar_length(days.abs())} {if days < 0 { "sooner" } else { "later" }}"
+}
+
+fn more_or_less(cents: Int) -> Text {
+  if cents == 0 { return "the same pay" }
+  "{words.dollars(cents.abs())} {if cents < 0 { "less" } else { "more" }}"
 }

@@ -1,14 +1,16 @@
 // The ways of looking closer at a plan, each under its own tab.
 import widgets/tabs
 import ../state
+import ./early_or_late { EarlyOrLate }
 import ./eligibility { Eligibility }
 import ./sequence { Sequence }
 import ./week_by_week { WeekByWeek }
 
-table Topic   | title: Str {
-  sequence    | "Sequence"
-  weeks       | "Week by week"
-  eligibility | "Eligibility"
+table Topic     | title: Str {
+  sequence      | "Sequence"
+  weeks         | "Week by week"
+  eligibility   | "Eligibility"
+  early_or_late | "Early or late"
 }
 
 pub view Details() {
@@ -29,6 +31,7 @@ pub view Details() {
         :sequence => <Sequence plan={state.plan}/>
         :weeks => <WeekByWeek plan={state.plan}/>
         :eligibility => <Eligibility plan={state.plan}/>
+        :early_or_late => <EarlyOrLate/>
       }
     </tabs.Panel>
   </section>

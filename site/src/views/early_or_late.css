@@ -1,0 +1,2 @@
+.cutoffs { margin: 1rem 0 0; padding-left: 1.25rem }
+.cutoffs:not(:has(li)) { display: none }

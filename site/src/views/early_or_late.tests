@@ -1,0 +1,34 @@
+import test_tabs { css, open_tab }
+import ./reading { headline, rows }
+
+with test_tabs
+
+test "the first screen warns of the nearest cutoff, and can show it" {
+  tab = open_tab("/")
+  expect tab.texts(css(".changes span"))
+    == ["A birth on or before May 28 (1 week, 3 days early) would lose you family leave."]
+  tab.click("Show me")
+  expect tab.value("Birth date") == "2027-05-28" and tab.is_visible("You lose family leave.")
+  expect tab.is_focused("Days from the due date")
+}
+
+test "each birth date's row is the plan that choosing it shows" {
+  tab = open_tab("/")
+  tab.click("Early or late")
+  expect rows(tab, "tbody td", 5)[3..7] == [
+    "2 weeks early | Sep 15 | 16 weeks, 2 days | $6,900 | Loses family leave",
+    "1 week early | Nov 3 | 23 weeks, 2 days | $15,900 | No change",
+    "On the due date | Nov 10 | 24 weeks, 2 days | $15,900 | No change",
+    "1 week late | Nov 17 | 25 weeks, 2 days | $15,900 | No change",
+  ]
+  tab.click("1 week late")
+  expect headline(tab) == "25 weeks, 2 days off | $22,200 | $15,900"
+}
+
+test "someone with long service has no cutoff" {
+  tab = open_tab("/")
+  tab.click("Early or late")
+  expect tab.count(css(".cutoffs li, .changes p")) == 2
+  tab.type("Hire date", "2020-05-31")
+  expect tab.count(css(".cutoffs li, .changes p")) == 0
+}
