@@ -26,7 +26,7 @@ view Page() {
           "An answer needs fixing. Until then, this is the plan for your last complete answers."
         </p>
       }
-      <Overview plan={state.plan}/>
+      <Overview plan={state.plan} next_deadline={state.next_deadline?.day}/>
       <Priorities/>
       <section class="sheet stack" aria-label="Timeline">
         <BirthControl/>

@@ -6,14 +6,18 @@ import ./rules/answers { Answers, Priority, Shift, example }
 import ./rules/days { Day }
 import ./rules/early_birth
 import ./rules/entries { Entries }
+import ./rules/notices { Notice }
 import ./rules/planner { Plan }
 
 // `answers` is none until someone changes the example.
-data Saved is Json { answers: Answers? = none, shift: Shift = 0 }
+data Saved is Json { answers: Answers? = none, shift: Shift = 0, notices_given: List<Notice> = [] }
 
 live saved = storage.slot("leave-plan", Saved {}, on.outside_change: refill_form())
 
 pub var today = read_today()
+
+// This is fixed as the page opens, so that it doesn't move away from the form at midnight.
+var first_answers = example(read_today())
 
 // The form is filled from the answers again whenever this changes.
 pub var form_version = 0
@@ -22,7 +26,7 @@ pub var form_version = 0
 pub var is_out_of_date = false
 
 // The last answers that made sense. The plan stays on these while a field is half typed.
-pub live given = @saved.value.answers else example(@today)
+pub live given = @saved.value.answers else @first_answers
 pub live is_example = @saved.value.answers is none
 
 pub live shift = @saved.value.shift
@@ -31,6 +35,18 @@ pub live shift = @saved.value.shift
 pub live expected = Plan(@given, @given.due)
 pub live plan = Plan(@given, @given.due + @shift)
 pub live cutoffs = early_birth.cutoffs(@expected)
+
+pub live deadlines = notices.deadlines(@expected, @plan)
+pub live notices_given = @saved.value.notices_given
+pub live next_deadline = @deadlines.first_where(it => not @notices_given.has(it.notice))
+
+// A tab may be left open for days, and its countdowns have to keep up.
+task follow_clock {
+  loop {
+    await sleep(5m)
+    @today = read_today()
+  }
+}
 
 pub fn enter(form: Entries) {
   entered = form.answers(@given.priority)
@@ -44,6 +60,13 @@ pub fn choose(priority: Priority) {
 }
 
 pub fn move_birth(days: Shift) { @saved.change(it => it.shift = days) }
+
+pub fn mark_notice(notice: Notice, is_given: Bool) {
+  @saved.change(it => {
+    it.notices_given.retain(other => other != notice)
+    if is_given { it.notices_given.push(notice) }
+  })
+}
 
 fn refill_form() {
   @form_version += 1

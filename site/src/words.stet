@@ -3,6 +3,7 @@ import locale
 import ./rules/answers { Answers, Cents }
 import ./rules/days { Day, Workweek, date_of }
 import ./rules/early_birth { Cutoff }
+import ./rules/notices { Notice }
 import ./rules/planner { Refusal }
 import ./rules/policy { Kind }
 
@@ -60,4 +61,10 @@ pub fn refusal(refused: Refusal, answers: Answers) -> Text {
 pub fn cutoff(risk: Cutoff, answers: Answers) -> Text {
   when = "{short_date(answers.due + risk.shift)} ({shift(risk.shift)})"
   "A birth on or before {when} would lose you {kind(risk.kind)}."
+}
+
+pub fn notice_period(notice: Notice) -> Text {
+  side = if notice.days_before < 0 { "after" } else { "before" }
+  moment = if notice.leave is none { "you're back" } else { "it starts" }
+  "{notice.days_before.abs()} days {side} {moment}"
 }

@@ -1,6 +1,7 @@
 // The ways of looking closer at a plan, each under its own tab.
 import widgets/tabs
 import ../state
+import ./deadlines { Deadlines }
 import ./early_or_late { EarlyOrLate }
 import ./eligibility { Eligibility }
 import ./sequence { Sequence }
@@ -10,6 +11,7 @@ table Topic     | title: Str {
   sequence      | "Sequence"
   weeks         | "Week by week"
   eligibility   | "Eligibility"
+  deadlines     | "Deadlines"
   early_or_late | "Early or late"
 }
 
@@ -31,6 +33,7 @@ pub view Details() {
         :sequence => <Sequence plan={state.plan}/>
         :weeks => <WeekByWeek plan={state.plan}/>
         :eligibility => <Eligibility plan={state.plan}/>
+        :deadlines => <Deadlines/>
         :early_or_late => <EarlyOrLate/>
       }
     </tabs.Panel>

@@ -1,10 +1,11 @@
 // The plan in one headline and a few figures.
+import ../rules/days { Day }
 import ../rules/household
 import ../rules/planner { Plan }
 import ../rules/schedule
 import ../words
 
-pub view Overview(plan: Plan) {
+pub view Overview(plan: Plan, next_deadline: Day?) {
   live totals = schedule.totals(plan)
 
   <section class="overview" id="plan" aria-label="Your plan">
@@ -21,6 +22,12 @@ pub view Overview(plan: Plan) {
         <div><dt>"Pay you give up"</dt><dd>{words.dollars(@totals.pay_lost)}</dd></div>
         <div>
           <dt>"Childcare from"</dt><dd>{words.short_date(household.childcare_start(plan))}</dd>
+        </div>
+        <div>
+          <dt>"Next deadline"</dt>
+          <dd>
+            if next_deadline is some(day) { {words.short_date(day)} } else { "All done" }
+          </dd>
         </div>
       </dl>
     } else {

@@ -1,0 +1,58 @@
+// What the employer has to be told, and by when.
+import json { Json }
+import ./days { Day }
+import ./planner { Plan }
+import ./policy { Kind }
+import ./schedule { runs }
+
+pub const grace_days = 7
+
+// A notice is due some days before its leave starts, or after it if `days_before` is negative. The
+// one with no leave is counted from the return to work.
+pub table Notice | leave: Kind? | days_before: Int | title: Str {
+  prenatal       | :prenatal    | 30               | "Ask your manager for prenatal leave"
+  recovery       | :recovery    | 21               | "Send HR a doctor's note for recovery leave"
+  disability     | :disability  | -14              | "Claim your disability pay"
+  bonding        | :bonding     | 28               | "Ask your manager for bonding leave"
+  family         | :family      | 30               | "Apply to HR for family leave"
+  vacation       | :vacation    | 14               | "Book your vacation days"
+  going_back     | none         | 14               | "Confirm your first day back"
+}
+
+pub Notice is Json
+
+// What a deadline was counted from.
+pub type Basis = due_date | hire_date | birth_date | grace
+
+pub data Deadline { key notice: Notice, day: Day, basis: Basis }
+
+// The notices that `plan` needs, soonest first. `expected` is the plan for the due date.
+pub fn deadlines(expected: Plan, plan: Plan) -> List<Deadline> {
+  var found = List<Deadline>()
+  for notice in Notice.all {
+    actual = notice.day_in(plan) else continue
+    (day, basis) = settle(notice.day_in(expected), actual, plan.birth, plan.ledger.answers.hired)
+    found.push(Deadline { notice, day, basis })
+  }
+
+  found.sorted_by(deadline => deadline.day)
+}
+
+fn Notice.day_in(self, plan: Plan) -> Day? {
+  if plan.ledger.bookings.is_empty() { return none }
+  kind = @leave else return plan.back_at_work() - @days_before
+  (try runs(plan, kind).first()).first - @days_before
+}
+
+// Nobody knows the birth date beforehand, so a deadline that comes before it goes by the due date.
+fn settle(planned: Day?, actual: Day, birth: Day, hired: Day) -> (Day, Basis) {
+  // A birth never makes anyone late. A deadline is either one that they already had, or it's at
+  // least a week away.
+  claim result.0 >= birth + 7 or (planned is some(day) and result.0 == max(day, hired))
+
+  if planned is some(day) and max(day, hired) < birth {
+    return if day < hired { (hired, :hire_date) } else { (day, :due_date) }
+  }
+
+  if actual < birth + grace_days { (birth + grace_days, :grace) } else { (actual, :birth_date) }
+}

@@ -1,0 +1,69 @@
+import test_tabs { css, open_tab, wait }
+import ./reading { rows }
+
+with test_tabs
+
+const cells = ".deadline :is(label, small, strong, .badge)"
+
+test "the deadlines are listed soonest first" {
+  tab = open_tab("/")
+  tab.click("Deadlines")
+  expect rows(tab, ".deadline :is(label, strong, .badge)", 3) == [
+    "Ask your manager for prenatal leave | Sat, Apr 24, 2027 | In 54 days",
+    "Apply to HR for family leave | Sat, May 8, 2027 | In 68 days",
+    "Send HR a doctor's note for recovery leave | Mon, May 17, 2027 | In 77 days",
+    "Ask your manager for bonding leave | Mon, Jun 21, 2027 | In 112 days",
+    "Claim your disability pay | Mon, Jun 28, 2027 | In 119 days",
+    "Book your vacation days | Mon, Oct 11, 2027 | In 224 days",
+    "Confirm your first day back | Wed, Oct 27, 2027 | In 240 days",
+  ]
+}
+
+test "an early birth drops the notices for lost leave, and puts none in the past" {
+  tab = open_tab("/")
+  tab.type("Birth date", "2027-05-03")
+  tab.click("Deadlines")
+  expect rows(tab, cells, 4) == [
+    "Send HR a doctor's note for recovery leave | Put back until 7 days after the birth. | Mon, May 10, 2027 | In 70 days",
+    "Ask your manager for bonding leave | 28 days before it starts. | Mon, May 17, 2027 | In 77 days",
+    "Claim your disability pay | 14 days after it starts. | Mon, May 24, 2027 | In 84 days",
+    "Book your vacation days | 14 days before it starts. | Mon, Jul 26, 2027 | In 147 days",
+    "Confirm your first day back | 14 days before you're back. | Wed, Aug 11, 2027 | In 163 days",
+  ]
+}
+
+test "a deadline that comes before the birth doesn't move with it" {
+  tab = open_tab("/")
+  tab.type("Days from the due date", each("-7", "14"))
+  tab.click("Deadlines")
+  expect rows(tab, cells, 4)[1]
+    == "Apply to HR for family leave | 30 days before it starts, going by your due date. | Sat, May 8, 2027 | In 68 days"
+}
+
+test "no notice is due before the job begins" {
+  tab = open_tab("/")
+  tab.type("Hire date", "2027-06-01")
+  tab.click("Deadlines")
+  expect tab.texts(css(".deadline strong"))[0] == "Tue, Jun 1, 2027"
+}
+
+test "ticking a notice moves the next deadline on, until it's unticked" {
+  tab = open_tab("/")
+  tab.click("Deadlines")
+  tab.click("Ask your manager for prenatal leave")
+  tab.reload()
+  expect tab.texts(css(".figures > div"))[3] == "Next deadline May 8"
+  tab.click("Deadlines")
+  expect tab.texts(css(".deadline .badge"))[0] == "Done"
+  tab.click("Ask your manager for prenatal leave")
+  expect tab.texts(css(".figures > div"))[3] == "Next deadline Apr 24"
+}
+
+test "a deadline becomes overdue while the tab is open" {
+  tab = open_tab("/")
+  tab.type("Due date", "2027-04-14")
+  tab.click("Deadlines")
+  expect tab.texts(css(".deadline .badge"))[0] == "Today"
+  wait(24h)
+  expect tab.texts(css(".deadline .badge"))[0] == "Overdue"
+}
