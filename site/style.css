@@ -39,7 +39,8 @@ h1, h2, h3 { font-family: var(--font-heading); letter-spacing: -0.01em }
 .results { display: grid; grid-template-columns: minmax(0, 1fr); gap: 1.25rem; align-content: start }
 .sheet { padding: clamp(0.9rem, 2vw, 1.4rem); border: 1px solid var(--border); border-radius: 16px; background: var(--card) }
 
-.masthead { display: flex; grid-column: 1 / -1; gap: 0.9rem; align-items: center }
+.masthead { display: flex; flex-wrap: wrap; grid-column: 1 / -1; gap: 0.9rem; align-items: center }
+.masthead hgroup { flex: 1 1 16rem }
 .masthead h1 { font-size: 1.6rem }
 .masthead p { margin: 0 }
 

@@ -1,5 +1,6 @@
 // Plan My Parental Leave: a few questions on one side, and the plan that they lead to on the other.
 import icons { Icon }
+import widgets/dialog
 import widgets/tooltips
 import ./rules/policy { employer }
 import ./state
@@ -9,6 +10,7 @@ import ./views/overview { Overview }
 import ./views/priorities { Priorities }
 import ./views/questions { Questions }
 import ./views/timeline { Timeline }
+import ./views/toolbar { Toolbar }
 
 view Page() {
   <div class="page">
@@ -18,6 +20,7 @@ view Page() {
         <h1>"Plan My Parental Leave"</h1>
         <p>"Six kinds of leave from the {employer} handbook, fitted around your due date."</p>
       </hgroup>
+      <Toolbar/>
     </header>
     <Questions key={state.form_version}/>
     <main class="results" class.out-of-date={state.is_out_of_date}>
@@ -26,10 +29,10 @@ view Page() {
           "An answer needs fixing. Until then, this is the plan for your last complete answers."
         </p>
       }
-      <Overview plan={state.plan} next_deadline={state.next_deadline?.day}/>
+      <Overview plan={state.plan} next_deadline={state.open_deadlines.first()?.day}/>
       <Priorities/>
       <section class="sheet stack" aria-label="Timeline">
-        <BirthControl/>
+        <BirthControl key={state.form_version}/>
         <Timeline expected={state.expected} plan={state.plan}/>
         <WhatChanges expected={state.expected} plan={state.plan}/>
       </section>
@@ -38,6 +41,7 @@ view Page() {
     <footer class="small-print">
       "{employer} and its policy are made up, so this isn't advice about a real job. Pay is before tax. Your answers stay in this browser."
     </footer>
+    <dialog.ConfirmDialog/>
     <tooltips.Tooltips/>
   </div>
 }

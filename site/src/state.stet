@@ -38,7 +38,7 @@ pub live cutoffs = early_birth.cutoffs(@expected)
 
 pub live deadlines = notices.deadlines(@expected, @plan)
 pub live notices_given = @saved.value.notices_given
-pub live next_deadline = @deadlines.first_where(it => not @notices_given.has(it.notice))
+pub live open_deadlines = @deadlines.filter(it => not @notices_given.has(it.notice))
 
 // A tab may be left open for days, and its countdowns have to keep up.
 task follow_clock {
@@ -66,6 +66,11 @@ pub fn mark_notice(notice: Notice, is_given: Bool) {
     it.notices_given.retain(other => other != notice)
     if is_given { it.notices_given.push(notice) }
   })
+}
+
+pub fn start_over() {
+  @saved.set(Saved {})
+  refill_form()
 }
 
 fn refill_form() {

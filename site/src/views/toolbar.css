@@ -1,0 +1,3 @@
+@media print {
+  .toolbar { display: none }
+}

@@ -1,0 +1,41 @@
+import test_tabs { css, open_tab }
+import ./reading { headline }
+
+with test_tabs
+
+test "the calendar file has the stages, the return and the deadlines that are still open" {
+  tab = open_tab("/")
+  tab.click("Deadlines")
+  tab.click("Book your vacation days")
+  tab.click("Add to calendar")
+  file = tab.downloads()[0].text()
+  expect file.lines().count(line => line == "BEGIN:VEVENT") == 6 + 1 + 6
+  for (from, until, title) in [
+    ("20270719", "20270911", "Bonding leave + Family leave"),
+    ("20270508", "20270509", "Deadline: Apply to HR for family leave"),
+    ("20271110", "20271111", "Back at work"),
+  ] {
+    expect file.contains("DATE:{from}\r\nDTEND;VALUE=DATE:{until}\r\nSUMMARY:{title}\r\n")
+  }
+}
+
+test "a plan that doesn't match the form can't be downloaded" {
+  tab = open_tab("/")
+  tab.type("Yearly pay ($)", "")
+  expect tab.is_disabled("Add to calendar")
+}
+
+test "starting over asks first, and then clears everything, even a half-filled form" {
+  tab = open_tab("/")
+  tab.type("Vacation days saved", "5")
+  tab.type("Yearly pay ($)", "")
+  tab.type("Days from the due date", "-14")
+  tab.click("Start over")
+  tab.click("Cancel")
+  expect tab.value("Vacation days saved") == "5"
+  tab.click("Start over")
+  tab.click("Erase")
+  expect tab.value("Yearly pay ($)") == "78,000" and tab.count(css(".problem, .out-of-date")) == 0
+  tab.reload()
+  expect headline(tab) == "24 weeks, 2 days off | $20,700 | $15,900"
+}
