@@ -4,6 +4,7 @@ import ../state
 import ./deadlines { Deadlines }
 import ./early_or_late { EarlyOrLate }
 import ./eligibility { Eligibility }
+import ./handbook { Handbook }
 import ./sequence { Sequence }
 import ./week_by_week { WeekByWeek }
 
@@ -13,6 +14,7 @@ table Topic     | title: Str {
   eligibility   | "Eligibility"
   deadlines     | "Deadlines"
   early_or_late | "Early or late"
+  handbook      | "Handbook"
 }
 
 pub view Details() {
@@ -35,6 +37,7 @@ pub view Details() {
         :eligibility => <Eligibility plan={state.plan}/>
         :deadlines => <Deadlines/>
         :early_or_late => <EarlyOrLate/>
+        :handbook => <Handbook/>
       }
     </tabs.Panel>
   </section>

@@ -1,0 +1,15 @@
+import test_tabs { open_tab }
+import ./reading { rows }
+
+test "the handbook gives each kind's terms" with test_tabs {
+  tab = open_tab("/")
+  tab.click("Handbook")
+  expect rows(tab, ".entry :is(.kind-tag, dd)", 4) == [
+    "Prenatal leave | 100% | 90 days of service | 30 days before it starts",
+    "Recovery leave | None of its own | No minimum service | 21 days before it starts",
+    "Disability pay | 60% | 90 days of service | 14 days after it starts",
+    "Bonding leave | 80% | 180 days of service | 28 days before it starts",
+    "Family leave | None of its own | 365 days of service, and 3 working days a week | 30 days before it starts",
+    "Vacation | 100% | No minimum service | 14 days before it starts",
+  ]
+}
