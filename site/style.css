@@ -56,8 +56,9 @@ h1, h2, h3 { font-family: var(--font-heading); letter-spacing: -0.01em }
 }
 
 .logo svg { width: 1.75rem; height: 1.75rem }
-.small-print { grid-column: 1 / -1; color: var(--muted-foreground); font-size: 0.8rem; text-align: center }
+.small-print { grid-column: -2 / -1; color: var(--muted-foreground); font-size: 0.8rem; text-align: center }
 
+.details [role="tablist"] { flex-wrap: wrap; row-gap: 0 }
 .details [role="tabpanel"] { margin: 0; padding: 0.75rem 0 0 }
 .lead { margin: 0.25rem 0 1rem; color: var(--muted-foreground) }
 
@@ -65,4 +66,11 @@ h1, h2, h3 { font-family: var(--font-heading); letter-spacing: -0.01em }
 .tiles > li { display: flex; flex-direction: column; gap: 0.6rem; margin: 0; padding: 0.9rem; border: 1px solid var(--border); border-radius: 12px }
 .tiles p { margin: 0 }
 
-tr:has(.chosen) { --row-background: var(--selected) }
+/* A table's first column holds a number, but shows words, so it isn't aligned as numbers are. */
+.details :is(th, td):first-child { text-align: start; white-space: nowrap }
+.details th:first-child button { flex-direction: row }
+.details td button { white-space: nowrap }
+.details td .kind-tags { padding-block: 0.2rem }
+.details th { background: var(--card) }
+.details tr { --row-background: var(--card) }
+.details tr:has(.chosen) { --row-background: var(--selected) }

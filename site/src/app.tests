@@ -1,5 +1,5 @@
 // A test's clock starts on March 1, 2027, so the page's example is Ada from rules/samples.tests.
-import test_tabs { css, open_tab }
+import test_tabs { css, open_tab, role }
 
 with test_tabs
 
@@ -22,4 +22,39 @@ test "the first screen shows the example's plan" {
       "Sep 13 – Oct 22 6 weeks | Family leave | Unpaid",
       "Oct 25 – Nov 9 2 weeks, 2 days | Vacation | 100% pay $300 a day",
     ]
+}
+
+test "every tab fits a phone" {
+  tab = open_tab("/")
+  tab.resize(360, 740)
+  for topic in tab.texts(role(:tab)) {
+    tab.click(role(:tab, topic))
+    expect not tab.overflows_horizontally(css("html"))
+  }
+}
+
+test "the slider stays put while it's moved" {
+  tab = open_tab("/")
+  tab.resize(each(390, 1100, 1366), 900)
+  var offsets = List<F64>()
+  for days in ["-56", "-12", "-4", "0", "16"] {
+    tab.type("Days from the due date", days)
+    offsets.push((tab.bounding_box(css("#birth-slider")).y - tab.bounding_box(css("h1")).y).round())
+  }
+
+  expect offsets.all(offset => offset == offsets[0])
+}
+
+test "saved answers that can't be planned for give way to the example" {
+  tab = open_tab("/")
+  tab.type("Vacation days saved", "5")
+  saved = tab.stored(:local, "leave-plan") else panic("the answers were saved")
+  tab.store(:local, "leave-plan", saved.replace("true", "false"))
+  tab.reload()
+  expect tab.value("Vacation days saved") == "12" and tab.is_visible("24 weeks, 2 days off")
+}
+
+test "random use never breaks the page" {
+  set_time_limit(120s)
+  open_tab("/").run_random_steps(100)
 }

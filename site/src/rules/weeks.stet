@@ -22,9 +22,9 @@ pub Week is fields.Fields
 // Every week that has a day off in it.
 pub fn weeks_of(plan: Plan) -> List<Week> {
   days_off = schedule.days_off(plan)
-  (some(first), some(last)) = (days_off.first(), days_off.last()) else return []
+  (some(first), some(last)) = (days_off.first()?.day, days_off.last()?.day) else return []
   var found = List<Week>()
-  for monday in monday_of(first.day)..last.day + 1 by 7 {
+  for monday in monday_of(first)..last + 1 by 7 {
     found.push(week_from(monday, plan.ledger.answers, days_off))
   }
 

@@ -1,2 +1,3 @@
 .cutoffs { margin: 1rem 0 0; padding-left: 1.25rem }
 .cutoffs:not(:has(li)) { display: none }
+.badge { height: auto; white-space: normal }

@@ -53,7 +53,7 @@ fn describe(kind: Kind) -> Text {
     :recovery => "For a parent who gives birth. It's {recovery_weeks(:gives_birth)} weeks from the birth, or {recovery_weeks(:has_cesarean)} after a cesarean."
     :disability =>
       "It runs alongside recovery leave, after a {policy.disability_wait_weeks}-week wait."
-    :bonding => "It's {policy.bonding_weeks_each} weeks in one block, straight after the birth or recovery. Only vacation may come between. Two parents who work here share {policy.bonding_weeks_per_couple} weeks."
+    :bonding => "It's {policy.bonding_weeks_each} weeks in one block, straight after the birth or recovery. Only vacation may come between. Two parents who work here share {policy.bonding_weeks_per_couple} weeks, and your partner's are counted first."
     :family => "It protects your job for {policy.family_weeks} weeks from the birth, and runs alongside any other leave in that time."
     :vacation => "You can save up to {max_vacation_days} days. Take a day by itself, or use it to top up another leave's pay."
   }

@@ -24,7 +24,8 @@
 .bar { min-width: 3px; border-radius: 6px; background: var(--kind) }
 .outline { position: absolute; inset-block: 0; border: 1.5px dashed var(--kind); border-radius: 6px }
 
-.pay-lane { margin-top: 0.6rem }
+.pay-lane { margin-top: 1.1rem }
+.normal { position: absolute; right: 0; bottom: 100%; background: var(--card); color: var(--muted-foreground); font-size: 0.9em; margin-bottom: 1px; line-height: 1.4 }
 .pay-lane .track { height: 4.5rem; border-top: 1px dashed var(--input); border-bottom: 1px solid var(--input) }
 .column { display: flex; flex-direction: column-reverse }
 .column span { position: absolute; inset: auto 0 0 }

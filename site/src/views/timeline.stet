@@ -19,6 +19,7 @@ pub view Timeline(expected: Plan, plan: Plan) {
     }
     if not household.partner_leave(plan).is_empty() { <PartnerLane scale={@scale} plan={plan}/> }
     <Lane title="Your pay" class="pay-lane">
+      <span class="normal">"Normal pay"</span>
       for stage in stages(plan) { <PayColumn scale={@scale} plan={plan} stage={stage}/> }
     </Lane>
   </div>

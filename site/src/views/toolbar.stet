@@ -30,5 +30,5 @@ action start_over() {
 
 fn download_calendar() {
   text = calendar_file.write(state.plan, state.open_deadlines, state.today)
-  Files.download(File([text], "parental-leave.ics"))
+  Files.download(File([text], "parental-leave.ics", type: "text/calendar"))
 }
