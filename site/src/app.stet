@@ -29,7 +29,11 @@ view Page() {
           "An answer needs fixing. Until then, this is the plan for your last complete answers."
         </p>
       }
-      <Overview plan={state.plan} next_deadline={state.open_deadlines.first()?.day}/>
+      <Overview
+        plan={state.plan}
+        next_deadline={state.open_deadlines.first()?.day}
+        today={state.today}
+      />
       <Priorities/>
       <section class="sheet stack" aria-label="Timeline">
         <BirthControl key={state.form_version}/>

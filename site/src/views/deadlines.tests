@@ -64,6 +64,8 @@ test "a deadline becomes overdue while the tab is open" {
   tab.type("Due date", "2027-04-14")
   tab.click("Deadlines")
   expect tab.texts(css(".deadline .badge"))[0] == "Today"
+  expect tab.texts(css(".figures > div"))[3] == "Next deadline Mar 1"
   wait(24h)
   expect tab.texts(css(".deadline .badge"))[0] == "Overdue"
+  expect tab.texts(css(".figures > div"))[3] == "Notice overdue Mar 1"
 }

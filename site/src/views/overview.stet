@@ -5,7 +5,7 @@ import ../rules/planner { Plan }
 import ../rules/schedule
 import ../words
 
-pub view Overview(plan: Plan, next_deadline: Day?) {
+pub view Overview(plan: Plan, next_deadline: Day?, today: Day) {
   live totals = schedule.totals(plan)
 
   <section class="overview" id="plan" aria-label="Your plan">
@@ -23,12 +23,7 @@ pub view Overview(plan: Plan, next_deadline: Day?) {
         <div>
           <dt>"Childcare from"</dt><dd>{words.short_date(household.childcare_start(plan))}</dd>
         </div>
-        <div>
-          <dt>"Next deadline"</dt>
-          <dd>
-            if next_deadline is some(day) { {words.short_date(day)} } else { "All done" }
-          </dd>
-        </div>
+        <NextDeadline deadline={next_deadline} today={today}/>
       </dl>
     } else {
       <hgroup aria-live="polite">
@@ -37,4 +32,17 @@ pub view Overview(plan: Plan, next_deadline: Day?) {
       </hgroup>
     }
   </section>
+}
+
+view NextDeadline(deadline: Day?, today: Day) {
+  is_overdue = deadline is some(due) and due < today
+
+  <div class.danger={is_overdue}>
+    <dt>
+      if is_overdue { "Notice overdue" } else { "Next deadline" }
+    </dt>
+    <dd>
+      if deadline is some(day) { {words.short_date(day)} } else { "All done" }
+    </dd>
+  </div>
 }
