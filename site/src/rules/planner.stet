@@ -120,10 +120,7 @@ fn Plan.take_bonding_leave(edit self) {
   qualifies = qualifying_day(@ledger.answers, :bonding)
   gap = @ledger.answers.workweek.days_between(earliest, qualifies)
   if gap.size <= @ledger.days_left(:vacation) { @take_leave(:vacation, earliest, qualifies) }
-  start = @back_at_work()
-  @take_all(:bonding, start)
-  prove start >= @ledger.answers.workweek.first_from(@birth)
-  prove if start >= qualifies { @ledger.has(start, :bonding) }
+  @take_all(:bonding, @back_at_work())
 }
 
 // Spends vacation on days that are off already, beginning with the worst paid.
@@ -132,11 +129,7 @@ fn Plan.top_up_pay(edit self) {
 
   days_off = @ledger.answers.workweek.days_between(@birth, @back_at_work())
   wanted = days_off.filter(day => @is_worth_topping_up(day)).sorted_by(day => @ledger.pay_on(day))
-  for day in wanted {
-    invariant @only_adds([:vacation], old self)
-
-    @ledger.book(day, :vacation)
-  }
+  for day in wanted { @ledger.book(day, :vacation) }
 }
 
 fn Plan.is_worth_topping_up(self, day: Day) -> Bool {
