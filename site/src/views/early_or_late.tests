@@ -32,3 +32,20 @@ test "someone with long service has no cutoff" {
   tab.type("Hire date", "2020-05-31")
   expect tab.count(css(".cutoffs li, .changes p")) == 0
 }
+
+test "several cutoffs are listed with the nearest first" {
+  tab = open_tab("/")
+  tab.type("Hire date", "2027-01-04")
+  tab.click("Early or late")
+  expect tab.texts(css(".cutoffs li")) == [
+    "A birth on or before May 5 (4 weeks, 5 days early) would lose you bonding leave.",
+    "A birth on or before Mar 26 (10 weeks, 3 days early) would lose you disability pay.",
+  ]
+}
+
+test "a late birth's row shows what it gains" {
+  tab = open_tab("/")
+  tab.type("Hire date", "2026-06-15")
+  tab.click("Early or late")
+  expect tab.texts(css("td:last-child"))[6..] == ["No change", "Gains family leave"]
+}

@@ -36,3 +36,12 @@ test "leave that isn't taken says why" {
     "Vacation Not used You have none saved.",
   ]
 }
+
+test "each gauge is as full as its allowance is used" {
+  tab = open_tab("/")
+  tab.click("A bit of both")
+  tab.click("Eligibility")
+  full = tab.bounding_boxes(css(".gauge"))[0].width
+  filled = tab.bounding_boxes(css(".gauge div")).map(box => (100.0 * box.width / full).round())
+  expect filled == [40.0, 100.0, 100.0, 100.0, 77.0, 100.0]
+}

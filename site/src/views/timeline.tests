@@ -42,6 +42,7 @@ test "the pay chart stacks vacation on disability pay, up to normal pay" {
   full = tab.bounding_boxes(css(".column"))[0].height
   heights = tab.bounding_boxes(css(".share")).map(box => (100.0 * box.height / full).round())
   expect heights == [100.0, 100.0, 60.0, 40.0, 60.0, 80.0]
+  expect tab.texts(css(".column"))[3..] == ["60%", "80%"]
 }
 
 test "vacation that's taken in two stretches has two bars" {

@@ -39,3 +39,10 @@ test "starting over asks first, and then clears everything, even a half-filled f
   tab.reload()
   expect headline(tab) == "24 weeks, 2 days off | $20,700 | $15,900"
 }
+
+test "the calendar file is for the birth date that's shown" {
+  tab = open_tab("/")
+  tab.type("Days from the due date", "-14")
+  tab.click("Add to calendar")
+  expect tab.downloads()[0].text().contains("20270915\r\nDTEND;VALUE=DATE:20270916\r\nSUMMARY:Back")
+}

@@ -36,3 +36,13 @@ test "the longest plan has all its weeks listed" {
   tab.click("Week by week")
   expect tab.count(css(".days")) == 5 + 8 + 8 + 60
 }
+
+test "days before the job begins aren't counted as worked" {
+  tab = open_tab("/")
+  tab.click("Friday")
+  tab.type("Due date", "2027-06-09")
+  tab.type("Hire date", "2027-06-08")
+  tab.click("Week by week")
+  expect tab.has_text(css(".lead"), "A normal week pays $1,500.")
+  expect rows(tab, "tbody td", 5)[0] == "Jun 7 | 7 8 9 10 11 12 13 | Recovery leave | 2 | $375 33%"
+}
