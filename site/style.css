@@ -35,7 +35,10 @@ h1, h2, h3 { font-family: var(--font-heading); letter-spacing: -0.01em }
   .page { grid-template-columns: 21rem minmax(0, 1fr) }
 }
 
-.out-of-date > :not(.alert) { opacity: 0.55 }
+/* All of the plan is dimmed, but not the warning, or the birth date that may need fixing. */
+.out-of-date > :not(.needs-fixing, .birth-sheet),
+.out-of-date .birth-sheet > :not(.needs-fixing, .birth-control, .problem) { opacity: 0.55 }
+
 .results { display: grid; grid-template-columns: minmax(0, 1fr); gap: 1.25rem; align-content: start }
 .sheet { padding: clamp(0.9rem, 2vw, 1.4rem); border: 1px solid var(--border); border-radius: 16px; background: var(--card) }
 

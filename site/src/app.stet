@@ -24,19 +24,17 @@ view Page() {
     </header>
     <Questions key={state.form_version}/>
     <main class="results" class.out-of-date={state.is_out_of_date}>
-      if state.is_out_of_date {
-        <p class="alert warning" role="status">
-          "An answer needs fixing. Until then, this is the plan for your last complete answers."
-        </p>
-      }
+      if state.is_form_refused { <NeedsFixing/> }
       <Overview
         plan={state.plan}
         next_deadline={state.open_deadlines.first()?.day}
         today={state.today}
       />
       <Priorities/>
-      <section class="sheet stack" aria-label="Timeline">
+      <section class="sheet stack birth-sheet" aria-label="Timeline">
         <BirthControl key={state.form_version}/>
+        // This goes below the birth date, so that the field doesn't jump while it's typed in.
+        if state.is_birth_refused and not state.is_form_refused { <NeedsFixing/> }
         <Timeline expected={state.expected} plan={state.plan}/>
         <WhatChanges expected={state.expected} plan={state.plan}/>
       </section>
@@ -48,4 +46,10 @@ view Page() {
     <dialog.ConfirmDialog/>
     <tooltips.Tooltips/>
   </div>
+}
+
+view NeedsFixing() {
+  <p class="alert warning needs-fixing" role="status">
+    "An answer needs fixing. Until then, this is the plan for your last complete answers."
+  </p>
 }

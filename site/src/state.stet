@@ -22,8 +22,10 @@ var first_answers = example(read_today())
 // The form is filled from the answers again whenever this changes.
 pub var form_version = 0
 
-// Whether a field has a problem, so that the plan doesn't match the form.
-pub var is_out_of_date = false
+// While any field has a problem, the plan doesn't match what's been typed.
+pub var is_form_refused = false
+pub var is_birth_refused = false
+pub live is_out_of_date = @is_form_refused or @is_birth_refused
 
 // The last answers that made sense. The plan stays on these while a field is half typed.
 pub live given = @saved.value.answers else @first_answers
@@ -50,8 +52,12 @@ task follow_clock {
 
 pub fn enter(form: Entries) {
   entered = form.answers(@given.priority)
-  @is_out_of_date = entered is none
-  if entered is not none { @saved.change(it => it.answers = copy entered) }
+  @is_form_refused = entered is none
+  accepted = entered else return
+
+  // A new due date moves the birth, which replaces a birth date that was refused.
+  if accepted.due != @given.due { @is_birth_refused = false }
+  @saved.change(it => it.answers = copy accepted)
 }
 
 pub fn choose(priority: Priority) {
@@ -59,7 +65,15 @@ pub fn choose(priority: Priority) {
   @saved.change(it => it.answers = copy chosen)
 }
 
-pub fn move_birth(days: Shift) { @saved.change(it => it.shift = days) }
+// `days` is none for a birth date that's missing, or too far from the due date.
+pub fn enter_birth(days: Shift?) {
+  if days is some(accepted) { move_birth(accepted) } else { @is_birth_refused = true }
+}
+
+pub fn move_birth(days: Shift) {
+  @is_birth_refused = false
+  @saved.change(it => it.shift = days)
+}
 
 pub fn mark_notice(notice: Notice, is_given: Bool) {
   @saved.change(it => {
@@ -75,7 +89,8 @@ pub fn start_over() {
 
 fn refill_form() {
   @form_version += 1
-  @is_out_of_date = false
+  @is_form_refused = false
+  @is_birth_refused = false
 }
 
 fn read_today() -> Day {

@@ -20,14 +20,10 @@ pub view BirthControl() {
   }
 
   task follow_plan {
+    run while not state.is_birth_refused
     restart on state.plan.birth
 
     @typed = date_of(state.plan.birth)
-  }
-
-  fn reset() {
-    state.move_birth(0)
-    @typed = date_of(state.given.due)
   }
 
   <div class="birth-control">
@@ -50,9 +46,11 @@ pub view BirthControl() {
       aria-label="Birth date"
       aria-invalid={@typed_shift is none}
       value={edit @typed}
-      on.input={if @typed_shift is some(days) { state.move_birth(days) }}
+      on.input={state.enter_birth(@typed_shift)}
     />
-    <button class="ghost" disabled={@typed_shift == 0} on.click={reset()}>"Use due date"</button>
+    <button class="ghost" disabled={@typed_shift == 0} on.click={state.move_birth(0)}>
+      "Use due date"
+    </button>
   </div>
   if @typed_shift is none {
     (earliest, latest) = (state.given.due + earliest_shift, state.given.due + latest_shift)

@@ -1,5 +1,5 @@
-import test_tabs { css, open_tab }
-import ./reading { headline }
+import test_tabs { css, open_tab, role }
+import ./reading { headline, is_marked }
 
 with test_tabs
 
@@ -55,4 +55,36 @@ test "a birth before the job begins has no leave" {
   expect headline(tab) == "No leave applies" and tab.is_visible("There's no leave to put in order.")
   expect tab.texts(css(".changes .alert"))[0]
     == "You lose recovery leave. It would start on May 24, before your job does."
+}
+
+test "a refused birth date marks the plan, and stops its download" {
+  tab = open_tab("/")
+  tab.type("Birth date", each("2027-06-29", "2027-01-17", ""))
+  expect tab.count(css(".problem")) == 1 and is_marked(tab) and tab.is_disabled("Add to calendar")
+}
+
+test "each way of choosing a birth date replaces one that was refused" {
+  tab = open_tab("/")
+  tab.type("Birth date", "2027-06-29")
+  tab.click("Early or late")
+  expect is_marked(tab) and tab.value("Birth date") == "2027-06-29"
+  match each(0..6) {
+    0 => tab.type("Birth date", "2027-06-28")
+    1 => tab.type("Days from the due date", "3")
+    2 => tab.type("Due date", "2027-06-08")
+    3 => tab.click("Use due date")
+    4 => tab.click(role(:button, "On the due date"))
+    else => open_tab("/").type("Days from the due date", "3")
+  }
+
+  expect tab.count(css(".problem, .out-of-date")) == 0 and not tab.is_disabled("Add to calendar")
+}
+
+test "mending one mistake doesn't hide another" {
+  tab = open_tab("/")
+  tab.type("Birth date", "2027-06-29")
+  tab.type("Yearly pay ($)", "")
+  (field, right) = each(("Birth date", "2027-06-07"), ("Yearly pay ($)", "78000"))
+  tab.type(field, right)
+  expect tab.count(css(".problem")) == 1 and is_marked(tab) and tab.is_disabled("Add to calendar")
 }

@@ -11,3 +11,9 @@ pub fn headline(tab: BrowserTab) -> Text {
 pub fn rows(tab: BrowserTab, cells: Str, per_row: Int) -> List<Text> {
   tab.texts(css(cells)).chunks(per_row).map(row => row.join(" | "))
 }
+
+// Whether the plan is dimmed, and says that it's out of date.
+pub fn is_marked(tab: BrowserTab) -> Bool {
+  tab.texts(css(".out-of-date .needs-fixing"))
+    == ["An answer needs fixing. Until then, this is the plan for your last complete answers."]
+}
