@@ -27,7 +27,13 @@ pub var is_form_refused = false
 pub var is_birth_refused = false
 pub live is_out_of_date = @is_form_refused or @is_birth_refused
 
-// The last answers that made sense. The plan stays on these while a field is half typed.
+// What the plan was made from when the focus entered a field. Each key is acted on at once, so a
+// refused 70 has already been taken as 7, and this is what's put back.
+data Inputs { answers: Answers, shift: Shift }
+
+var before_edit: Inputs? = none
+
+// The last complete answers. The plan stays on these while a field has a problem.
 pub live given = @saved.value.answers else @first_answers
 pub live is_example = @saved.value.answers is none
 
@@ -50,24 +56,32 @@ task follow_clock {
   }
 }
 
+pub fn begin_edit() { @before_edit = Inputs { answers: @given, shift: @shift } }
+
+pub fn end_edit() { @before_edit = none }
+
 pub fn enter(form: Entries) {
   entered = form.answers(@given.priority)
   @is_form_refused = entered is none
-  accepted = entered else return
-
-  // A new due date moves the birth, which replaces a birth date that was refused.
-  if accepted.due != @given.due { @is_birth_refused = false }
-  @saved.change(it => it.answers = copy accepted)
+  if entered is some(accepted) {
+    save_answers(accepted)
+  } else if @before_edit is some(earlier) and earlier.answers != @given {
+    save_answers(earlier.answers)
+  }
 }
 
-pub fn choose(priority: Priority) {
-  chosen = Answers { ..@given, priority }
-  @saved.change(it => it.answers = copy chosen)
+pub fn choose(priority: Priority) { save_answers(Answers { ..@given, priority }) }
+
+fn save_answers(complete: Answers) {
+  // A new due date moves the birth, which replaces a birth date that was refused.
+  if complete.due != @given.due { @is_birth_refused = false }
+  @saved.change(it => it.answers = copy complete)
 }
 
 // `days` is none for a birth date that's missing, or too far from the due date.
 pub fn enter_birth(days: Shift?) {
-  if days is some(accepted) { move_birth(accepted) } else { @is_birth_refused = true }
+  move_birth(days else @before_edit?.shift else @shift)
+  @is_birth_refused = days is none
 }
 
 pub fn move_birth(days: Shift) {
@@ -89,6 +103,7 @@ pub fn start_over() {
 
 fn refill_form() {
   @form_version += 1
+  @before_edit = none
   @is_form_refused = false
   @is_birth_refused = false
 }

@@ -46,6 +46,8 @@ pub view BirthControl() {
       aria-label="Birth date"
       aria-invalid={@typed_shift is none}
       value={edit @typed}
+      on.focusin={state.begin_edit()}
+      on.focusout={state.end_edit()}
       on.input={state.enter_birth(@typed_shift)}
     />
     <button class="ghost" disabled={@typed_shift == 0} on.click={state.move_birth(0)}>

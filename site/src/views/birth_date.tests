@@ -88,3 +88,15 @@ test "mending one mistake doesn't hide another" {
   tab.type(field, right)
   expect tab.count(css(".problem")) == 1 and is_marked(tab) and tab.is_disabled("Add to calendar")
 }
+
+test "a refused birth date leaves the plan on the last whole one" {
+  tab = open_tab("/")
+  tab.type("Days from the due date", "-7")
+
+  // This passes through June 2, which would be accepted.
+  tab.type("Birth date", "2027-06-29")
+  expect tab.value("Birth date") == "2027-06-29" and is_marked(tab)
+  expect headline(tab) == "23 weeks, 2 days off | $19,200 | $15,900"
+  tab.reload()
+  expect tab.value("Birth date") == "2027-05-31" and not is_marked(tab)
+}

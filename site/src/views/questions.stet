@@ -11,6 +11,8 @@ pub view Questions() {
   <form
     class="questions sheet"
     aria-label="Your answers"
+    on.focusin={state.begin_edit()}
+    on.focusout={state.end_edit()}
     on.input={state.enter(@typed)}
     on.change={state.enter(@typed)}
   >

@@ -1,5 +1,5 @@
 import test_tabs { css, open_tab }
-import ./reading { headline }
+import ./reading { headline, is_marked }
 
 with test_tabs
 
@@ -54,13 +54,25 @@ test "a mistake is explained, and the plan is marked as out of date until it's f
   expect tab.count(css(".problem, .out-of-date")) == 0 and headline(tab) == example
 }
 
-test "a date is typed a part at a time, and the plan stays on the last one that made sense" {
+test "what was half typed on the way to a mistake is neither shown nor saved" {
+  // These pass through June 8, 2026, which is too late for family leave, through 7 and through $78.
+  (field, wrong) =
+    each(("Hire date", "2027-06-08"), ("Vacation days saved", "70"), ("Yearly pay ($)", "78k"))
   tab = open_tab("/")
+  tab.type(field, wrong)
+  expect tab.value(field) == wrong and tab.count(css(".problem")) == 1
+  expect is_marked(tab) and headline(tab) == example
+  tab.reload()
+  expect headline(tab) == example
+}
 
-  // This passes through June 8, 2026, which is a day too late for family leave.
-  tab.type("Hire date", "2027-06-08")
-  expect tab.texts(css(".problem")) == ["Your hire date can't be after the due date."]
-  expect headline(tab) == "18 weeks, 2 days off | $20,700 | $6,900"
+test "a mistake doesn't undo an answer that was finished, here or in another tab" {
+  tab = open_tab("/")
+  tab.focus("Yearly pay ($)")
+  writer = if each(true, false) { tab } else { open_tab("/") }
+  writer.type("Vacation days saved", "5")
+  tab.type("Yearly pay ($)", "78k")
+  expect is_marked(tab) and headline(tab) == "23 weeks off | $18,600 | $15,900"
 }
 
 test "a week needs a working day" {
