@@ -46,6 +46,12 @@ test "for a balance, vacation fills the unpaid week and the rest goes at the end
   expect pay_lost(plan) == 25 * 12_000 + 40 * 6_000
 }
 
+test "vacation that outlasts the 20 weeks uses all of family leave" {
+  plan = Plan(Answers { ..ada(), priority: :balance, vacation_days: 40 }, day("2027-06-07"))
+  expect taken(plan, :family) == "2027-06-07 2027-10-22 100"
+  expect plan.back_at_work() == day("2027-11-01")
+}
+
 test "a birth before the first anniversary loses family leave, unless only a weekend is between" {
   expect taken(Plan(ada(), day("2027-05-29")), :family) == "2027-05-31 2027-10-15 100"
   early = Plan(ada(), day("2027-05-28"))
