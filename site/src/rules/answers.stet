@@ -55,7 +55,9 @@ pub data Answers is Json {
 
 // Normal pay for one working day, rounded down to the cent. A year has 52 weeks.
 pub fn Answers.daily_pay(self) -> Cents {
+  spec days_a_year = 52 * @workweek.days_a_week()
   claim 0 <= result <= @salary * 100
+  claim result * days_a_year <= @salary * 100 < (result + 1) * days_a_year
 
   @salary * 100 / (52 * @workweek.days_a_week())
 }

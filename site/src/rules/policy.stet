@@ -1,5 +1,5 @@
 // The handbook of a made-up employer: who may take each kind of leave, for how long, and at what
-// pay.
+// pay. The claims repeat README.md's numbers on purpose, so that a slip in the table is caught.
 import ./answers { Answers, Cents, Role }
 import ./days { Day }
 
@@ -38,6 +38,20 @@ pub fn qualifying_day(answers: Answers, kind: Kind) -> Day { answers.hired + kin
 
 // Why a kind of leave can't start on a day, or none if it can.
 pub fn reason_against(answers: Answers, kind: Kind, start: Day) -> Reason? {
+  spec service = start - answers.hired
+  spec gives_birth = answers.role != :other_parent
+  claim (result is none) == match kind {
+    :prenatal | :disability => gives_birth and service >= 90
+    :recovery => gives_birth and service >= 0
+    :bonding => service >= 180
+    :family => service >= 365 and answers.workweek.days_a_week() >= 3
+    :vacation => service >= 0
+  }
+
+  claim if result == :not_giving_birth { not gives_birth }
+  claim if result == :too_few_days_a_week { answers.workweek.days_a_week() < kind.min_days_a_week }
+  claim if result == :too_new { service < kind.service_days }
+
   if kind.needs_birth and answers.role == :other_parent { return :not_giving_birth }
   if answers.workweek.days_a_week() < kind.min_days_a_week { return :too_few_days_a_week }
   if start < qualifying_day(answers, kind) { return :too_new }
@@ -49,6 +63,9 @@ pub fn bonding_weeks(answers: Answers) -> Int {
   // Whatever a partner takes, four weeks are left.
   claim 4 <= result <= 8
 
+  spec unclaimed = 12 - answers.partner_weeks_at_birth - answers.partner_weeks_after
+  claim result == if answers.partner == :colleague { max(4, min(unclaimed, 8)) } else { 8 }
+
   if answers.partner != :colleague { return bonding_weeks_each }
   planned = answers.partner_weeks_at_birth + answers.partner_weeks_after
   min(bonding_weeks_each, bonding_weeks_per_couple - min(planned, bonding_weeks_each))
@@ -56,7 +73,19 @@ pub fn bonding_weeks(answers: Answers) -> Int {
 
 // The working days of a kind of leave that someone may take, if they qualify for it.
 pub fn allowance(answers: Answers, kind: Kind) -> Int {
+  spec week = answers.workweek.days_a_week()
   claim result >= 0
+  claim result == match (kind, answers.role) {
+    (:prenatal, _) => 5 * week
+    (:recovery, :gives_birth) => 6 * week
+    (:recovery, :has_cesarean) => 8 * week
+    (:disability, :gives_birth) => 5 * week
+    (:disability, :has_cesarean) => 7 * week
+    (:recovery | :disability, :other_parent) => 0
+    (:bonding, _) => bonding_weeks(answers) * week
+    (:family, _) => 20 * week
+    (:vacation, _) => answers.vacation_days
+  }
 
   weeks = match kind {
     :prenatal => prenatal_weeks
@@ -73,6 +102,12 @@ pub fn allowance(answers: Answers, kind: Kind) -> Int {
 // What a kind of leave pays for a day that nothing else pays for.
 pub fn daily_benefit(answers: Answers, kind: Kind) -> Cents {
   claim 0 <= result <= answers.daily_pay()
+  claim result == match kind {
+    :prenatal | :vacation => answers.daily_pay()
+    :bonding => answers.daily_pay() * 4 / 5
+    :disability => answers.daily_pay() * 3 / 5
+    :recovery | :family => 0
+  }
 
   answers.daily_pay() * kind.pay_percent / 100
 }
