@@ -68,6 +68,7 @@ pub fn Workweek.absence(self, first: Day, last: Day) -> Span {
 }
 
 pub spec fn Workweek.count_between(self, from: Day, until: Day) -> Int {
+  claim result >= 0
   decreases until - from
 
   if until <= from { return 0 }
@@ -81,4 +82,52 @@ pub proof fn whole_weeks(week: Workweek, from: CalendarDay, weeks: Int) {
   decreases weeks
 
   if weeks > 0 { whole_weeks(week, from, weeks - 1) }
+}
+
+pub proof fn counts_add_up(week: Workweek, from: Day, middle: Day, until: Day) {
+  require from <= middle <= until
+  claim week.count_between(from, until)
+    == week.count_between(from, middle) + week.count_between(middle, until)
+  decreases until - middle
+
+  if middle < until { counts_add_up(week, from, middle, until - 1) }
+}
+
+// An allowance of whole weeks, used on each working day, runs out just as those weeks end.
+pub proof fn weeks_run_out(week: Workweek, from: CalendarDay, weeks: Int) {
+  require 0 <= weeks <= 52
+
+  spec end = from + 7 * weeks
+  spec budget = weeks * week.days_a_week()
+  claim week.count_between(from, end) == budget
+  claim every day: Day {
+    if day <= end { week.count_between(from, day) <= budget }
+  }
+
+  claim every day: Day {
+    if day >= end { week.count_between(from, day) >= budget }
+  }
+
+  claim every day in from..end {
+    if week.includes(day) { week.count_between(from, day) < budget }
+  }
+
+  whole_weeks(week, from, weeks)
+  prove every day: Day {
+    if day <= end { week.count_between(from, day) <= budget }
+  } by {
+    if from <= day { counts_add_up(week, from, day, end) }
+  }
+
+  prove every day: Day {
+    if day >= end { week.count_between(from, day) >= budget }
+  } by {
+    counts_add_up(week, from, end, day)
+  }
+
+  prove every day in from..end {
+    if week.includes(day) { week.count_between(from, day) < budget }
+  } by {
+    counts_add_up(week, from, day + 1, end)
+  }
 }

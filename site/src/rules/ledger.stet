@@ -66,6 +66,7 @@ pub fn Ledger.book(edit self, day: Day, kind: Kind) {
     @has(day, kind) and @days_left(kind) == old @days_left(kind) - 1
   }
 
+  claim every other: Day { other == day or @has(other, kind) == old @has(other, kind) }
   claim every other: Kind { other == kind or @days_left(other) == old @days_left(other) }
 
   // The day's pay rises by this kind's benefit, until it reaches normal pay.
@@ -85,12 +86,15 @@ pub fn Ledger.book_range(edit self, from: CalendarDay, until: Day, kind: Kind) {
   spec qualifies = reason_against(old @answers, kind, first_day) is none
   claim @only_adds([kind], old self)
   claim if qualifies { @fills(from, until, kind, old @days_left(kind)) }
+  spec is_open = qualifies and (old self).is_clear_from(from, kind)
+  claim if is_open { @adds_range(from, until, kind, old self) }
 
   for day in from..until {
     invariant @only_adds([kind], old self)
     invariant if day <= first_day { identical(self, old self) }
     invariant @days_left(kind) >= old @days_left(kind) - week.count_between(from, day)
     invariant if qualifies { @fills(from, day, kind, old @days_left(kind)) }
+    invariant if is_open { @adds_range(from, day, kind, old self) }
 
     prove if day < first_day { not @answers.workweek.includes(day) }
     prove if qualifies and week.includes(day) { reason_against(@answers, kind, day) is none }
@@ -106,7 +110,11 @@ pub spec fn Ledger.only_adds(self, kinds: [Kind], earlier: Ledger) -> Bool {
     })
     and (every kind: Kind {
       every day: Day {
-        if earlier.has(day, kind) { @has(day, kind) }
+        if earlier.has(day, kind) {
+          @has(day, kind)
+        } else {
+          kinds.has(kind) or not @has(day, kind)
+        }
       }
     })
 }
@@ -121,4 +129,30 @@ pub spec fn Ledger.fills(self, from: CalendarDay, until: Day, kind: Kind, budget
   }
 
   is_started and (is_filled or budget < week.count_between(from, until))
+}
+
+pub spec fn Ledger.is_clear_from(self, from: Day, kind: Kind) -> Bool {
+  every day: Day { day < from or not @has(day, kind) }
+}
+
+// Since `earlier`, this kind has gained the range's working days, as far as its allowance reached.
+pub spec fn Ledger.adds_range(self, from: Day, until: Day, kind: Kind, earlier: Ledger) -> Bool {
+  (week, budget) = (@answers.workweek, earlier.days_left(kind))
+  @days_used(kind) == earlier.days_used(kind) + min(budget, week.count_between(from, until))
+    and every day: Day {
+      is_added =
+        from <= day < until and week.includes(day) and week.count_between(from, day) < budget
+      @has(day, kind) == (earlier.has(day, kind) or is_added)
+    }
+}
+
+// This kind covers the range's working days and no others, and each one uses a day of it.
+pub spec fn Ledger.has_exactly(self, from: Day, until: Day, kind: Kind) -> Bool {
+  @days_used(kind) == @answers.workweek.count_between(from, until) and every day: Day {
+    @has(day, kind) == (from <= day < until and @answers.workweek.includes(day))
+  }
+}
+
+pub spec fn Ledger.has_none(self, kind: Kind) -> Bool {
+  @days_used(kind) == 0 and every day: Day { not @has(day, kind) }
 }

@@ -1,11 +1,13 @@
 // Fits the kinds of leave together around a birth date. A plan is always made from nothing, so a
 // different birth date tests each kind's eligibility again.
 import ./answers { Answers, Birthday }
-import ./days { CalendarDay, Day, whole_weeks }
+import ./days { CalendarDay, Day, weeks_run_out }
 import ./ledger { Ledger }
 import ./policy {
   Kind, Reason, disability_wait_weeks, qualifying_day, reason_against, recovery_weeks,
 }
+
+part promises
 
 // A kind of leave that couldn't start on the day when it was wanted.
 pub data Refusal { kind: Kind, day: Day, reason: Reason }
@@ -23,6 +25,8 @@ pub type Plan {
 pub fn Plan.new(answers: Answers, birth: Birthday) -> Plan {
   claim result.birth == birth and result.ledger.answers == answers
   claim result.rests_for_six_weeks()
+  claim result.has_prenatal_leave_if_due()
+  claim result.has_recovery_leave_if_due()
   claim result.has_disability_pay_if_due()
   claim result.has_family_leave_if_due()
   claim result.has_bonding_leave_if_due()
@@ -33,37 +37,6 @@ pub fn Plan.new(answers: Answers, birth: Birthday) -> Plan {
   plan.top_up_pay()
   plan.take_remaining_leave()
   plan
-}
-
-// No employee is expected at work in the six weeks after giving birth.
-pub spec fn Plan.rests_for_six_weeks(self) -> Bool {
-  answers = @ledger.answers
-  answers.role == :other_parent or @birth < answers.hired or every day in @birth..@birth + 42 {
-    if answers.workweek.includes(day) { @ledger.has(day, :recovery) }
-  }
-}
-
-// These two go by this plan's birth date. The leave starts on time for someone who qualifies on
-// that day, and anyone else gets none of it.
-pub spec fn Plan.has_disability_pay_if_due(self) -> Bool {
-  answers = @ledger.answers
-  start = answers.workweek.first_from(@birth + 7)
-  is_due = answers.role != :other_parent and start - answers.hired >= 90
-  if is_due { @ledger.has(start, :disability) } else { @ledger.days_used(:disability) == 0 }
-}
-
-pub spec fn Plan.has_family_leave_if_due(self) -> Bool {
-  answers = @ledger.answers
-  start = answers.workweek.first_from(@birth)
-  is_due = answers.workweek.days_a_week() >= 3 and start - answers.hired >= 365
-  if is_due { @ledger.has(start, :family) } else { @ledger.days_used(:family) == 0 }
-}
-
-// Someone who already qualifies for bonding leave at the birth always gets it.
-pub spec fn Plan.has_bonding_leave_if_due(self) -> Bool {
-  start = @ledger.answers.workweek.first_from(@birth)
-  start - @ledger.answers.hired < 180
-    or any day: Day { day >= start and @ledger.has(day, :bonding) }
 }
 
 spec fn Plan.only_adds(self, kinds: [Kind], earlier: Plan) -> Bool {
@@ -95,17 +68,21 @@ fn Plan.take_medical_leave(edit self) {
   proved require @ledger.bookings.is_empty()
   claim @only_adds([:prenatal, :recovery, :disability], old self)
   claim @rests_for_six_weeks()
+  claim @has_prenatal_leave_if_due()
+  claim @has_recovery_leave_if_due()
   claim @has_disability_pay_if_due()
 
   answers = @ledger.answers
   if answers.role == :other_parent { return }
   if answers.stop_work.days_before_due is some(days) {
+    proof weeks_run_out(answers.workweek, answers.due - days, 5)
     @take_leave(:prenatal, answers.due - days, @birth)
   }
 
   recovered = @birth + 7 * recovery_weeks(answers.role)
-  proof whole_weeks(answers.workweek, @birth, recovery_weeks(answers.role))
+  proof weeks_run_out(answers.workweek, @birth, recovery_weeks(answers.role))
   @take_leave(:recovery, @birth, recovered)
+  proof weeks_run_out(answers.workweek, @birth + 7, recovery_weeks(answers.role) - 1)
   @take_leave(:disability, @birth + 7 * disability_wait_weeks, recovered)
 }
 
@@ -179,6 +156,10 @@ fn Plan.take_leave(edit self, kind: Kind, from: CalendarDay, until: Day) {
     @ledger.fills(from, until, kind, old @ledger.days_left(kind))
   } else {
     identical(@ledger, old @ledger)
+  }
+
+  claim if qualifies and (old @ledger).is_clear_from(from, kind) {
+    @ledger.adds_range(from, until, kind, old @ledger)
   }
 
   start = @ledger.answers.workweek.first_from(from)

@@ -1,0 +1,59 @@
+// What every plan promises a parent, which `Plan.new` claims. These go by the answers and the
+// plan's own birth date, and have README.md's numbers written out, so that they share no slip with
+// the code.
+part of planner
+
+// No employee is expected at work in the six weeks after giving birth.
+pub spec fn Plan.rests_for_six_weeks(self) -> Bool {
+  answers = @ledger.answers
+  answers.role == :other_parent or @birth < answers.hired or every day in @birth..@birth + 42 {
+    if answers.workweek.includes(day) { @ledger.has(day, :recovery) }
+  }
+}
+
+spec fn Plan.gives_birth(self) -> Bool { @ledger.answers.role != :other_parent }
+
+// The days of service that someone has when a leave from this day would start.
+spec fn Plan.service_from(self, day: CalendarDay) -> Int {
+  @ledger.answers.workweek.first_from(day) - @ledger.answers.hired
+}
+
+spec fn Plan.recovery_end(self) -> Day {
+  match @ledger.answers.role {
+    :gives_birth => @birth + 6 * 7
+    :has_cesarean => @birth + 8 * 7
+    :other_parent => @birth
+  }
+}
+
+// Each of these gives a kind's exact days for someone who's due it. Anyone else gets none.
+pub spec fn Plan.has_prenatal_leave_if_due(self) -> Bool {
+  days = @ledger.answers.stop_work.days_before_due else return @ledger.has_none(:prenatal)
+  start = @ledger.answers.due - days
+  if not @gives_birth() or @service_from(start) < 90 { return @ledger.has_none(:prenatal) }
+  @ledger.has_exactly(start, min(@birth, start + 5 * 7), :prenatal)
+}
+
+pub spec fn Plan.has_recovery_leave_if_due(self) -> Bool {
+  if not @gives_birth() or @service_from(@birth) < 0 { return @ledger.has_none(:recovery) }
+  @ledger.has_exactly(@birth, @recovery_end(), :recovery)
+}
+
+pub spec fn Plan.has_disability_pay_if_due(self) -> Bool {
+  if not @gives_birth() or @service_from(@birth + 7) < 90 { return @ledger.has_none(:disability) }
+  @ledger.has_exactly(@birth + 7, @recovery_end(), :disability)
+}
+
+pub spec fn Plan.has_family_leave_if_due(self) -> Bool {
+  answers = @ledger.answers
+  start = answers.workweek.first_from(@birth)
+  is_due = answers.workweek.days_a_week() >= 3 and start - answers.hired >= 365
+  if is_due { @ledger.has(start, :family) } else { @ledger.days_used(:family) == 0 }
+}
+
+// Someone who already qualifies for bonding leave at the birth always gets it.
+pub spec fn Plan.has_bonding_leave_if_due(self) -> Bool {
+  start = @ledger.answers.workweek.first_from(@birth)
+  start - @ledger.answers.hired < 180
+    or any day: Day { day >= start and @ledger.has(day, :bonding) }
+}
