@@ -54,8 +54,14 @@ pub fn Workweek.first_from(self, day: CalendarDay) -> Day {
 
 // The working days from `from`, up to but not including `until`.
 pub fn Workweek.days_between(self, from: Day, until: Day) -> List<Day> {
+  claim result.size == @count_between(from, until)
+  claim every day in result { from <= day < until and @includes(day) }
+
   var found = List<Day>()
   for day in from..until {
+    invariant found.size == @count_between(from, day)
+    invariant every earlier in found { from <= earlier < day and @includes(earlier) }
+
     if @includes(day) { found.push(day) }
   }
 
@@ -130,4 +136,31 @@ pub proof fn weeks_run_out(week: Workweek, from: CalendarDay, weeks: Int) {
   } by {
     counts_add_up(week, from, day + 1, end)
   }
+}
+
+pub spec fn Workweek.is_free(self, from: Day, until: Day) -> Bool {
+  from <= until and every day in from..until { not @includes(day) }
+}
+
+// A count is the same if it starts after some days that aren't worked.
+pub proof fn skip_free_days(week: Workweek, from: Day, next: Day) {
+  require week.is_free(from, next)
+  claim every until: Day {
+    week.count_between(from, until) == week.count_between(next, until)
+  }
+
+  prove every until: Day {
+    week.count_between(from, until) == week.count_between(next, until)
+  } by {
+    if from <= until { free_days_count_none(week, from, min(next, until)) }
+    if next <= until { counts_add_up(week, from, next, until) }
+  }
+}
+
+proof fn free_days_count_none(week: Workweek, from: Day, until: Day) {
+  require week.is_free(from, until)
+  claim week.count_between(from, until) == 0
+  decreases until - from
+
+  if from < until { free_days_count_none(week, from, until - 1) }
 }

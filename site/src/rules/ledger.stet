@@ -156,3 +156,7 @@ pub spec fn Ledger.has_exactly(self, from: Day, until: Day, kind: Kind) -> Bool 
 pub spec fn Ledger.has_none(self, kind: Kind) -> Bool {
   @days_used(kind) == 0 and every day: Day { not @has(day, kind) }
 }
+
+pub spec fn Ledger.is_off(self, day: Day) -> Bool {
+  any kind: Kind { @has(day, kind) }
+}

@@ -1,10 +1,11 @@
 // Fits the kinds of leave together around a birth date. A plan is always made from nothing, so a
 // different birth date tests each kind's eligibility again.
 import ./answers { Answers, Birthday }
-import ./days { CalendarDay, Day, weeks_run_out }
+import ./days { CalendarDay, Day, counts_add_up, skip_free_days, weeks_run_out }
 import ./ledger { Ledger }
 import ./policy {
-  Kind, Reason, disability_wait_weeks, qualifying_day, reason_against, recovery_weeks,
+  Kind, Reason, bonding_weeks, disability_wait_weeks, qualifying_day, reason_against,
+  recovery_weeks,
 }
 
 part promises
@@ -30,9 +31,12 @@ pub fn Plan.new(answers: Answers, birth: Birthday) -> Plan {
   claim result.has_disability_pay_if_due()
   claim result.has_family_leave_if_due()
   claim result.has_bonding_leave_if_due()
+  claim result.has_vacation_until_bonding()
+  claim result.bonds_if_qualified_at_birth()
 
   var plan = Plan { birth, ledger: Ledger(answers), refusals: [] }
   plan.take_medical_leave()
+  plan.bridge_to_bonding_leave()
   plan.take_bonding_leave()
   plan.top_up_pay()
   plan.take_remaining_leave()
@@ -48,12 +52,19 @@ pub fn Plan.back_at_work(self) -> Day {
   claim result >= @ledger.answers.workweek.first_from(@birth)
     and @ledger.answers.workweek.includes(result)
   claim every booking in @ledger.bookings { booking.day < result }
+  claim every kind: Kind { @ledger.is_clear_from(result, kind) }
+  claim if @is_unbroken() { @is_off_until(result) }
+  claim every end: Day {
+    if end >= @birth and @is_off_until(end) { @ledger.answers.workweek.is_free(end, result) }
+  }
 
   earliest = @ledger.answers.workweek.first_from(@birth)
   var free = earliest
   for i, booking in @ledger.bookings {
     invariant free >= earliest and every earlier in @ledger.bookings[..i] { earlier.day < free }
+    invariant free == earliest or @ledger.is_off(free - 1)
 
+    prove @ledger.has(booking.day, booking.kind)
     free = max(free, booking.day + 1)
   }
 
@@ -64,6 +75,10 @@ pub fn Plan.refusal(self, kind: Kind) -> Refusal? {
   @refusals.first_where(refusal => refusal.kind == kind)
 }
 
+spec fn Plan.medical_end(self) -> Day {
+  if @service_from(@birth) < 0 { @birth } else { @recovery_end() }
+}
+
 fn Plan.take_medical_leave(edit self) {
   proved require @ledger.bookings.is_empty()
   claim @only_adds([:prenatal, :recovery, :disability], old self)
@@ -71,6 +86,7 @@ fn Plan.take_medical_leave(edit self) {
   claim @has_prenatal_leave_if_due()
   claim @has_recovery_leave_if_due()
   claim @has_disability_pay_if_due()
+  claim @is_off_until(@medical_end())
 
   answers = @ledger.answers
   if answers.role == :other_parent { return }
@@ -88,16 +104,51 @@ fn Plan.take_medical_leave(edit self) {
 
 // Someone who is a little too new for bonding leave takes vacation until they qualify, provided
 // that they have enough to get there.
-fn Plan.take_bonding_leave(edit self) {
-  proved require @ledger.days_used(:bonding) == 0
-  claim @only_adds([:bonding, :vacation], old self)
-  claim @has_bonding_leave_if_due()
+fn Plan.bridge_to_bonding_leave(edit self) {
+  proved require @ledger.has_none(:vacation) and @is_off_until(@medical_end())
+  claim @only_adds([:vacation], old self)
+  claim @has_vacation_until_bonding()
+  claim @is_off_until(@bridge_end())
 
+  spec is_due = @is_due_bonding_leave()
+  spec week = @ledger.answers.workweek
   earliest = @back_at_work()
+  proof skip_free_days(week, @medical_end(), earliest)
   qualifies = qualifying_day(@ledger.answers, :bonding)
   gap = @ledger.answers.workweek.days_between(earliest, qualifies)
+  prove is_due == (earliest >= @ledger.answers.hired and gap.size <= @ledger.days_left(:vacation))
+  prove every day in earliest..qualifies {
+    if week.includes(day) { week.count_between(earliest, day) < gap.size }
+  } by {
+    counts_add_up(week, earliest, day + 1, qualifies)
+  }
+
   if gap.size <= @ledger.days_left(:vacation) { @take_leave(:vacation, earliest, qualifies) }
-  @take_all(:bonding, @back_at_work())
+  prove is_due == @is_due_bonding_leave()
+  prove every day: Day {
+    @ledger.has(day, :vacation) == (is_due and earliest <= day < qualifies and week.includes(day))
+  }
+}
+
+spec fn Plan.bridge_end(self) -> Day {
+  if @is_due_bonding_leave() { @bonding_start() } else { @medical_end() }
+}
+
+fn Plan.take_bonding_leave(edit self) {
+  proved require @ledger.has_none(:bonding) and @is_off_until(@bridge_end())
+  claim @only_adds([:bonding], old self)
+  claim @has_bonding_leave_if_due()
+  claim @bonds_if_qualified_at_birth()
+
+  spec week = @ledger.answers.workweek
+  spec is_due = @is_due_bonding_leave()
+  from = @back_at_work()
+  proof skip_free_days(week, @bridge_end(), from)
+  proof weeks_run_out(week, @bonding_start(), bonding_weeks(@ledger.answers))
+  prove is_due == (from >= @ledger.answers.hired + 180)
+  @take_all(:bonding, from)
+  prove is_due == @is_due_bonding_leave()
+  prove if is_due { @ledger.has(from, :bonding) }
 }
 
 // Spends vacation on days that are off already, beginning with the worst paid.
@@ -122,7 +173,7 @@ fn Plan.is_worth_topping_up(self, day: Day) -> Bool {
 // Family leave runs alongside every day off from the birth. So the longest plan holds its vacation
 // back until family leave has run out, while the others end with their last paid day.
 fn Plan.take_remaining_leave(edit self) {
-  proved require @ledger.days_used(:family) == 0 and @has_bonding_leave_if_due()
+  proved require @ledger.days_used(:family) == 0 and @bonds_if_qualified_at_birth()
   claim @only_adds([:family, :vacation], old self)
   claim @has_family_leave_if_due()
 
@@ -141,6 +192,9 @@ fn Plan.take_all(edit self, kind: Kind, from: CalendarDay) {
   claim @only_adds([kind], old self)
   claim if not qualifies { identical(@ledger, old @ledger) }
   claim if qualifies and old @ledger.days_left(kind) > 0 { @ledger.has(first_day, kind) }
+  claim if qualifies and (old @ledger).is_clear_from(from, kind) {
+    @ledger.adds_range(from, from + 7 * old @ledger.days_left(kind), kind, old @ledger)
+  }
 
   // Even at one working day a week, that's long enough to use it up.
   @take_leave(kind, from, from + 7 * @ledger.days_left(kind))

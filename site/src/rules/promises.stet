@@ -51,9 +51,47 @@ pub spec fn Plan.has_family_leave_if_due(self) -> Bool {
   if is_due { @ledger.has(start, :family) } else { @ledger.days_used(:family) == 0 }
 }
 
-// Someone who already qualifies for bonding leave at the birth always gets it.
+// Bonding leave follows the birth or recovery. Someone who's still too new by then gets it on the
+// day that they qualify, if their vacation covers every working day in between.
+spec fn Plan.bonding_start(self) -> Day { max(@recovery_end(), @ledger.answers.hired + 180) }
+
+spec fn Plan.is_due_bonding_leave(self) -> Bool {
+  gap = @ledger.answers.workweek.count_between(@recovery_end(), @bonding_start())
+  @service_from(@birth) >= 0 and gap <= @ledger.answers.vacation_days
+}
+
 pub spec fn Plan.has_bonding_leave_if_due(self) -> Bool {
+  if not @is_due_bonding_leave() { return @ledger.has_none(:bonding) }
+  start = @bonding_start()
+  @ledger.has_exactly(start, start + 7 * bonding_weeks(@ledger.answers), :bonding)
+}
+
+pub spec fn Plan.has_vacation_until_bonding(self) -> Bool {
+  not @is_due_bonding_leave() or every day in @recovery_end()..@bonding_start() {
+    if @ledger.answers.workweek.includes(day) { @ledger.has(day, :vacation) }
+  }
+}
+
+// Someone who already qualifies for bonding leave at the birth always gets it.
+pub spec fn Plan.bonds_if_qualified_at_birth(self) -> Bool {
   start = @ledger.answers.workweek.first_from(@birth)
   start - @ledger.answers.hired < 180
     or any day: Day { day >= start and @ledger.has(day, :bonding) }
+}
+
+// After the birth, nobody has to work between two days off.
+pub spec fn Plan.is_unbroken(self) -> Bool {
+  every later: Day {
+    every day in @birth..later {
+      if @ledger.is_off(later) and @ledger.answers.workweek.includes(day) { @ledger.is_off(day) }
+    }
+  }
+}
+
+pub spec fn Plan.is_off_until(self, end: Day) -> Bool {
+  every day: Day {
+    if day >= @birth {
+      @ledger.is_off(day) == (day < end and @ledger.answers.workweek.includes(day))
+    }
+  }
 }
