@@ -164,3 +164,13 @@ proof fn free_days_count_none(week: Workweek, from: Day, until: Day) {
 
   if from < until { free_days_count_none(week, from, until - 1) }
 }
+
+pub proof fn counts_grow(week: Workweek, from: Day) {
+  claim every later: Day {
+    every day in from..later {
+      week.count_between(from, day) <= week.count_between(from, later)
+    }
+  } by {
+    counts_add_up(week, from, day, later)
+  }
+}

@@ -160,3 +160,11 @@ pub spec fn Ledger.has_none(self, kind: Kind) -> Bool {
 pub spec fn Ledger.is_off(self, day: Day) -> Bool {
   any kind: Kind { @has(day, kind) }
 }
+
+// Booking one kind of leave changes the days off by just that kind's days.
+pub proof fn days_off_follow(ledger: Ledger, earlier: Ledger, kind: Kind) {
+  require ledger.only_adds([kind], earlier)
+  claim every day: Day {
+    ledger.is_off(day) == (earlier.is_off(day) or ledger.has(day, kind))
+  }
+}

@@ -1,10 +1,10 @@
 // Fits the kinds of leave together around a birth date. A plan is always made from nothing, so a
 // different birth date tests each kind's eligibility again.
 import ./answers { Answers, Birthday }
-import ./days { CalendarDay, Day, counts_add_up, skip_free_days, weeks_run_out }
-import ./ledger { Ledger }
+import ./days { CalendarDay, Day, counts_add_up, counts_grow, skip_free_days, weeks_run_out }
+import ./ledger { Ledger, days_off_follow }
 import ./policy {
-  Kind, Reason, bonding_weeks, disability_wait_weeks, qualifying_day, reason_against,
+  Kind, Reason, bonding_weeks, disability_wait_weeks, family_weeks, qualifying_day, reason_against,
   recovery_weeks,
 }
 
@@ -29,10 +29,12 @@ pub fn Plan.new(answers: Answers, birth: Birthday) -> Plan {
   claim result.has_prenatal_leave_if_due()
   claim result.has_recovery_leave_if_due()
   claim result.has_disability_pay_if_due()
-  claim result.has_family_leave_if_due()
   claim result.has_bonding_leave_if_due()
   claim result.has_vacation_until_bonding()
   claim result.bonds_if_qualified_at_birth()
+  claim result.has_family_leave_if_due()
+  claim result.charges_family_leave_for_each_day_off()
+  claim result.is_unbroken()
 
   var plan = Plan { birth, ledger: Ledger(answers), refusals: [] }
   plan.take_medical_leave()
@@ -139,6 +141,7 @@ fn Plan.take_bonding_leave(edit self) {
   claim @only_adds([:bonding], old self)
   claim @has_bonding_leave_if_due()
   claim @bonds_if_qualified_at_birth()
+  claim @is_unbroken()
 
   spec week = @ledger.answers.workweek
   spec is_due = @is_due_bonding_leave()
@@ -149,15 +152,31 @@ fn Plan.take_bonding_leave(edit self) {
   @take_all(:bonding, from)
   prove is_due == @is_due_bonding_leave()
   prove if is_due { @ledger.has(from, :bonding) }
+  prove @has_bonding_leave_if_due()
+  prove @is_off_until(
+    if is_due { @bonding_start() + 7 * bonding_weeks(@ledger.answers) } else { @medical_end() }
+  )
 }
 
 // Spends vacation on days that are off already, beginning with the worst paid.
 fn Plan.top_up_pay(edit self) {
+  proved require @is_unbroken()
   claim @only_adds([:vacation], old self)
+  claim @is_unbroken()
 
   days_off = @ledger.answers.workweek.days_between(@birth, @back_at_work())
   wanted = days_off.filter(day => @is_worth_topping_up(day)).sorted_by(day => @ledger.pay_on(day))
-  for day in wanted { @ledger.book(day, :vacation) }
+  prove every day in wanted { @ledger.is_off(day) }
+  for day in wanted {
+    invariant @only_adds([:vacation], old self)
+    invariant every other: Day {
+      if @ledger.has(other, :vacation) { (old @ledger).is_off(other) }
+    }
+
+    @ledger.book(day, :vacation)
+  }
+
+  prove every day: Day { @ledger.is_off(day) == (old @ledger).is_off(day) }
 }
 
 fn Plan.is_worth_topping_up(self, day: Day) -> Bool {
@@ -173,17 +192,55 @@ fn Plan.is_worth_topping_up(self, day: Day) -> Bool {
 // Family leave runs alongside every day off from the birth. So the longest plan holds its vacation
 // back until family leave has run out, while the others end with their last paid day.
 fn Plan.take_remaining_leave(edit self) {
-  proved require @ledger.days_used(:family) == 0 and @bonds_if_qualified_at_birth()
+  proved require @ledger.has_none(:family) and @bonds_if_qualified_at_birth() and @is_unbroken()
   claim @only_adds([:family, :vacation], old self)
   claim @has_family_leave_if_due()
+  claim @charges_family_leave_for_each_day_off()
+  claim @is_unbroken()
 
   if @ledger.answers.priority == :time {
-    @take_all(:family, @birth)
-    @take_all(:vacation, @back_at_work())
+    @take_family_leave(@birth + 7 * family_weeks)
+    @take_remaining_vacation()
   } else {
-    @take_all(:vacation, @back_at_work())
-    @take_leave(:family, @birth, @back_at_work())
+    @take_remaining_vacation()
+    back = @back_at_work()
+    prove if @is_due_family_leave() { back > @ledger.answers.workweek.first_from(@birth) }
+    @take_family_leave(back)
+    prove every day: Day {
+      if @ledger.is_off(day) { day < back }
+    }
   }
+}
+
+fn Plan.take_family_leave(edit self, until: Day) {
+  proved require @ledger.has_none(:family) and @is_unbroken()
+  claim @only_adds([:family], old self)
+  claim if @is_due_family_leave() {
+    @ledger.has_exactly(@birth, min(@birth + 20 * 7, until), :family)
+  } else {
+    @ledger.has_none(:family)
+  }
+
+  claim @is_unbroken()
+
+  proof weeks_run_out(@ledger.answers.workweek, @birth, family_weeks)
+  @take_leave(:family, @birth, until)
+  proof days_off_follow(@ledger, old @ledger, :family)
+  prove if @is_due_family_leave() {
+    @ledger.has_exactly(@birth, min(@birth + 20 * 7, until), :family)
+  } else {
+    @ledger.has_none(:family)
+  }
+}
+
+fn Plan.take_remaining_vacation(edit self) {
+  proved require @is_unbroken()
+  claim @only_adds([:vacation], old self)
+  claim @is_unbroken()
+
+  from = @back_at_work()
+  proof counts_grow(@ledger.answers.workweek, from)
+  @take_all(:vacation, from)
 }
 
 fn Plan.take_all(edit self, kind: Kind, from: CalendarDay) {

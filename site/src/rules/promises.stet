@@ -44,13 +44,6 @@ pub spec fn Plan.has_disability_pay_if_due(self) -> Bool {
   @ledger.has_exactly(@birth + 7, @recovery_end(), :disability)
 }
 
-pub spec fn Plan.has_family_leave_if_due(self) -> Bool {
-  answers = @ledger.answers
-  start = answers.workweek.first_from(@birth)
-  is_due = answers.workweek.days_a_week() >= 3 and start - answers.hired >= 365
-  if is_due { @ledger.has(start, :family) } else { @ledger.days_used(:family) == 0 }
-}
-
 // Bonding leave follows the birth or recovery. Someone who's still too new by then gets it on the
 // day that they qualify, if their vacation covers every working day in between.
 spec fn Plan.bonding_start(self) -> Day { max(@recovery_end(), @ledger.answers.hired + 180) }
@@ -77,6 +70,26 @@ pub spec fn Plan.bonds_if_qualified_at_birth(self) -> Bool {
   start = @ledger.answers.workweek.first_from(@birth)
   start - @ledger.answers.hired < 180
     or any day: Day { day >= start and @ledger.has(day, :bonding) }
+}
+
+spec fn Plan.is_due_family_leave(self) -> Bool {
+  @ledger.answers.workweek.days_a_week() >= 3 and @service_from(@birth) >= 365
+}
+
+// Family leave runs from the birth for at most 20 weeks, and for all of them if time matters most.
+pub spec fn Plan.has_family_leave_if_due(self) -> Bool {
+  if not @is_due_family_leave() { return @ledger.has_none(:family) }
+  limit = @birth + 20 * 7
+  if @ledger.answers.priority == :time { return @ledger.has_exactly(@birth, limit, :family) }
+  @ledger.has(@ledger.answers.workweek.first_from(@birth), :family)
+    and any end: Day { end <= limit and @ledger.has_exactly(@birth, end, :family) }
+}
+
+// In those 20 weeks, no day off escapes family leave, whatever else it's taken under.
+pub spec fn Plan.charges_family_leave_for_each_day_off(self) -> Bool {
+  not @is_due_family_leave() or every day in @birth..@birth + 20 * 7 {
+    if @ledger.is_off(day) { @ledger.has(day, :family) }
+  }
 }
 
 // After the birth, nobody has to work between two days off.
