@@ -23,6 +23,16 @@ pub type Ledger { pub readonly answers: Answers, pub readonly bookings: List<Boo
     @bookings.sum(booking => booking.pay_on(day)) <= @answers.daily_pay()
   }
   claim every booking in @bookings { booking.pay >= 0 }
+  // Up to that limit, a day is paid the full benefit of each kind that covers it.
+  claim every day: Day {
+    benefits = @bookings.sum(booking => if booking.day == day {
+      daily_benefit(@answers, booking.kind)
+    } else {
+      0
+    })
+
+    @bookings.sum(booking => booking.pay_on(day)) == min(benefits, @answers.daily_pay())
+  }
   // Leave is only taken by someone who qualifies for it.
   claim every booking in @bookings { reason_against(@answers, booking.kind, booking.day) is none }
   // Nobody is charged for a day that they wouldn't have worked.
@@ -30,7 +40,7 @@ pub type Ledger { pub readonly answers: Answers, pub readonly bookings: List<Boo
     @answers.workweek.includes(booking.day) and booking.day >= @answers.hired
   }
 
-fn Booking.pay_on(self, day: Day) -> Cents {
+pub fn Booking.pay_on(self, day: Day) -> Cents {
   if @day == day { @pay } else { 0 }
 }
 

@@ -8,8 +8,25 @@ import ./policy { Kind }
 pub data DayOff { day: Day, kinds: List<Kind> = [], pay: Cents = 0 }
 
 pub fn days_off(plan: Plan) -> List<DayOff> {
+  // The page's figures are made from these, so the ledger's rules have to reach them.
+  claim every off in result { off.pay == plan.ledger.pay_on(off.day) }
+  claim every off in result { off.pay <= plan.ledger.answers.daily_pay() }
+  claim every booking in plan.ledger.bookings {
+    any off in result { off.day == booking.day and off.kinds.has(booking.kind) }
+  }
+
   var days = Map<Day, DayOff>()
-  for booking in plan.ledger.bookings.sorted_by(it => (it.day, Int(it.kind))) {
+  bookings = plan.ledger.bookings.sorted_by(it => (it.day, Int(it.kind)))
+  for i, booking in bookings {
+    invariant every day, off in days { off.day == day }
+    invariant every done in bookings[..i] {
+      days.get(done.day) is some(off) and off.kinds.has(done.kind)
+    }
+
+    invariant every day: Day {
+      (days.get(day)?.pay else 0) == bookings[..i].sum(it => it.pay_on(day))
+    }
+
     edit day_off = days.get_or_insert(booking.day, DayOff { day: booking.day })
     day_off.kinds.push(booking.kind)
     day_off.pay += booking.pay
