@@ -83,7 +83,7 @@ pub spec fn Workweek.count_between(self, from: Day, until: Day) -> Int {
 
 // Whole weeks hold the same number of working days, whichever day they start on.
 pub proof fn whole_weeks(week: Workweek, from: CalendarDay, weeks: Int) {
-  require 0 <= weeks <= 52
+  require 0 <= weeks <= 60
   claim week.count_between(from, from + 7 * weeks) == weeks * week.days_a_week()
   decreases weeks
 
@@ -101,7 +101,7 @@ pub proof fn counts_add_up(week: Workweek, from: Day, middle: Day, until: Day) {
 
 // An allowance of whole weeks, used on each working day, runs out just as those weeks end.
 pub proof fn weeks_run_out(week: Workweek, from: CalendarDay, weeks: Int) {
-  require 0 <= weeks <= 52
+  require 0 <= weeks <= 60
 
   spec end = from + 7 * weeks
   spec budget = weeks * week.days_a_week()

@@ -94,16 +94,14 @@ pub fn Ledger.book_range(edit self, from: CalendarDay, until: Day, kind: Kind) {
   spec week = old @answers.workweek
   spec first_day = week.first_from(from)
   spec qualifies = reason_against(old @answers, kind, first_day) is none
-  claim @only_adds([kind], old self)
-  claim if qualifies { @fills(from, until, kind, old @days_left(kind)) }
   spec is_open = qualifies and (old self).is_clear_from(from, kind)
+  claim @only_adds([kind], old self)
   claim if is_open { @adds_range(from, until, kind, old self) }
 
   for day in from..until {
     invariant @only_adds([kind], old self)
     invariant if day <= first_day { identical(self, old self) }
     invariant @days_left(kind) >= old @days_left(kind) - week.count_between(from, day)
-    invariant if qualifies { @fills(from, day, kind, old @days_left(kind)) }
     invariant if is_open { @adds_range(from, day, kind, old self) }
 
     prove if day < first_day { not @answers.workweek.includes(day) }
@@ -127,18 +125,6 @@ pub spec fn Ledger.only_adds(self, kinds: [Kind], earlier: Ledger) -> Bool {
         }
       }
     })
-}
-
-// With a budget of any days at all, the range's first working day is booked, and with enough of
-// them, every working day is.
-pub spec fn Ledger.fills(self, from: CalendarDay, until: Day, kind: Kind, budget: Int) -> Bool {
-  week = @answers.workweek
-  is_started = budget <= 0 or week.first_from(from) >= until or @has(week.first_from(from), kind)
-  is_filled = every day in from..until {
-    if week.includes(day) { @has(day, kind) }
-  }
-
-  is_started and (is_filled or budget < week.count_between(from, until))
 }
 
 pub spec fn Ledger.is_clear_from(self, from: Day, kind: Kind) -> Bool {

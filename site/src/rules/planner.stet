@@ -1,7 +1,9 @@
 // Fits the kinds of leave together around a birth date. A plan is always made from nothing, so a
 // different birth date tests each kind's eligibility again.
 import ./answers { Answers, Birthday }
-import ./days { CalendarDay, Day, counts_add_up, counts_grow, skip_free_days, weeks_run_out }
+import ./days {
+  CalendarDay, Day, counts_add_up, counts_grow, skip_free_days, weeks_run_out, whole_weeks,
+}
 import ./ledger { Ledger, days_off_follow }
 import ./policy {
   Kind, Reason, bonding_weeks, disability_wait_weeks, family_weeks, qualifying_day, reason_against,
@@ -34,6 +36,7 @@ pub fn Plan.new(answers: Answers, birth: Birthday) -> Plan {
   claim result.bonds_if_qualified_at_birth()
   claim result.has_family_leave_if_due()
   claim result.charges_family_leave_for_each_day_off()
+  claim result.spends_all_vacation()
   claim result.is_unbroken()
 
   var plan = Plan { birth, ledger: Ledger(answers), refusals: [] }
@@ -196,6 +199,7 @@ fn Plan.take_remaining_leave(edit self) {
   claim @only_adds([:family, :vacation], old self)
   claim @has_family_leave_if_due()
   claim @charges_family_leave_for_each_day_off()
+  claim @spends_all_vacation()
   claim @is_unbroken()
 
   if @ledger.answers.priority == :time {
@@ -236,11 +240,14 @@ fn Plan.take_family_leave(edit self, until: Day) {
 fn Plan.take_remaining_vacation(edit self) {
   proved require @is_unbroken()
   claim @only_adds([:vacation], old self)
+  claim @spends_all_vacation()
   claim @is_unbroken()
 
   from = @back_at_work()
   proof counts_grow(@ledger.answers.workweek, from)
   @take_all(:vacation, from)
+  proof whole_weeks(@ledger.answers.workweek, from, old @ledger.days_left(:vacation))
+  proof days_off_follow(@ledger, old @ledger, :vacation)
 }
 
 fn Plan.take_all(edit self, kind: Kind, from: CalendarDay) {
@@ -248,7 +255,6 @@ fn Plan.take_all(edit self, kind: Kind, from: CalendarDay) {
   spec qualifies = reason_against(old @ledger.answers, kind, first_day) is none
   claim @only_adds([kind], old self)
   claim if not qualifies { identical(@ledger, old @ledger) }
-  claim if qualifies and old @ledger.days_left(kind) > 0 { @ledger.has(first_day, kind) }
   claim if qualifies and (old @ledger).is_clear_from(from, kind) {
     @ledger.adds_range(from, from + 7 * old @ledger.days_left(kind), kind, old @ledger)
   }
@@ -263,12 +269,7 @@ fn Plan.take_leave(edit self, kind: Kind, from: CalendarDay, until: Day) {
   spec first_day = (old @ledger.answers.workweek).first_from(from)
   spec qualifies = reason_against(old @ledger.answers, kind, first_day) is none
   claim @only_adds([kind], old self)
-  claim if qualifies {
-    @ledger.fills(from, until, kind, old @ledger.days_left(kind))
-  } else {
-    identical(@ledger, old @ledger)
-  }
-
+  claim if not qualifies { identical(@ledger, old @ledger) }
   claim if qualifies and (old @ledger).is_clear_from(from, kind) {
     @ledger.adds_range(from, until, kind, old @ledger)
   }

@@ -92,6 +92,11 @@ pub spec fn Plan.charges_family_leave_for_each_day_off(self) -> Bool {
   }
 }
 
+// An employee's plan puts every saved vacation day to use.
+pub spec fn Plan.spends_all_vacation(self) -> Bool {
+  @service_from(@birth) < 0 or @ledger.days_used(:vacation) == @ledger.answers.vacation_days
+}
+
 // After the birth, nobody has to work between two days off.
 pub spec fn Plan.is_unbroken(self) -> Bool {
   every later: Day {
