@@ -50,6 +50,14 @@ fn settle(planned: Day?, actual: Day, birth: Day, hired: Day) -> (Day, Basis) {
   // least a week away.
   claim result.0 >= birth + 7 or (planned is some(day) and result.0 == max(day, hired))
 
+  // Nor is a deadline put off for longer than that needs.
+  claim result.0
+    == if planned is some(day) and day < birth and hired < birth {
+      max(day, hired)
+    } else {
+      max(actual, birth + 7)
+    }
+
   if planned is some(day) and max(day, hired) < birth {
     return if day < hired { (hired, :hire_date) } else { (day, :due_date) }
   }

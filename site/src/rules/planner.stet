@@ -209,7 +209,9 @@ fn Plan.take_remaining_leave(edit self) {
     @take_remaining_vacation()
     back = @back_at_work()
     prove if @is_due_family_leave() { back > @ledger.answers.workweek.first_from(@birth) }
-    @take_family_leave(back)
+
+    // Its first day is asked for even if there's no other leave, so that a refusal is explained.
+    @take_family_leave(max(back, @ledger.answers.workweek.first_from(@birth) + 1))
     prove every day: Day {
       if @ledger.is_off(day) { day < back }
     }

@@ -110,3 +110,10 @@ test "each priority is best at what it promises" (parent: AnyParent, shift: Shif
   expect pay_lost(plans[0]) <= pay_lost(plans[1]) <= pay_lost(plans[2])
   expect plans[0].back_at_work() <= plans[1].back_at_work() <= plans[2].back_at_work()
 }
+
+test "a parent who gets no bonding or family leave is told why" (parent: AnyParent, shift: Shift) {
+  plan = Plan(parent.answers(), parent.answers().due + shift)
+  for kind in [Kind.bonding, Kind.family] {
+    expect (plan.refusal(kind) is none) == (plan.ledger.days_used(kind) > 0)
+  }
+}

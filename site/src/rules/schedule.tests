@@ -24,3 +24,14 @@ test "the stages say just what the ledger does" (parent: AnyParent, shift: Shift
     }
   }
 }
+
+test "a kind's runs cover its days and no others" (parent: AnyParent, shift: Shift) {
+  answers = parent.answers()
+  plan = Plan(answers, answers.due + shift)
+  for kind in Kind.all {
+    covered =
+      runs(plan, kind).flat_map(run => answers.workweek.days_between(run.first, run.last + 1))
+    expect covered == plan.ledger.bookings.filter(it => it.kind == kind).map(it => it.day).sorted()
+    expect runs(plan, kind).sum(run => run.days) == covered.size
+  }
+}

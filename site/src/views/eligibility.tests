@@ -45,3 +45,15 @@ test "each gauge is as full as its allowance is used" {
   filled = tab.bounding_boxes(css(".gauge div")).map(box => (100.0 * box.width / full).round())
   expect filled == [40.0, 100.0, 100.0, 100.0, 77.0, 100.0]
 }
+
+test "a newcomer with no other leave is still told why there's no family leave" {
+  tab = open_tab("/")
+  tab.click("A bit of both")
+  tab.type("Who is giving birth?", "Someone else is")
+  tab.type("Hire date", "2027-05-03")
+  tab.type("Vacation days saved", "0")
+  tab.click("Eligibility")
+  expect tab.texts(css(".verdict.kind-family")) == [
+    "Family leave Not eligible It would start on Jun 7, when you have 35 of the 365 days of service that it needs.",
+  ]
+}

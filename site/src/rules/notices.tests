@@ -1,0 +1,42 @@
+import ./answers { Shift }
+import ./samples { AnyParent }
+
+// The handbook's periods, written out again so that they share no slip with the table of notices.
+fn counted_back(notice: Notice, plan: Plan) -> Day? {
+  (kind, days) = match notice {
+    :prenatal => (Kind.prenatal, 30)
+    :recovery => (Kind.recovery, 21)
+    :disability => (Kind.disability, -14)
+    :bonding => (Kind.bonding, 28)
+    :family => (Kind.family, 30)
+    :vacation => (Kind.vacation, 14)
+    :going_back if plan.ledger.bookings.is_empty() => return none
+    :going_back => return plan.back_at_work() - 14
+  }
+
+  (try plan.ledger.bookings.filter(it => it.kind == kind).map(it => it.day).min()) - days
+}
+
+test "each leave that's taken has one deadline, on the handbook's day" (
+  parent: AnyParent,
+  shift: Shift,
+) {
+  answers = parent.answers()
+  (expected, plan) = (Plan(answers, answers.due), Plan(answers, answers.due + shift))
+  found = deadlines(expected, plan)
+  for notice in Notice.all {
+    days = found.filter(it => it.notice == notice).map(it => it.day)
+    match (counted_back(notice, expected), counted_back(notice, plan)) {
+      (_, none) => expect days.is_empty()
+      (some(planned), _) if max(planned, answers.hired) < plan.birth =>
+        expect days == [max(planned, answers.hired)]
+      (_, some(actual)) => expect days == [max(actual, plan.birth + 7)]
+    }
+  }
+}
+
+test "deadlines are in order, and none is before the job begins" (parent: AnyParent, shift: Shift) {
+  answers = parent.answers()
+  days = deadlines(Plan(answers, answers.due), Plan(answers, answers.due + shift)).map(it => it.day)
+  expect days == days.sorted() and days.all(day => day >= answers.hired)
+}
