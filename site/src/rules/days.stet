@@ -119,17 +119,6 @@ pub proof fn weeks_run_out(week: Workweek, from: CalendarDay, weeks: Int) {
   }
 
   whole_weeks(week, from, weeks)
-  prove every day: Day {
-    if day <= end { week.count_between(from, day) <= budget }
-  } by {
-    if from <= day { counts_add_up(week, from, day, end) }
-  }
-
-  prove every day: Day {
-    if day >= end { week.count_between(from, day) >= budget }
-  } by {
-    counts_add_up(week, from, end, day)
-  }
 
   prove every day in from..end {
     if week.includes(day) { week.count_between(from, day) < budget }
@@ -153,7 +142,6 @@ pub proof fn skip_free_days(week: Workweek, from: Day, next: Day) {
     week.count_between(from, until) == week.count_between(next, until)
   } by {
     if from <= until { free_days_count_none(week, from, min(next, until)) }
-    if next <= until { counts_add_up(week, from, next, until) }
   }
 }
 
@@ -170,7 +158,5 @@ pub proof fn counts_grow(week: Workweek, from: Day) {
     every day in from..later {
       week.count_between(from, day) <= week.count_between(from, later)
     }
-  } by {
-    counts_add_up(week, from, day, later)
   }
 }

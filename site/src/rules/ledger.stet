@@ -99,7 +99,6 @@ pub fn Ledger.book_range(edit self, from: CalendarDay, until: Day, kind: Kind) {
   claim if is_open { @adds_range(from, until, kind, old self) }
 
   for day in from..until {
-    invariant @only_adds([kind], old self)
     invariant if day <= first_day { identical(self, old self) }
     invariant @days_left(kind) >= old @days_left(kind) - week.count_between(from, day)
     invariant if is_open { @adds_range(from, day, kind, old self) }

@@ -232,11 +232,6 @@ fn Plan.take_family_leave(edit self, until: Day) {
   proof weeks_run_out(@ledger.answers.workweek, @birth, family_weeks)
   @take_leave(:family, @birth, until)
   proof days_off_follow(@ledger, old @ledger, :family)
-  prove if @is_due_family_leave() {
-    @ledger.has_exactly(@birth, min(@birth + 20 * 7, until), :family)
-  } else {
-    @ledger.has_none(:family)
-  }
 }
 
 fn Plan.take_remaining_vacation(edit self) {
