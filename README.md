@@ -30,32 +30,46 @@ The brief leaves the policy open, so all of this was decided here.
 - Normal pay is yearly pay spread over 52 weeks of working days, rounded down to the cent and shown to the dollar. Tax and public holidays are left out.
 - A deadline before the birth goes by the due date. Any other goes by the birth, and is at least 7 days after it. A notice that's been ticked stays ticked if its date moves.
 - The birth can be from 20 weeks early to 3 weeks late. It keeps its distance from the due date if that's changed.
-- While an answer is missing or wrong, the last complete plan stays, dimmed and marked.
+- While an answer or the birth date is missing or wrong, the last complete plan stays, dimmed and marked, and can't be downloaded. That's the plan from when the focus entered the field, so the 7 that's typed on the way to a refused 70 isn't kept.
 
 ## The rules that it keeps
 
 These are **proved**, for any answers and any birth date, of every plan that the planner returns.
 
 - No allowance is overdrawn.
-- Booking a day under a kind of leave uses one day of that allowance and none of any other, however many kinds already cover the day. So a day under two kinds uses a day of each. No day is charged twice to one allowance.
+- A day under two kinds of leave uses a day of each, and no day is charged twice to one allowance. For someone who has family leave, every day off in the 20 weeks from the birth uses a day of it, whatever else covers that day.
 - A day's combined pay never exceeds normal pay. Each kind adds its full benefit until normal pay is reached.
 - Leave is only charged for working days on which the person is employed and qualifies for it. A refusal's reason is true of the day that it names.
-- Eligibility goes by the plan's own birth date. Family leave and disability pay each start on time for someone who qualifies on that day, and anyone else gets none. Someone who qualifies for bonding leave at the birth gets some.
+- Eligibility goes by the plan's own birth date. Someone who qualifies on a leave's first working day gets exactly the working days below, and anyone else gets none.
+  - Prenatal leave runs from the chosen day until the birth, for at most 5 weeks.
+  - Recovery runs for all of its 6 or 8 weeks, and disability pay for all but the first of them.
+  - Bonding leave runs for all of its weeks, in one block, from the birth or the end of recovery. That includes someone who only qualifies during recovery. Someone who qualifies later still gets it from that day if their saved vacation covers every working day in between, and the plan then takes those days as vacation.
+  - Family leave runs from the birth until the return to work, for at most 20 weeks. Under "Time" it's all 20.
+- An employee's plan uses all of their saved vacation.
+- From the birth until the day given for the return to work, every working day is off, and there's no leave after that.
 - An employee who gives birth has every working day of the next six weeks off.
+- The allowances, the pay rates, normal pay, the service that each kind needs and a couple's share of bonding leave are those in the policy above. The claims write those numbers out again, so a change of policy has to be made in both places.
 
-It's also proved that the rule which settles a deadline gives either the one already planned, or one at least a week after the birth. Counting back to those dates is only tested.
+Where the proofs stop:
+
+- They cover calls that return. That the planner always does is only tested, and `stet prove` lists one assumption, that adding up a day's pay returns.
+- They reach the list of days off that the page's figures are made from. It has every booked day and kind, and each day's pay is the ledger's. No claim covers what's done with it, or what's drawn.
+- The claims share two things with the planner that are only tested: which weekday a date is, and that "1 week" and "2 weeks" before the due date are 7 and 14 days.
+- The rule that settles a deadline keeps one that was planned for before the birth, and otherwise gives the new date or a week after the birth, whichever is later. Counting back to those dates is only tested.
 
 These are **only tested**.
 
-- The policy's own numbers: the size of each allowance, the pay rates, normal pay, and the service that prenatal leave needs. The claims above read those from the same functions that the planner does.
-- That the planner always returns, that leave is one unbroken stretch, and that disability pay, bonding leave and family leave run their full length.
-- Prenatal leave's dates, and how vacation is spent. That includes that of the three plans, "Pay" never gives up more and "Time" is never shorter. Nothing says that no better plan exists.
-- The stages, weeks and totals, the partner's weeks, the birth dates that lose some leave, and the calendar file, which hasn't been tried in a calendar app.
-- All that the page shows and saves, including that it makes a new plan whenever the birth date moves.
+- Which days vacation tops up, and that none is taken before the birth. Each day's kinds and pay are compared with a plain model of the policy, for generated parents and birth dates.
+- That of the three plans, "Pay" never gives up more and "Time" is never shorter. Nothing says that no better plan exists.
+- That leave which is refused or lost is always explained, and the birth dates that lose some.
+- The stages, weeks and totals, the partner's weeks, and the calendar file, which hasn't been tried in a calendar app.
+- All that the page shows and saves, including that it makes a new plan whenever the birth date moves, and marks one that's out of date. The dimming itself has only been looked at.
+
+The limits on answers are **checked at run time**, both as they're typed and as they're read back from the browser.
 
 ## The code
 
-- site/src/rules/ has no vars or views. Start with policy.stet, then ledger.stet, which holds most of the claims, and planner.stet.
+- site/src/rules/ has no vars or views. Start with policy.stet, then ledger.stet, which has the rules for any booking, and planner.stet. promises.stet says what's proved of a whole plan, and model.tests has the plain model.
 - site/src/state.stet has all that the page stores, and site/src/views/ has each part of the screen with its styles and tests.
 - proofs/ has the proofs that took a long search, and saved/ has the layout of what's stored.
 
