@@ -99,3 +99,21 @@ test "answers outlast a reload, and reach another tab" {
   expect headline(tab) == "23 weeks off | $9,300 | $7,950"
   expect tab.count(css(".example-note")) == 0
 }
+
+test "answers given while another is blank outlast a reload, and a change in another tab" {
+  tab = open_tab("/")
+  tab.type("Yearly pay ($)", "")
+  tab.type("Due date", "2027-08-02")
+  if each(true, false) { tab.reload() } else { open_tab("/").type("Days from the due date", "3") }
+  expect tab.value("Due date") == "2027-08-02"
+  expect tab.value("Yearly pay ($)") == "" and is_marked(tab)
+}
+
+test "a partner's weeks are kept while they're hidden" {
+  tab = open_tab("/")
+  tab.type("Weeks after yours", "9")
+  tab.type("Where your partner works", "No partner is taking leave")
+  tab.reload()
+  tab.type("Where your partner works", "My partner works elsewhere")
+  expect tab.value("Weeks after yours") == "9"
+}
