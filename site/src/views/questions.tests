@@ -1,4 +1,4 @@
-import test_tabs { css, open_tab }
+import test_tabs { BrowserTab, css, open_tab, role }
 import ./reading { headline, is_marked }
 
 with test_tabs
@@ -116,4 +116,53 @@ test "a partner's weeks are kept while they're hidden" {
   tab.reload()
   tab.type("Where your partner works", "My partner works elsewhere")
   expect tab.value("Weeks after yours") == "9"
+}
+
+table Edit     | field: Str                          | text: Str {
+  due          | "Due date"                          | "2027-08-02"
+  no_due       | "Due date"                          | ""
+  cesarean     | "Who is giving birth?"              | "I am, by cesarean"
+  other_parent | "Who is giving birth?"              | "Someone else is"
+  stop_work    | "When would you like to stop work?" | "When the baby arrives"
+  hired        | "Hire date"                         | "2027-07-01"
+  half_a_year  | "Hire date"                         | "0020-05-31"
+  salary       | "Yearly pay ($)"                    | "$39000"
+  bad_salary   | "Yearly pay ($)"                    | "39k"
+  vacation     | "Vacation days saved"               | "5"
+  bad_vacation | "Vacation days saved"               | "70"
+  no_partner   | "Where your partner works"          | "No partner is taking leave"
+  colleague    | "Where your partner works"          | "My partner works here too"
+  weeks        | "Weeks after yours"                 | "9"
+  bad_weeks    | "Weeks off at birth"                | "53"
+}
+
+fn Edit.is_offered(self, tab: BrowserTab) -> Bool { tab.count(role(:field, @field)) > 0 }
+
+fn Edit.make(self, tab: BrowserTab) {
+  if @is_offered(tab) { tab.type(@field, @text) }
+  tab.focus("Start over")
+}
+
+fn form_and_plan(tab: BrowserTab) -> List<Text> {
+  Edit.all.filter(it => it.is_offered(tab)).map(it => tab.value(it.field))
+    + tab.texts(css(".example-note, .problem, .needs-fixing, .overview"))
+}
+
+test "whatever is typed, an interrupted visit shows just what an unbroken one does" (
+  steps: [(Edit, Bool); 4],
+) {
+  set_time_limit(120s)
+  (unbroken, tab, other) = (open_tab("/", browser: "unbroken"), open_tab("/"), open_tab("/"))
+  for (change, reloads) in steps {
+    change.make(unbroken)
+    change.make(tab)
+    if reloads {
+      tab.reload()
+    } else {
+      other.type("Days from the due date", "3")
+      other.click("Use due date")
+    }
+
+    expect form_and_plan(tab) == form_and_plan(unbroken)
+  }
 }
