@@ -54,6 +54,17 @@ test "saved answers that can't be planned for give way to the example" {
   expect tab.value("Vacation days saved") == "12" and tab.is_visible("24 weeks, 2 days off")
 }
 
+test "answers that were saved without their form fill it in" {
+  tab = open_tab("/")
+  answers =
+    `"due":20976,"role":"gives_birth","stop_work":"two_weeks_before","hired":20604,"salary":78000,`
+      + `"workweek":{"is_worked":[true,true,true,true,true,false,false]},"vacation_days":5,`
+      + `"partner":"nobody","partner_weeks_at_birth":0,"partner_weeks_after":0,"priority":"time"`
+  tab.store(:local, "leave-plan", `{"answers":{` + answers + `}}`)
+  tab.reload()
+  expect tab.value("Vacation days saved") == "5" and tab.is_visible("23 weeks off")
+}
+
 test "random use never breaks the page" {
   set_time_limit(120s)
   open_tab("/").run_random_steps(100)

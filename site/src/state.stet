@@ -9,8 +9,14 @@ import ./rules/entries { Entries }
 import ./rules/notices { Notice }
 import ./rules/planner { Plan }
 
-// `answers` is none until someone changes the example.
-data Saved is Json { answers: Answers? = none, shift: Shift = 0, notices_given: List<Notice> = [] }
+data Saved is Json {
+  // The last complete answers, or none until someone changes the example.
+  answers: Answers? = none,
+  // The form as it was left, with any mistakes and hidden fields.
+  form: Entries? = none,
+  shift: Shift = 0,
+  notices_given: List<Notice> = [],
+}
 
 live saved = storage.slot("leave-plan", Saved {}, on.outside_change: refill_form())
 
@@ -19,11 +25,12 @@ pub var today = read_today()
 // This is fixed as the page opens, so that it doesn't move away from the form at midnight.
 var first_answers = example(read_today())
 
-// The form is filled from the answers again whenever this changes.
+// The form is filled from `saved_form` again whenever this changes.
 pub var form_version = 0
+pub live saved_form = @saved.value.form else Entries(@given)
 
 // While any field has a problem, the plan doesn't match what's been typed.
-pub var is_form_refused = false
+pub live is_form_refused = @saved_form.answers(@given.priority) is none
 pub var is_birth_refused = false
 pub live is_out_of_date = @is_form_refused or @is_birth_refused
 
@@ -61,21 +68,19 @@ pub fn begin_edit() { @before_edit = Inputs { answers: @given, shift: @shift } }
 pub fn end_edit() { @before_edit = none }
 
 pub fn enter(form: Entries) {
-  entered = form.answers(@given.priority)
-  @is_form_refused = entered is none
-  if entered is some(accepted) {
-    save_answers(accepted)
-  } else if @before_edit is some(earlier) and earlier.answers != @given {
-    save_answers(earlier.answers)
-  }
-}
+  complete = form.answers(@given.priority) else @before_edit?.answers else @given
 
-pub fn choose(priority: Priority) { save_answers(Answers { ..@given, priority }) }
-
-fn save_answers(complete: Answers) {
   // A new due date moves the birth, which replaces a birth date that was refused.
   if complete.due != @given.due { @is_birth_refused = false }
-  @saved.change(it => it.answers = copy complete)
+  @saved.change(it => {
+    it.answers = copy complete
+    it.form = copy form
+  })
+}
+
+pub fn choose(priority: Priority) {
+  shown = @given
+  @saved.change(it => it.answers = Answers { ..(it.answers else shown), priority })
 }
 
 // `days` is none for a birth date that's missing, or too far from the due date.
@@ -104,7 +109,6 @@ pub fn start_over() {
 fn refill_form() {
   @form_version += 1
   @before_edit = none
-  @is_form_refused = false
   @is_birth_refused = false
 }
 

@@ -1,4 +1,5 @@
 // The form as it stands, which may be half filled, and how it becomes a set of answers.
+import json { Json }
 import time
 import ./answers {
   Answers, LikelyDay, Partner, PartnerWeeks, Priority, Role, Salary, StopWork, VacationDays,
@@ -6,7 +7,7 @@ import ./answers {
 }
 import ./days { Workweek, date_of }
 
-pub data Entries {
+pub data Entries is Json {
   due: time.Date?,
   role: Role,
   stop_work: StopWork,

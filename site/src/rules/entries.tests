@@ -23,6 +23,11 @@ test "answers come back from the form as they went in" (answers: Answers) {
     == if answers.partner == :nobody { alone } else { answers }
 }
 
+// A form that couldn't be read back would take the saved answers with it.
+test "any form can be saved and read back" (entries: Entries) {
+  expect json.try_decode<Entries>(json.encode(entries)) == entries
+}
+
 fn salary_from(typed: Str) -> Salary? { Entries { ..Entries(ada()), salary: typed }.read_salary() }
 
 expect salary_from(each("78000", " $78,000 ")) == 78_000

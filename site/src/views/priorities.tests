@@ -22,6 +22,15 @@ test "a priority that's chosen while the form has a mistake is kept" {
   expect tab.is_checked(role(:radio, "Pay")) and headline(tab) == "16 weeks off | $19,440 | $4,560"
 }
 
+test "choosing a priority keeps answers that this tab hasn't heard of" {
+  (tab, other) = (open_tab("/"), open_tab("/", browser: "other"))
+  other.type("Vacation days saved", "0")
+  tab.store(:local, "leave-plan", other.stored(:local, "leave-plan"), is_heard: false)
+  tab.click(role(:radio, "Pay"))
+  expect tab.value("Vacation days saved") == "0"
+  expect headline(tab) == "16 weeks off | $17,100 | $6,900"
+}
+
 test "the sequence says what each stretch of vacation is for" {
   tab = open_tab("/")
   tab.click(role(:radio, "Pay"))

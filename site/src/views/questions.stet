@@ -6,7 +6,7 @@ import ../rules/policy { bonding_weeks_per_couple }
 import ../state
 
 pub view Questions() {
-  var typed = Entries(state.given)
+  var typed = state.saved_form
 
   <form
     class="questions sheet"
