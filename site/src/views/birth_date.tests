@@ -100,3 +100,16 @@ test "a refused birth date leaves the plan on the last whole one" {
   tab.reload()
   expect tab.value("Birth date") == "2027-05-31" and not is_marked(tab)
 }
+
+test "a mistake doesn't undo a drag of the slider by touch" {
+  tab = open_tab("/")
+  tab.focus("Birth date")
+  slider = css("#birth-slider")
+  box = tab.bounding_box(slider)
+  tab.finger_down(slider, box.width * 0.72, box.height / 2.0)
+  tab.finger_move(slider, 0.0, box.height / 2.0)
+  tab.finger_up()
+  expect tab.is_visible("8 weeks early") and tab.is_focused("Birth date")
+  tab.press("backspace")
+  expect is_marked(tab) and tab.texts(css("output")) == ["8 weeks early"]
+}
