@@ -1,4 +1,4 @@
-import test_tabs { css, open_tab, role }
+import test_tabs { BrowserTab, css, open_tab, role }
 import ./reading { headline, is_marked }
 
 with test_tabs
@@ -101,15 +101,38 @@ test "a refused birth date leaves the plan on the last whole one" {
   expect tab.value("Birth date") == "2027-05-31" and not is_marked(tab)
 }
 
-test "a mistake doesn't undo a drag of the slider by touch" {
-  tab = open_tab("/")
-  tab.focus("Birth date")
+fn swipe_slider_left(tab: BrowserTab) {
   slider = css("#birth-slider")
   box = tab.bounding_box(slider)
   tab.finger_down(slider, box.width * 0.72, box.height / 2.0)
   tab.finger_move(slider, 0.0, box.height / 2.0)
   tab.finger_up()
+}
+
+test "a mistake doesn't undo a drag of the slider by touch" {
+  tab = open_tab("/")
+  tab.focus("Birth date")
+  swipe_slider_left(tab)
   expect tab.is_visible("8 weeks early") and tab.is_focused("Birth date")
   tab.press("backspace")
   expect is_marked(tab) and tab.texts(css("output")) == ["8 weeks early"]
+}
+
+// A finger on the slider leaves the focus where it was, and so can a tap in some browsers.
+test "a mistake undoes no choice that was made while its field kept the focus" {
+  field = each("Birth date", "Yearly pay ($)")
+  tab = open_tab("/")
+  tab.click("Early or late")
+  tab.focus(field)
+  before = headline(tab)
+  match each(0..3) {
+    0 => swipe_slider_left(tab)
+    1 => tab.fire_event(role(:radio, "Pay"), "change")
+    else => tab.fire_event(role(:button, "1 week late"), "click")
+  }
+
+  chosen = headline(tab)
+  expect chosen != before and tab.is_focused(field)
+  tab.type(field, "")
+  expect is_marked(tab) and headline(tab) == chosen
 }
