@@ -67,6 +67,11 @@ pub fn begin_edit() { @before_edit = Inputs { answers: @given, shift: @shift } }
 
 pub fn end_edit() { @before_edit = none }
 
+// A touch can make a choice without moving the focus, and a later mistake mustn't undo it.
+fn keep_choice() {
+  if @before_edit is not none { begin_edit() }
+}
+
 pub fn enter(form: Entries) {
   complete = form.answers(@given.priority) else @before_edit?.answers else @given
 
@@ -81,17 +86,19 @@ pub fn enter(form: Entries) {
 pub fn choose(priority: Priority) {
   shown = @given
   @saved.change(it => it.answers = Answers { ..(it.answers else shown), priority })
+  keep_choice()
 }
 
 // `days` is none for a birth date that's missing, or too far from the due date.
 pub fn enter_birth(days: Shift?) {
-  move_birth(days else @before_edit?.shift else @shift)
+  kept = days else @before_edit?.shift else @shift
+  @saved.change(it => it.shift = kept)
   @is_birth_refused = days is none
 }
 
 pub fn move_birth(days: Shift) {
-  @is_birth_refused = false
-  @saved.change(it => it.shift = days)
+  enter_birth(days)
+  keep_choice()
 }
 
 pub fn mark_notice(notice: Notice, is_given: Bool) {
