@@ -49,3 +49,10 @@ test "a late birth's row shows what it gains" {
   tab.click("Early or late")
   expect tab.texts(css("td:last-child"))[6..] == ["No change", "Gains family leave"]
 }
+
+test "a birth before the job begins doesn't bring the first day at work forward" {
+  tab = open_tab("/")
+  tab.type("Hire date", "2027-06-01")
+  tab.click("Early or late")
+  expect tab.texts(css("td:nth-child(2)"))[3..6] == ["Jun 1", "Jun 1", "Aug 4"]
+}
