@@ -54,6 +54,7 @@ spec fn Plan.only_adds(self, kinds: [Kind], earlier: Plan) -> Bool {
 
 // The first working day after all the leave, or after the birth if there's none.
 pub fn Plan.back_at_work(self) -> Day {
+  claim result >= @ledger.answers.hired
   claim result >= @ledger.answers.workweek.first_from(@birth)
     and @ledger.answers.workweek.includes(result)
   claim every booking in @ledger.bookings { booking.day < result }
