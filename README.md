@@ -47,7 +47,7 @@ These are **proved**, for any answers and any birth date, of every plan that the
   - Bonding leave runs for all of its weeks, in one block, from the birth or the end of recovery. That includes someone who only qualifies during recovery. Someone who qualifies later still gets it from that day if their saved vacation covers every working day in between, and the plan then takes those days as vacation.
   - Family leave runs from the birth until the return to work, for at most 20 weeks. Under "Time" it's all 20.
 - An employee's plan uses all of their saved vacation.
-- From the birth until the day given for the return to work, every working day is off, and there's no leave after that.
+- The day given for the return to work is never before the job begins. From the birth until that day, an employee has every working day off, and there's no leave after it.
 - An employee who gives birth has every working day of the next six weeks off.
 - The allowances, the pay rates, normal pay, the service that each kind needs and a couple's share of bonding leave are those in the policy above. The claims write those numbers out again, so a change of policy has to be made in both places.
 

@@ -112,7 +112,7 @@ fn expect_same_plan(answers: Answers, birth: Day) {
   })
 
   expect schedule.days_off(plan) == days_off.sorted_by(off => off.day)
-  expect plan.back_at_work() == calendar.next_at_work(birth)
+  expect plan.back_at_work() == calendar.next_at_work(max(birth, answers.hired))
 }
 
 test "a plan has the model's days, kinds and pay" (parent: AnyParent, shift: Shift) {

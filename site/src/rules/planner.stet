@@ -52,9 +52,23 @@ spec fn Plan.only_adds(self, kinds: [Kind], earlier: Plan) -> Bool {
   @birth == earlier.birth and @ledger.only_adds(kinds, earlier.ledger)
 }
 
-// The first working day after all the leave, or after the birth if there's none.
+// The first day that's worked after the birth. If the job hasn't begun by then, that's its first.
 pub fn Plan.back_at_work(self) -> Day {
+  spec week = @ledger.answers.workweek
   claim result >= @ledger.answers.hired
+  claim result >= @birth and week.includes(result)
+  claim every booking in @ledger.bookings { booking.day < result }
+  claim if @is_unbroken() {
+    every day in max(@birth, @ledger.answers.hired)..result {
+      if week.includes(day) { @ledger.is_off(day) }
+    }
+  }
+
+  @ledger.answers.workweek.first_from(max(@next_uncovered_day(), @ledger.answers.hired))
+}
+
+// The first working day after all the leave, or after the birth if there's none.
+fn Plan.next_uncovered_day(self) -> Day {
   claim result >= @ledger.answers.workweek.first_from(@birth)
     and @ledger.answers.workweek.includes(result)
   claim every booking in @ledger.bookings { booking.day < result }
@@ -118,7 +132,7 @@ fn Plan.bridge_to_bonding_leave(edit self) {
 
   spec is_due = @is_due_bonding_leave()
   spec week = @ledger.answers.workweek
-  earliest = @back_at_work()
+  earliest = @next_uncovered_day()
   proof skip_free_days(week, @medical_end(), earliest)
   qualifies = qualifying_day(@ledger.answers, :bonding)
   gap = @ledger.answers.workweek.days_between(earliest, qualifies)
@@ -149,7 +163,7 @@ fn Plan.take_bonding_leave(edit self) {
 
   spec week = @ledger.answers.workweek
   spec is_due = @is_due_bonding_leave()
-  from = @back_at_work()
+  from = @next_uncovered_day()
   proof skip_free_days(week, @bridge_end(), from)
   proof weeks_run_out(week, @bonding_start(), bonding_weeks(@ledger.answers))
   prove is_due == (from >= @ledger.answers.hired + 180)
@@ -168,7 +182,7 @@ fn Plan.top_up_pay(edit self) {
   claim @only_adds([:vacation], old self)
   claim @is_unbroken()
 
-  days_off = @ledger.answers.workweek.days_between(@birth, @back_at_work())
+  days_off = @ledger.answers.workweek.days_between(@birth, @next_uncovered_day())
   wanted = days_off.filter(day => @is_worth_topping_up(day)).sorted_by(day => @ledger.pay_on(day))
   prove every day in wanted { @ledger.is_off(day) }
   for day in wanted {
@@ -208,7 +222,7 @@ fn Plan.take_remaining_leave(edit self) {
     @take_remaining_vacation()
   } else {
     @take_remaining_vacation()
-    back = @back_at_work()
+    back = @next_uncovered_day()
     prove if @is_due_family_leave() { back > @ledger.answers.workweek.first_from(@birth) }
 
     // Its first day is asked for even if there's no other leave, so that a refusal is explained.
@@ -241,7 +255,7 @@ fn Plan.take_remaining_vacation(edit self) {
   claim @spends_all_vacation()
   claim @is_unbroken()
 
-  from = @back_at_work()
+  from = @next_uncovered_day()
   proof counts_grow(@ledger.answers.workweek, from)
   @take_all(:vacation, from)
   proof whole_weeks(@ledger.answers.workweek, from, old @ledger.days_left(:vacation))
