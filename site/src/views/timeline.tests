@@ -70,3 +70,9 @@ test "childcare starts when both parents are back" {
   tab.type(field, answer)
   expect tab.texts(css(".figures > div"))[2] == "Childcare from {start}"
 }
+
+test "childcare that starts in another year says which" {
+  tab = open_tab("/")
+  tab.type("Weeks after yours", "52")
+  expect tab.texts(css(".figures > div"))[2] == "Childcare from Nov 8, 2028"
+}
