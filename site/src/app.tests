@@ -1,5 +1,8 @@
 // A test's clock starts on March 1, 2027, so the page's example is Ada from rules/samples.tests.
-import test_tabs { css, open_tab, role }
+import test_tabs { BrowserTab, css, open_tab, role }
+import ./rules/days { Day, date_of }
+import ./rules/samples { ada }
+import ./views/reading { dates_in }
 
 with test_tabs
 
@@ -63,6 +66,29 @@ test "answers that were saved without their form fill it in" {
   tab.store(:local, "leave-plan", `{"answers":{` + answers + `}}`)
   tab.reload()
   expect tab.value("Vacation days saved") == "5" and tab.is_visible("23 weeks off")
+}
+
+// Every date under every tab, and in the pictures' labels, as days from the due date.
+fn dates_around(tab: BrowserTab, due: Day) -> List<Int> {
+  tab.type("Due date", "{date_of(due)}")
+  tab.type("Hire date", "{date_of(due - 372)}")
+  var shown = tab.texts(css(".overview, .birth, .changes"))
+  for topic in tab.texts(role(:tab)) {
+    tab.click(role(:tab, topic))
+    shown += tab.texts(role(:tabpanel))
+    shown += tab.screen().split('(').list()[1..].map(label => Text(label.cut(')').0))
+  }
+
+  shown.flat_map(text => dates_in(text, date_of(due).year)).map(day => day - due)
+}
+
+test "every date reads as the right one, wherever New Year falls in the plan" {
+  set_time_limit(120s)
+  tab = open_tab("/")
+  tab.type("Days from the due date", "-12")
+  within_a_year = dates_around(tab, ada().due)
+  expect within_a_year.size > 100
+  expect dates_around(tab, ada().due + 7 * each(26, 30)) == within_a_year
 }
 
 test "random use never breaks the page" {

@@ -1,6 +1,8 @@
 // Reads the page back, for its tests. A test's clock starts on March 1, 2027, so the page's example
 // is Ada from rules/samples.tests.
 import test_tabs { BrowserTab, css }
+import time
+import ../rules/days { Day }
 
 // The time off, the pay while away and the pay that's given up.
 pub fn headline(tab: BrowserTab) -> Text {
@@ -10,6 +12,20 @@ pub fn headline(tab: BrowserTab) -> Text {
 // Each row's cells, with bars between them.
 pub fn rows(tab: BrowserTab, cells: Str, per_row: Int) -> List<Text> {
   tab.texts(css(cells)).chunks(per_row).map(row => row.join(" | "))
+}
+
+// The dates in a text, such as "Jun 7" or "Jun 7, 2028". One with no year is read as in `year`.
+pub fn dates_in(text: Str, year: Int) -> List<Day> {
+  words = "{text} - -".replace(",", "").replace(".", "").replace(":", "").words().list()
+  var found = List<Day>()
+  for i in 0..words.size - 2 {
+    month = time.month_names.find_where(name => name[..3] == words[i]) else continue
+    day = words[i + 1].to_int() else continue
+    its_year = if words[i + 2].to_int() is some(number) and number > 1900 { number } else { year }
+    found.push((time.Date.of(its_year, month + 1, day) else panic("not a date")).day_number())
+  }
+
+  found
 }
 
 // Whether the plan is dimmed, and says that it's out of date.
