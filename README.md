@@ -30,6 +30,7 @@ The brief leaves the policy open, so all of this was decided here.
 - Normal pay is yearly pay spread over 52 weeks of working days, rounded down to the cent and shown to the dollar. Tax and public holidays are left out.
 - A deadline before the birth goes by the due date. Any other goes by the birth, and is at least 7 days after it. A notice that's been ticked stays ticked if its date moves.
 - The birth can be from 20 weeks early to 3 weeks late. It keeps its distance from the due date if that's changed.
+- A date that's shown without its year is in the due date's.
 - While an answer or the birth date is missing or wrong, the last complete plan stays, dimmed and marked, and can't be downloaded. That's the plan from when the focus entered the field, so the 7 that's typed on the way to a refused 70 isn't kept.
 - The form is saved as it's typed, with any mistakes and hidden fields, and is the same in every tab. An unfinished date comes back blank, and a refused birth date isn't saved.
 

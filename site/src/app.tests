@@ -38,7 +38,10 @@ test "every tab fits a phone" {
 
 test "the slider stays put while it's moved" {
   tab = open_tab("/")
-  tab.resize(each(390, 1100, 1366), 900)
+  tab.resize(each(390, 1100, 1344, 1366), 900)
+
+  // With seven weeks, a late birth moves childcare into the next year, which makes its date longer.
+  tab.type("Weeks after yours", each("4", "7"))
   var offsets = List<F64>()
   for days in ["-56", "-12", "-4", "0", "16"] {
     tab.type("Days from the due date", days)

@@ -7,8 +7,11 @@ import ./rules/notices { Notice }
 import ./rules/planner { Refusal }
 import ./rules/policy { Kind }
 
-// Jun 7
-pub fn short_date(day: Day) -> Text { locale.date(date_of(day), :month_and_day) }
+// Jun 7, with its year if that isn't the due date's. A plan can be more than a year long.
+pub fn short_date(day: Day, answers: Answers) -> Text {
+  if date_of(day).year != date_of(answers.due).year { return date(day) }
+  locale.date(date_of(day), :month_and_day)
+}
 
 // Jun 7, 2027
 pub fn date(day: Day) -> Text { locale.date(date_of(day)) }
@@ -16,8 +19,9 @@ pub fn date(day: Day) -> Text { locale.date(date_of(day)) }
 // Mon, Jun 7, 2027
 pub fn full_date(day: Day) -> Text { "{locale.date(date_of(day), :short_weekday)}, {date(day)}" }
 
-pub fn date_range(first: Day, last: Day) -> Text {
-  if first == last { short_date(first) } else { "{short_date(first)} – {short_date(last)}" }
+pub fn date_range(first: Day, last: Day, answers: Answers) -> Text {
+  if first == last { return short_date(first, answers) }
+  "{short_date(first, answers)} – {short_date(last, answers)}"
 }
 
 // A number of working days, in this person's own weeks.
@@ -49,17 +53,17 @@ pub fn shift(days: Int) -> Text {
 pub fn kind(leave: Kind) -> Text { leave.title.lower_ascii() }
 
 pub fn refusal(refused: Refusal, answers: Answers) -> Text {
-  service = refused.day - answers.hired
+  (start, service) = (short_date(refused.day, answers), refused.day - answers.hired)
   match refused.reason {
     :not_giving_birth => "It's only for a parent who gives birth."
     :too_few_days_a_week => "It needs {refused.kind.min_days_a_week} working days a week, and you work {answers.workweek.days_a_week()}."
-    :too_new if service < 0 => "It would start on {short_date(refused.day)}, before your job does."
-    :too_new => "It would start on {short_date(refused.day)}, when you have {service} of the {refused.kind.service_days} days of service that it needs."
+    :too_new if service < 0 => "It would start on {start}, before your job does."
+    :too_new => "It would start on {start}, when you have {service} of the {refused.kind.service_days} days of service that it needs."
   }
 }
 
 pub fn cutoff(risk: Cutoff, answers: Answers) -> Text {
-  when = "{short_date(answers.due + risk.shift)} ({shift(risk.shift)})"
+  when = "{short_date(answers.due + risk.shift, answers)} ({shift(risk.shift)})"
   "A birth on or before {when} would lose you {kind(risk.kind)}."
 }
 

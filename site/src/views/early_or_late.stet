@@ -39,7 +39,7 @@ view ScenarioCell(row: Scenario, field: Str) {
     >
       {words.shift(row.shift)}
     </button>
-    "back_at_work" => "{words.short_date(row.back_at_work)}"
+    "back_at_work" => "{words.short_date(row.back_at_work, state.given)}"
     "days_off" => "{words.length(row.days_off, state.given.workweek)}"
     "pay_lost" => "{words.dollars(row.pay_lost)}"
     else => <div class="kind-tags">

@@ -21,7 +21,7 @@ view Verdict(plan: Plan, kind: Kind) {
     if runs(plan, kind).first() is some(run) {
       <header><KindTag kind={kind}/><span class="badge success">"Eligible"</span></header>
       <p>
-        "It starts on {words.short_date(run.first)}, when you have "
+        "It starts on {words.short_date(run.first, answers)}, when you have "
         "{(run.first - answers.hired).with_noun("day", "days")} of service. "
         if kind.service_days == 0 { "There's no minimum." } else { "It needs {kind.service_days}." }
       </p>

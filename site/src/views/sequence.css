@@ -2,7 +2,7 @@
 
 .stage {
   display: grid;
-  grid-template-columns: 1.75rem 9rem 1fr auto;
+  grid-template-columns: 1.75rem 13rem 1fr auto;
   gap: 0.4rem 1rem;
   margin: 0;
   padding-block: 0.9rem;

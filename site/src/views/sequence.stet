@@ -12,7 +12,7 @@ pub view Sequence(plan: Plan) {
     for stage in stages(plan) {
       <li class="stage">
         <div class="when">
-          <strong>{words.date_range(stage.first, stage.last)}</strong>
+          <strong>{words.date_range(stage.first, stage.last, answers)}</strong>
           <small>{words.length(stage.days, answers.workweek)}</small>
         </div>
         <div class="what">

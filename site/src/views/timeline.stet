@@ -33,7 +33,7 @@ view Guides(scale: Axis, plan: Plan) {
       </span>
     }
     <span class="birth" style.left="{scale.position(plan.birth)}%">
-      <b>"Birth, {words.short_date(plan.birth)}"</b>
+      <b>"Birth, {words.short_date(plan.birth, plan.ledger.answers)}"</b>
     </span>
   </div>
 }
@@ -61,7 +61,7 @@ view KindLane(scale: Axis, expected: Plan, plan: Plan, kind: Kind) {
         scale={scale}
         span={week.absence(run.first, run.last)}
         length={words.length(run.days, week)}
-        dates={words.date_range(run.first, run.last)}
+        dates={words.date_range(run.first, run.last, plan.ledger.answers)}
       />
     }
     if @taken.is_empty() {
@@ -79,7 +79,7 @@ view PartnerLane(scale: Axis, plan: Plan) {
         scale={scale}
         span={span}
         length={words.calendar_length(span.until - span.from)}
-        dates={words.date_range(span.from, span.until - 1)}
+        dates={words.date_range(span.from, span.until - 1, plan.ledger.answers)}
       />
     }
   </Lane>
@@ -111,7 +111,8 @@ view PayColumn(scale: Axis, plan: Plan, stage: Stage) {
   normal = plan.ledger.answers.daily_pay()
   span = plan.ledger.answers.workweek.absence(stage.first, stage.last)
   share = words.percent(stage.daily_pay, normal)
-  description = "{words.date_range(stage.first, stage.last)}: {share}% of normal pay"
+  dates = words.date_range(stage.first, stage.last, plan.ledger.answers)
+  description = "{dates}: {share}% of normal pay"
 
   <div
     class="column"

@@ -1,5 +1,6 @@
 // A row for each week: which days are off, under what, and what the week pays.
 import extra/data_table { column }
+import ../rules/answers { Answers }
 import ../rules/days { Day, date_of }
 import ../rules/planner { Plan }
 import ../rules/weeks { Attendance, Week, weeks_of }
@@ -37,16 +38,16 @@ pub view WeekByWeek(plan: Plan) {
     class="in-pane"
     empty="There are no weeks of leave."
   >
-    view cell(week, field) { <WeekCell week={week} field={field}/> }
+    view cell(week, field) { <WeekCell week={week} field={field} answers={answers}/> }
   </data_table.Table>
 }
 
-view WeekCell(week: Week, field: Str) {
+view WeekCell(week: Week, field: Str, answers: Answers) {
   match field {
-    "monday" => <strong>{words.short_date(week.monday)}</strong>
+    "monday" => <strong>{words.short_date(week.monday, answers)}</strong>
     "calendar" => <div class="days">
       for i, attendance in week.days key i {
-        <DayBox day={week.monday + i} attendance={attendance}/>
+        <DayBox day={week.monday + i} attendance={attendance} answers={answers}/>
       }
     </div>
     "kinds" => <div class="kind-tags">
@@ -61,8 +62,8 @@ view WeekCell(week: Week, field: Str) {
 }
 
 // A day off has a stripe for each kind of leave that it uses.
-view DayBox(day: Day, attendance: Attendance) {
-  description = "{words.short_date(day)}: {describe(attendance)}"
+view DayBox(day: Day, attendance: Attendance, answers: Answers) {
+  description = "{words.short_date(day, answers)}: {describe(attendance)}"
 
   <span
     class="day"
