@@ -1,4 +1,4 @@
-import test_tabs { BrowserTab, css, open_tab, role }
+import test_tabs { BrowserTab, css, open_tab, role, wait }
 
 with test_tabs
 
@@ -75,4 +75,21 @@ test "childcare that starts in another year says which" {
   tab = open_tab("/")
   tab.type("Weeks after yours", "52")
   expect tab.texts(css(".figures > div"))[2] == "Childcare from Nov 8, 2028"
+}
+
+// The tooltips that show on the way from the birth date to the tabs below the timeline.
+fn tips_by_keyboard(tab: BrowserTab) -> List<Text> {
+  var seen = List<Text>()
+  tab.focus("Birth date")
+  while not tab.is_focused(role(:tab, "Sequence")) {
+    tab.press("tab")
+    wait(1s)
+    seen += tab.texts(role(:tooltip))
+  }
+
+  seen
+}
+
+test "a partner's dates can be read without a mouse" {
+  expect tips_by_keyboard(open_tab("/")).has("Nov 10 – Dec 7: 4 weeks")
 }
