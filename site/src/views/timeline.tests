@@ -93,3 +93,16 @@ fn tips_by_keyboard(tab: BrowserTab) -> List<Text> {
 test "a partner's dates can be read without a mouse" {
   expect tips_by_keyboard(open_tab("/")).has("Nov 10 – Dec 7: 4 weeks")
 }
+
+test "each of the timeline's tooltips is reached by keyboard, or repeats a stage of the sequence" {
+  tab = open_tab("/")
+  tab.click(role(:radio, each("Pay", "A bit of both", "Time")))
+  (reached, stages) = (tips_by_keyboard(tab), tab.texts(css(".stage .when strong")))
+  tips = tab.screen()
+    .split('(')
+    .list()[1..]
+    .map(label => Text(label.cut(')').0))
+    .filter(label => label.contains(": "))
+  expect tips.size == tab.count(css("[data-tip]"))
+  for tip in tips { expect reached.has(tip) or stages.has(tip.cut(':').0) }
+}
