@@ -89,6 +89,7 @@ view Bar(scale: Axis, span: Span, length: Str, dates: Str) {
   <div
     class="bar"
     role="img"
+    tabindex="0"
     aria-label="{dates}: {length}"
     data-tip="{dates}: {length}"
     style.left="{scale.position(span.from)}%"
