@@ -1,4 +1,4 @@
-import test_tabs { css, open_tab }
+import test_tabs { css, open_tab, wait }
 import ./reading { headline }
 
 with test_tabs
@@ -45,4 +45,11 @@ test "the calendar file is for the birth date that's shown" {
   tab.type("Days from the due date", "-14")
   tab.click("Add to calendar")
   expect tab.downloads()[0].text().contains("20270915\r\nDTEND;VALUE=DATE:20270916\r\nSUMMARY:Back")
+}
+
+test "a calendar file is stamped with the time of its download" {
+  tab = open_tab("/")
+  wait(90m)
+  tab.click("Add to calendar")
+  expect tab.downloads()[0].text().contains("DTSTAMP:20270301T1030")
 }
