@@ -53,3 +53,33 @@ test "a calendar file is stamped with the time of its download" {
   tab.click("Add to calendar")
   expect tab.downloads()[0].text().contains("DTSTAMP:20270301T1030")
 }
+
+fn property(event: Str, name: Str) -> Text? {
+  Text(try event.lines().filter_map(line => line.strip_prefix("{name}:")).first())
+}
+
+// What a calendar compares, by each event's id, to tell which of two copies is the newer.
+fn revisions(file: Str) -> Map<Text, (Int, Text)> {
+  var found = Map<Text, (Int, Text)>()
+  for event in file.split_text("BEGIN:VEVENT") {
+    id = property(event, "UID") else continue
+    sequence = (property(event, "SEQUENCE") else "0").to_int() else panic("not a number")
+    found[id] = (sequence, property(event, "DTSTAMP") else panic("no stamp"))
+  }
+
+  found
+}
+
+test "each event that's downloaded again outranks its earlier copy" {
+  tab = open_tab("/")
+  tab.click("Add to calendar")
+  wait(each(2s, 1h, 24h))
+  (field, answer) = each(("Days from the due date", "-14"), ("Vacation days saved", "5"))
+  tab.type(field, answer)
+  tab.click("Add to calendar")
+  [first, second] = tab.downloads().map(file => revisions(file.text())) else panic("two files")
+  for id, (sequence, stamp) in second {
+    earlier = first.get(id) else panic("these changes add no event")
+    expect earlier.0 < sequence <= i32.max_value() and earlier.1 < stamp
+  }
+}
