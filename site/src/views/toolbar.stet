@@ -29,6 +29,6 @@ action start_over() {
 }
 
 fn download_calendar() {
-  text = calendar_file.write(state.plan, state.open_deadlines, state.today)
+  text = calendar_file.write(state.plan, state.open_deadlines, Clock.now())
   Files.download(File([text], "parental-leave.ics", type: "text/calendar"))
 }
