@@ -103,6 +103,17 @@ fn calendar_for(answers: Answers, birth: Day) -> Calendar {
   calendar
 }
 
+// The day on which a kind of leave is tested, if it's refused.
+fn Calendar.tested_on(self, kind: Kind, birth: Day) -> Day {
+  recovery = @leave.filter((_, kinds) => kinds.has(:recovery)).keys()
+  @next_worked(match kind {
+    :prenatal => @answers.due - if @answers.stop_work == :one_week_before { 7 } else { 14 }
+    :disability => birth + 7
+    :bonding => recovery.max().map(last => last + 1) else birth
+    :recovery | :family | :vacation => birth
+  })
+}
+
 fn expect_same_plan(answers: Answers, birth: Day) {
   (plan, calendar) = (Plan(answers, birth), calendar_for(answers, birth))
   days_off = calendar.leave.map((day, kinds) => DayOff {
@@ -113,6 +124,7 @@ fn expect_same_plan(answers: Answers, birth: Day) {
 
   expect schedule.days_off(plan) == days_off.sorted_by(off => off.day)
   expect plan.back_at_work() == calendar.next_at_work(max(birth, answers.hired))
+  expect plan.refusals.all(refusal => refusal.day == calendar.tested_on(refusal.kind, birth))
 }
 
 test "a plan has the model's days, kinds and pay" (parent: AnyParent, shift: Shift) {
