@@ -38,7 +38,9 @@ pub view WeekByWeek(plan: Plan) {
     class="in-pane"
     empty="There are no weeks of leave."
   >
-    view cell(week, field) { <WeekCell week={week} field={field} answers={answers}/> }
+    view cell(week, field) {
+      <WeekCell week={week} field={field} answers={answers}/>
+    }
   </data_table.Table>
 }
 
