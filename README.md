@@ -50,20 +50,19 @@ These are **proved**, for any answers and any birth date, of every plan that the
 - An employee's plan uses all of their saved vacation.
 - The day given for the return to work is never before the job begins. From the birth until that day, an employee has every working day off, and there's no leave after it.
 - An employee who gives birth has every working day of the next six weeks off.
-- The allowances, the pay rates, normal pay, the service that each kind needs and a couple's share of bonding leave are those in the policy above. The claims write those numbers out again, so a change of policy has to be made in both places.
+- The allowances, the pay rates, normal pay, the start of prenatal leave, the service that each kind needs and a couple's share of bonding leave are those in the policy above. The claims write those numbers out again, so a change of policy has to be made in both places. Working days fall on the calendar's own weekdays.
 
 Where the proofs stop:
 
-- They cover calls that return. That the planner always does is only tested, and `stet prove` lists one assumption, that adding up a day's pay returns.
-- They reach the list of days off that the page's figures are made from. It has every booked day and kind, and each day's pay is the ledger's. No claim covers what's done with it, or what's drawn.
-- The claims share two things with the planner that are only tested: which weekday a date is, and that "1 week" and "2 weeks" before the due date are 7 and 14 days.
+- They cover calls that return. The planner is proved to end, but that it never panics is only tested, and `stet prove` lists one assumption, that adding up a day's pay returns.
+- They reach the list of days off that the page's figures are made from. It has each booked day once, with just the kinds that were booked, and each day's pay is the ledger's. No claim covers its order, what's done with it, or what's drawn.
 - The rule that settles a deadline keeps one that was planned for before the birth, and otherwise gives the new date or a week after the birth, whichever is later. Counting back to those dates is only tested.
 
 These are **only tested**.
 
 - Which days vacation tops up, and that none is taken before the birth. Each day's kinds and pay are compared with a plain model of the policy, for generated parents and birth dates.
 - That of the three plans, "Pay" never gives up more and "Time" is never shorter. Nothing says that no better plan exists.
-- That leave which is refused or lost is always explained, and the birth dates that lose some.
+- That leave which is refused or lost is always explained, that a refusal names the day on which the leave would have started, and the birth dates that lose some.
 - The stages, weeks and totals, the partner's weeks, and the calendar file, which hasn't been tried in a calendar app.
 - All that the page shows and saves, including that it makes a new plan whenever the birth date moves, and marks one that's out of date. The dimming itself has only been looked at.
 

@@ -34,6 +34,11 @@ pub table StopWork | days_before_due: Int? {
   two_weeks_before | 14
 }
 
+// The claims about prenatal leave go by that table, so this ties it to the policy.
+claim StopWork.at_birth.days_before_due is none
+  and StopWork.one_week_before.days_before_due == 7
+  and StopWork.two_weeks_before.days_before_due == 2 * 7
+
 pub Role is Json
 pub Partner is Json
 pub Priority is Json

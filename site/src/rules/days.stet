@@ -34,6 +34,14 @@ pub fn Workweek.days_a_week(self) -> Int {
 
 pub fn Workweek.includes(self, day: Day) -> Bool { @is_worked[weekday_of(day)] }
 
+// The claims about plans go by `includes`, so this ties it to the calendar.
+pub proof fn working_days_follow_the_calendar(week: Workweek, weeks: Int, weekday: Weekday) {
+  require -10_000 <= weeks <= 10_000
+
+  // Day 20,976 is Monday, June 7, 2027.
+  claim week.includes(20_976 + 7 * weeks + weekday) == week.is_worked[weekday]
+}
+
 // The first working day that's on or after `day`.
 pub fn Workweek.first_from(self, day: CalendarDay) -> Day {
   claim never panics

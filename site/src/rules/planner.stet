@@ -26,6 +26,7 @@ pub type Plan {
   }
 
 pub fn Plan.new(answers: Answers, birth: Birthday) -> Plan {
+  claim terminates
   claim result.birth == birth and result.ledger.answers == answers
   claim result.rests_for_six_weeks()
   claim result.has_prenatal_leave_if_due()

@@ -15,10 +15,22 @@ pub fn days_off(plan: Plan) -> List<DayOff> {
     any off in result { off.day == booking.day and off.kinds.has(booking.kind) }
   }
 
+  claim every off in result {
+    not off.kinds.is_empty() and every kind in off.kinds { plan.ledger.has(off.day, kind) }
+  }
+
+  claim every later in 0..result.size {
+    every earlier in 0..later { result[earlier].day != result[later].day }
+  }
+
   var days = Map<Day, DayOff>()
   bookings = plan.ledger.bookings.sorted_by(it => (it.day, Int(it.kind)))
   for i, booking in bookings {
     invariant every day, off in days { off.day == day }
+    invariant every day, off in days {
+      not off.kinds.is_empty() and every kind in off.kinds { plan.ledger.has(day, kind) }
+    }
+
     invariant every done in bookings[..i] {
       days.get(done.day) is some(off) and off.kinds.has(done.kind)
     }
