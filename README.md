@@ -46,8 +46,8 @@ These are **proved**, for any answers and any birth date, of every plan that the
   - Prenatal leave runs from the chosen day until the birth, for at most 5 weeks.
   - Recovery runs for all of its 6 or 8 weeks, and disability pay for all but the first of them.
   - Bonding leave runs for all of its weeks, in one block, from the birth or the end of recovery. That includes someone who only qualifies during recovery. Someone who qualifies later still gets it from that day if their saved vacation covers every working day in between, and the plan then takes those days as vacation.
-  - Family leave runs from the birth until the return to work, for at most 20 weeks. Under "Time" it's all 20.
-- An employee's plan uses all of their saved vacation.
+  - Family leave runs from the birth until the return to work, for at most 20 weeks. Under "Time" it's all 20, and otherwise it adds no day of its own.
+- An employee's plan uses all of their saved vacation, and none of it before the birth.
 - The day given for the return to work is never before the job begins. From the birth until that day, an employee has every working day off, and there's no leave after it.
 - An employee who gives birth has every working day of the next six weeks off.
 - The allowances, the pay rates, normal pay, the start of prenatal leave, the service that each kind needs and a couple's share of bonding leave are those in the policy above. The claims write those numbers out again, so a change of policy has to be made in both places. Working days fall on the calendar's own weekdays.
@@ -60,7 +60,7 @@ Where the proofs stop:
 
 These are **only tested**.
 
-- Which days vacation tops up, and that none is taken before the birth. Each day's kinds and pay are compared with a plain model of the policy, for generated parents and birth dates.
+- Which days vacation tops up, and that it tops up any. Each day's kinds and pay are compared with a plain model of the policy, for generated parents and birth dates.
 - That of the three plans, "Pay" never gives up more and "Time" is never shorter. Nothing says that no better plan exists.
 - That leave which is refused or lost is always explained, that a refusal names the day on which the leave would have started, and the birth dates that lose some.
 - The stages, weeks and totals, the partner's weeks, and the calendar file, which hasn't been tried in a calendar app.

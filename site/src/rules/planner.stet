@@ -37,7 +37,9 @@ pub fn Plan.new(answers: Answers, birth: Birthday) -> Plan {
   claim result.bonds_if_qualified_at_birth()
   claim result.has_family_leave_if_due()
   claim result.charges_family_leave_for_each_day_off()
+  claim result.adds_unpaid_days_only_for_time()
   claim result.spends_all_vacation()
+  claim result.saves_vacation_for_the_baby()
   claim result.is_unbroken()
 
   var plan = Plan { birth, ledger: Ledger(answers), refusals: [] }
@@ -129,6 +131,7 @@ fn Plan.bridge_to_bonding_leave(edit self) {
   proved require @ledger.has_none(:vacation) and @is_off_until(@medical_end())
   claim @only_adds([:vacation], old self)
   claim @has_vacation_until_bonding()
+  claim @saves_vacation_for_the_baby()
   claim @is_off_until(@bridge_end())
 
   spec is_due = @is_due_bonding_leave()
@@ -181,6 +184,7 @@ fn Plan.take_bonding_leave(edit self) {
 fn Plan.top_up_pay(edit self) {
   proved require @is_unbroken()
   claim @only_adds([:vacation], old self)
+  claim if (old self).saves_vacation_for_the_baby() { @saves_vacation_for_the_baby() }
   claim @is_unbroken()
 
   days_off = @ledger.answers.workweek.days_between(@birth, @next_uncovered_day())
@@ -215,7 +219,9 @@ fn Plan.take_remaining_leave(edit self) {
   claim @only_adds([:family, :vacation], old self)
   claim @has_family_leave_if_due()
   claim @charges_family_leave_for_each_day_off()
+  claim @adds_unpaid_days_only_for_time()
   claim @spends_all_vacation()
+  claim if (old self).saves_vacation_for_the_baby() { @saves_vacation_for_the_baby() }
   claim @is_unbroken()
 
   if @ledger.answers.priority == :time {
@@ -254,6 +260,7 @@ fn Plan.take_remaining_vacation(edit self) {
   proved require @is_unbroken()
   claim @only_adds([:vacation], old self)
   claim @spends_all_vacation()
+  claim if (old self).saves_vacation_for_the_baby() { @saves_vacation_for_the_baby() }
   claim @is_unbroken()
 
   from = @next_uncovered_day()

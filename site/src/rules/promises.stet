@@ -92,9 +92,23 @@ pub spec fn Plan.charges_family_leave_for_each_day_off(self) -> Bool {
   }
 }
 
+// Family leave pays nothing, so it only adds days for someone to whom time matters most.
+pub spec fn Plan.adds_unpaid_days_only_for_time(self) -> Bool {
+  @ledger.answers.priority == :time or every day: Day {
+    if @ledger.has(day, :family) {
+      any kind: Kind { kind != :family and @ledger.has(day, kind) }
+    }
+  }
+}
+
 // An employee's plan puts every saved vacation day to use.
 pub spec fn Plan.spends_all_vacation(self) -> Bool {
   @service_from(@birth) < 0 or @ledger.days_used(:vacation) == @ledger.answers.vacation_days
+}
+
+// None of it is spent before the baby has come.
+pub spec fn Plan.saves_vacation_for_the_baby(self) -> Bool {
+  every day: Day { day >= @birth or not @ledger.has(day, :vacation) }
 }
 
 // After the birth, nobody has to work between two days off.
