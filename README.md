@@ -11,6 +11,18 @@ It's written in Stet, whose pages are experimental, and it has only been tried i
     stet test           # runs the tests
     stet release        # writes the site to site/dist
 
+## Open questions
+
+The brief doesn't settle these. The first three can cost a parent leave or pay, so they need the owner's answer before a release.
+
+1. **Should a tick lapse when its leave moves?** It stays. Tick "Book your vacation days" under "Time" and then choose "Pay": the vacation moves 20 weeks sooner, but its notice still says "Done" and is left out of the calendar file. A tick could instead hold only for the dates that it was given for.
+2. **Which of a colleague's weeks are bonding leave?** All of them, up to 8, even if that partner gave birth and is recovering. So 6 weeks of recovery and 4 more leave the other parent 4 weeks, and not 8. Nothing holds a colleague to their own allowances either, so a year off is drawn and puts childcare back. The page could ask for their bonding weeks separately.
+3. **Should "Pay" spend vacation to reach bonding leave?** It does. A newcomer with 7 days saved can give up $6,900 over 87 days off, where with 6 she'd give up $2,880 over 40. "Pay" could instead top up first, and go without bonding leave.
+4. **Should a job that begins just after the birth give the rest of recovery leave?** It gives no leave at all, so someone can be due at work the day after giving birth.
+5. **Should a typed birth date stay put when the due date is corrected?** It moves with it, which suits a guess but not a baby who has arrived.
+6. **Can a notice be due after the return to work?** With under a week of leave it can, even "Confirm your first day back", because of the week's grace. Those notices could be dropped.
+7. **Should a new calendar file cancel an older one's events?** It only outranks those with the same id. Stages that have gone are left behind, and so is everything if the due date or the hire date has changed. The page would have to remember each download.
+
 ## The policy
 
 The brief leaves the policy open, so all of this was decided here.
