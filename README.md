@@ -11,21 +11,9 @@ It's written in Stet, whose pages are experimental, and it has only been tried i
     stet test           # runs the tests
     stet release        # writes the site to site/dist
 
-## Open questions
-
-The brief doesn't settle these. The first three can cost a parent leave or pay, so they need the owner's answer before a release.
-
-1. **Should a tick lapse when its leave moves?** It stays. Tick "Book your vacation days" under "Time" and then choose "Pay": the vacation moves 20 weeks sooner, but its notice still says "Done" and is left out of the calendar file. A tick could instead hold only for the dates that it was given for.
-2. **Which of a colleague's weeks are bonding leave?** All of them, up to 8, even if that partner gave birth and is recovering. So 6 weeks of recovery and 4 more leave the other parent 4 weeks, and not 8. Nothing holds a colleague to their own allowances either, so a year off is drawn and puts childcare back. The page could ask for their bonding weeks separately.
-3. **Should "Pay" spend vacation to reach bonding leave?** It does. A newcomer with 7 days saved can give up $6,900 over 87 days off, where with 6 she'd give up $2,880 over 40. "Pay" could instead top up first, and go without bonding leave.
-4. **Should a job that begins just after the birth give the rest of recovery leave?** It gives no leave at all, so someone can be due at work the day after giving birth.
-5. **Should a typed birth date stay put when the due date is corrected?** It moves with it, which suits a guess but not a baby who has arrived.
-6. **Can a notice be due after the return to work?** With under a week of leave it can, even "Confirm your first day back", because of the week's grace. Those notices could be dropped.
-7. **Should a new calendar file cancel an older one's events?** It only outranks those with the same id. Stages that have gone are left behind, and so is everything if the due date or the hire date has changed. The page would have to remember each download.
-
 ## The policy
 
-The brief leaves the policy open, so all of this was decided here.
+The brief leaves the policy open, so all of this was decided here, and the owner has let it stand.
 
 | Leave | Length | Pay | Needs, on the day it starts |
 |-|-|-|-|
@@ -36,12 +24,14 @@ The brief leaves the policy open, so all of this was decided here.
 | Family | 20 weeks from the birth, alongside everything else | None | 365 days, and 3 working days a week |
 | Vacation | What's been saved, up to 60 days | 100% | Nothing |
 
-- A leave starts on the first working day that it would cover. Qualifying later doesn't count, but if vacation can reach the day that someone qualifies for bonding leave, the plan spends it on that first.
+- A leave starts on the first working day that it would cover. Qualifying later doesn't count, but if vacation can reach the day that someone qualifies for bonding leave, the plan spends it on that first. "Pay" does that too, though the longer leave can cost more.
+- Family leave is lost outright if it would start before 365 days of service. A job that begins after recovery leave would have started gives none.
 - Vacation can top up a partly paid day, which costs a whole vacation day. "Pay" tops up the worst-paid days first, "A bit of both" only the unpaid ones, and "Time" keeps vacation until family leave has run out. All three take all the disability pay and bonding leave that they can.
 - Two parents who both work here share 12 weeks of bonding leave, at most 8 each. The partner's are counted first, and the partner's own eligibility isn't tested.
 - Normal pay is yearly pay spread over 52 weeks of working days, rounded down to the cent and shown to the dollar. Tax and public holidays are left out.
 - A deadline before the birth goes by the due date. Any other goes by the birth, and is at least 7 days after it. A notice that's been ticked stays ticked if its date moves.
-- The birth can be from 20 weeks early to 3 weeks late. It keeps its distance from the due date if that's changed.
+- The birth can be from 20 weeks early to 3 weeks late. It keeps its distance from the due date if that's corrected, even when it was typed as a date.
+- A new calendar file doesn't cancel an older one's events. It only outranks those with the same id, so events that have gone are left behind, and all of them are if the due date or the hire date has changed.
 - A date that's shown without its year is in the due date's.
 - While an answer or the birth date is missing or wrong, the last complete plan stays, dimmed and marked, and can't be downloaded. That's the plan from when the focus entered the field, so the 7 that's typed on the way to a refused 70 isn't kept.
 - The form is saved as it's typed, with any mistakes and hidden fields, and is the same in every tab. An unfinished date comes back blank, and a refused birth date isn't saved.
