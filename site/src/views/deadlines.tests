@@ -1,4 +1,4 @@
-import test_tabs { css, open_tab, wait }
+import test_tabs { BrowserTab, css, in_row, open_tab, role, wait }
 import ./reading { rows }
 
 with test_tabs
@@ -68,4 +68,67 @@ test "a deadline becomes overdue while the tab is open" {
   wait(24h)
   expect tab.texts(css(".deadline .badge"))[0] == "Overdue"
   expect tab.texts(css(".figures > div"))[3] == "Notice overdue Mar 1"
+}
+
+const vacation = "Book your vacation days"
+const changed = "Its dates have changed since you ticked it."
+
+// A notice's warning if it has one, its deadline and its badge.
+fn status(tab: BrowserTab, title: Str) -> Text {
+  tab.texts(in_row(title, css(".changed, strong, .badge"))).join(" | ")
+}
+
+fn deadlines_in_file(tab: BrowserTab) -> List<Text> {
+  tab.click("Add to calendar")
+  file = (tab.downloads().last() else panic("a file was downloaded")).text()
+  file.lines().filter_map(line => Text(try line.strip_prefix("SUMMARY:Deadline: ")))
+}
+
+test "a tick lapses when its leave moves, and comes back with it" {
+  tab = open_tab("/")
+  tab.click("Deadlines")
+  tab.click(vacation)
+  tab.click(role(:radio, "Pay"))
+  expect status(tab, vacation) == "{changed} | Mon, May 24, 2027 | In 84 days"
+  expect not tab.is_checked(vacation) and deadlines_in_file(tab).has(vacation)
+
+  tab.reload()
+  tab.click("Deadlines")
+  tab.click(role(:radio, "Time"))
+  expect status(tab, vacation) == "Mon, Oct 11, 2027 | Done"
+  expect tab.is_checked(vacation) and not deadlines_in_file(tab).has(vacation)
+}
+
+test "a tick is for every day of its leave, and ticking again replaces it" {
+  tab = open_tab("/")
+  tab.click("Deadlines")
+  tab.click(role(:radio, "Pay"))
+  for next in ["A bit of both", "Pay"] {
+    tab.click(vacation)
+    expect status(tab, vacation) == "Mon, May 24, 2027 | Done"
+    tab.click(role(:radio, next))
+    expect status(tab, vacation) == "{changed} | Mon, May 24, 2027 | In 84 days"
+    expect not tab.is_checked(vacation)
+  }
+}
+
+test "an early birth leaves the ticks of the deadlines that came before it" {
+  tab = open_tab("/")
+  tab.click("Deadlines")
+  for title in tab.texts(css(".deadline label")) { tab.click(title) }
+  tab.type("Birth date", "2027-06-04")
+  expect rows(tab, ".deadline :is(label, strong, .badge)", 3) == [
+    "Ask your manager for prenatal leave | Sat, Apr 24, 2027 | Done",
+    "Apply to HR for family leave | Sat, May 8, 2027 | Done",
+    "Send HR a doctor's note for recovery leave | Mon, May 17, 2027 | Done",
+    "Ask your manager for bonding leave | Fri, Jun 18, 2027 | In 109 days",
+    "Claim your disability pay | Fri, Jun 25, 2027 | In 116 days",
+    "Book your vacation days | Fri, Oct 8, 2027 | In 221 days",
+    "Confirm your first day back | Tue, Oct 26, 2027 | In 239 days",
+  ]
+  expect tab.texts(css(".figures > div"))[3] == "Next deadline Jun 18"
+
+  tab.type("Birth date", "2027-06-07")
+  tab.type("Yearly pay ($)", "80000")
+  expect tab.count(css(".deadline .badge", text: "Done")) == 7
 }
