@@ -29,7 +29,9 @@ The brief leaves the policy open, so all of this was decided here, and the owner
 - Vacation can top up a partly paid day, which costs a whole vacation day. "Pay" tops up the worst-paid days first, "A bit of both" only the unpaid ones, and "Time" keeps vacation until family leave has run out. All three take all the disability pay and bonding leave that they can.
 - Two parents who both work here share 12 weeks of bonding leave, at most 8 each. The partner's are counted first, and the partner's own eligibility isn't tested.
 - Normal pay is yearly pay spread over 52 weeks of working days, rounded down to the cent and shown to the dollar. Tax and public holidays are left out.
-- A deadline before the birth goes by the due date. Any other goes by the birth, and is at least 7 days after it. A notice that's been ticked stays ticked if its date moves.
+- A deadline before the birth goes by the due date. Any other goes by the birth, and is at least 7 days after it.
+- A tick holds only for the days that it was given for: every day of that leave, or the day of the return. For a deadline before the birth, those are the days in the due date's plan. While they differ, the notice is unticked, says that its dates have changed, counts toward the next deadline and is in the calendar file. If the days come back, so does the tick, and ticking again replaces it. That holds after a reload, and in every tab.
+- A tick in an older save counts as given for the plan saved with it, and for no days if that plan doesn't need the notice. If the save has no answers, its plan is the example as it stands when the save is first opened. The example moves on every Monday, and its ticks then lapse.
 - The birth can be from 20 weeks early to 3 weeks late. It keeps its distance from the due date if that's corrected, even when it was typed as a date.
 - A new calendar file doesn't cancel an older one's events. It only outranks those with the same id, so events that have gone are left behind, and all of them are if the due date or the hire date has changed.
 - A date that's shown without its year is in the due date's.
@@ -53,6 +55,7 @@ These are **proved**, for any answers and any birth date, of every plan that the
 - The day given for the return to work is never before the job begins. From the birth until that day, an employee has every working day off, and there's no leave after it.
 - An employee who gives birth has every working day of the next six weeks off.
 - The allowances, the pay rates, normal pay, the start of prenatal leave, the service that each kind needs and a couple's share of bonding leave are those in the policy above. The claims write those numbers out again, so a change of policy has to be made in both places. Working days fall on the calendar's own weekdays.
+- Each deadline is for exactly the days of its leave, or the day of the return, and one before the birth takes them from the due date's plan. A ticked notice is done for those days and no others, and ticking it changes no other notice.
 
 Where the proofs stop:
 
@@ -66,6 +69,7 @@ These are **only tested**.
 - That of the three plans, "Pay" never gives up more and "Time" is never shorter. Nothing says that no better plan exists.
 - That leave which is refused or lost is always explained, that a refusal names the day on which the leave would have started, and the birth dates that lose some.
 - The stages, weeks and totals, the partner's weeks, and the calendar file, which hasn't been tried in a calendar app.
+- That a tick comes back with its days, and that an older save's ticks open as done, for its own plan.
 - All that the page shows and saves, including that it makes a new plan whenever the birth date moves, and marks one that's out of date. The dimming itself has only been looked at.
 
 The limits on answers are **checked at run time**, both as they're typed and as they're read back from the browser.

@@ -6,8 +6,9 @@ import ./rules/answers { Answers, Priority, Shift, example }
 import ./rules/days { Day }
 import ./rules/early_birth
 import ./rules/entries { Entries }
-import ./rules/notices { Notice }
+import ./rules/notices { Deadline, Notice }
 import ./rules/planner { Plan }
+import ./rules/ticks { Ticks }
 
 data Saved is Json {
   // The last complete answers, or none until someone changes the example.
@@ -15,7 +16,17 @@ data Saved is Json {
   // The form as it was left, with any mistakes and hidden fields.
   form: Entries? = none,
   shift: Shift = 0,
+  ticks: Ticks = Ticks(),
+  // An older save has its ticks here, without their days.
   notices_given: List<Notice> = [],
+}
+
+// An older save's ticks count as given for the plan that was saved with them.
+fn Saved.dated_ticks(self, first_answers: Answers) -> Ticks {
+  if @notices_given.is_empty() { return @ticks }
+  answers = @answers else first_answers
+  (planned, actual) = (Plan(answers, answers.due), Plan(answers, answers.due + @shift))
+  Ticks.given_for(@notices_given, notices.deadlines(planned, actual))
 }
 
 live saved = storage.slot("leave-plan", Saved {}, on.outside_change: refill_form())
@@ -52,8 +63,25 @@ pub live plan = Plan(@given, @given.due + @shift)
 pub live cutoffs = early_birth.cutoffs(@expected)
 
 pub live deadlines = notices.deadlines(@expected, @plan)
-pub live notices_given = @saved.value.notices_given
-pub live open_deadlines = @deadlines.filter(it => not @notices_given.has(it.notice))
+pub live ticked = @saved.value.dated_ticks(@first_answers)
+pub live open_deadlines = @deadlines.filter(it => @ticked.standing(it) != :done)
+
+// Every change goes through this, so that older ticks get their days before the plan moves.
+fn save(make_change: pure fn(edit Saved)) {
+  shown = @first_answers
+  @saved.change(it => {
+    it.ticks = it.dated_ticks(shown)
+    it.notices_given = []
+    make_change(edit it)
+  })
+}
+
+// The example moves from one week to the next by itself, so its ticks can't wait for a change.
+task date_older_ticks {
+  run while not @saved.value.notices_given.is_empty()
+
+  save(_ => {})
+}
 
 // A tab may be left open for days, and its countdowns have to keep up.
 task follow_clock {
@@ -77,7 +105,7 @@ pub fn enter(form: Entries) {
 
   // A new due date moves the birth, which replaces a birth date that was refused.
   if complete.due != @given.due { @is_birth_refused = false }
-  @saved.change(it => {
+  save(it => {
     it.answers = copy complete
     it.form = copy form
   })
@@ -85,14 +113,14 @@ pub fn enter(form: Entries) {
 
 pub fn choose(priority: Priority) {
   shown = @given
-  @saved.change(it => it.answers = Answers { ..(it.answers else shown), priority })
+  save(it => it.answers = Answers { ..(it.answers else shown), priority })
   keep_choice()
 }
 
 // `days` is none for a birth date that's missing, or too far from the due date.
 pub fn enter_birth(days: Shift?) {
   kept = days else @before_edit?.shift else @shift
-  @saved.change(it => it.shift = kept)
+  save(it => it.shift = kept)
   @is_birth_refused = days is none
 }
 
@@ -101,11 +129,8 @@ pub fn move_birth(days: Shift) {
   keep_choice()
 }
 
-pub fn mark_notice(notice: Notice, is_given: Bool) {
-  @saved.change(it => {
-    it.notices_given.retain(other => other != notice)
-    if is_given { it.notices_given.push(notice) }
-  })
+pub fn mark_notice(deadline: Deadline, is_given: Bool) {
+  save(it => it.ticks.mark(deadline, is_given))
 }
 
 pub fn start_over() {

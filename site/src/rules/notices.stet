@@ -24,24 +24,56 @@ pub Notice is Json
 // What a deadline was counted from.
 pub type Basis = due_date | hire_date | birth_date | grace
 
-pub data Deadline { key notice: Notice, day: Day, basis: Basis }
+// `covers` has the days that the notice is given for, in order.
+pub data Deadline { key notice: Notice, day: Day, basis: Basis, covers: List<Day> }
 
 // The notices that `plan` needs, soonest first. `expected` is the plan for the due date.
 pub fn deadlines(expected: Plan, plan: Plan) -> List<Deadline> {
+  claim every deadline in result {
+    deadline.notice.is_for(deadline.covers, if deadline.day < plan.birth { expected } else { plan })
+  }
+
   var found = List<Deadline>()
   for notice in Notice.all {
+    invariant every it in found {
+      it.notice.is_for(it.covers, if it.day < plan.birth { expected } else { plan })
+    }
+
     actual = notice.day_in(plan) else continue
     (day, basis) = settle(notice.day_in(expected), actual, plan.birth, plan.ledger.answers.hired)
-    found.push(Deadline { notice, day, basis })
+    covers = notice.covers_in(if day < plan.birth { expected } else { plan })
+    found.push(Deadline { notice, day, basis, covers })
   }
 
   found.sorted_by(deadline => deadline.day)
+}
+
+// These are all the days of its leave in this plan, or the day of the return, and no others.
+spec fn Notice.is_for(self, days: [Day], plan: Plan) -> Bool {
+  every day: Day {
+    days.has(day) == match self {
+      :prenatal => plan.ledger.has(day, :prenatal)
+      :recovery => plan.ledger.has(day, :recovery)
+      :disability => plan.ledger.has(day, :disability)
+      :bonding => plan.ledger.has(day, :bonding)
+      :family => plan.ledger.has(day, :family)
+      :vacation => plan.ledger.has(day, :vacation)
+      :going_back => day == plan.back_at_work()
+    }
+  }
 }
 
 fn Notice.day_in(self, plan: Plan) -> Day? {
   if plan.ledger.bookings.is_empty() { return none }
   kind = @leave else return plan.back_at_work() - @days_before
   (try runs(plan, kind).first()).first - @days_before
+}
+
+fn Notice.covers_in(self, plan: Plan) -> List<Day> {
+  claim @is_for(result, plan)
+
+  kind = @leave else return [plan.back_at_work()]
+  plan.ledger.bookings.filter(it => it.kind == kind).map(it => it.day).sorted()
 }
 
 // Nobody knows the birth date beforehand, so a deadline that comes before it goes by the due date.

@@ -4,6 +4,7 @@
 .deadline:has(:checked) :is(label, strong) { color: var(--muted-foreground); text-decoration: line-through }
 label { font-weight: 600; cursor: pointer }
 small { color: var(--muted-foreground) }
+.changed { display: block; color: var(--destructive); font-weight: 500 }
 .urgency { text-align: end }
 
 @media (max-width: 40rem) {

@@ -15,22 +15,25 @@ pub view Deadlines() {
 }
 
 view DeadlineRow(deadline: Deadline) {
-  live is_done = state.notices_given.has(deadline.notice)
+  live standing = state.ticked.standing(deadline)
 
   <li class="deadline">
     <input
       type="checkbox"
       id="notice-{deadline.notice.name}"
-      checked={@is_done}
-      on.change={state.mark_notice(deadline.notice, checked)}
+      checked={@standing == :done}
+      on.change={state.mark_notice(deadline, checked)}
     />
     <div class="what">
       <label for="notice-{deadline.notice.name}">{deadline.notice.title}</label>
       <small>{explain(deadline)}</small>
+      if @standing == :dates_changed {
+        <small class="changed">"Its dates have changed since you ticked it."</small>
+      }
     </div>
     <strong>{words.full_date(deadline.day)}</strong>
     <div class="urgency">
-      if @is_done {
+      if @standing == :done {
         <span class="badge success">"Done"</span>
       } else {
         <Countdown days={deadline.day - state.today}/>

@@ -1,4 +1,4 @@
-import test_tabs { BrowserTab, css, in_row, open_tab, role, wait }
+import test_tabs { BrowserTab, css, in_row, open_blank_tab, open_tab, role, wait }
 import ./reading { rows }
 
 with test_tabs
@@ -84,10 +84,22 @@ fn deadlines_in_file(tab: BrowserTab) -> List<Text> {
   file.lines().filter_map(line => Text(try line.strip_prefix("SUMMARY:Deadline: ")))
 }
 
-test "a tick lapses when its leave moves, and comes back with it" {
-  tab = open_tab("/")
+fn open_deadlines(saved: Str) -> BrowserTab {
+  tab = open_blank_tab()
+  tab.store(:local, "leave-plan", saved)
+  tab.visit("/")
   tab.click("Deadlines")
-  tab.click(vacation)
+  tab
+}
+
+// The example with its vacation ticked, from before a tick had days.
+const older_save = `{"shift":0,"notices_given":["vacation"]}`
+
+test "a tick lapses when its leave moves, and comes back with it" {
+  is_older = each(false, true)
+  tab = open_deadlines(if is_older { older_save } else { `{}` })
+  if not is_older { tab.click(vacation) }
+  expect status(tab, vacation) == "Mon, Oct 11, 2027 | Done"
   tab.click(role(:radio, "Pay"))
   expect status(tab, vacation) == "{changed} | Mon, May 24, 2027 | In 84 days"
   expect not tab.is_checked(vacation) and deadlines_in_file(tab).has(vacation)
@@ -131,4 +143,47 @@ test "an early birth leaves the ticks of the deadlines that came before it" {
   tab.type("Birth date", "2027-06-07")
   tab.type("Yearly pay ($)", "80000")
   expect tab.count(css(".deadline .badge", text: "Done")) == 7
+}
+
+test "an older save's ticks are for its own answers and birth date" {
+  answers =
+    `"due":20976,"role":"gives_birth","stop_work":"two_weeks_before","hired":20604,"salary":78000,`
+      + `"workweek":{"is_worked":[true,true,true,true,true,false,false]},"vacation_days":5,`
+      + `"partner":"nobody","partner_weeks_at_birth":0,"partner_weeks_after":0,"priority":"time"`
+  tab = open_deadlines(
+    `{"answers":{` + answers + `},"shift":-14,"notices_given":["vacation","family"]}`
+  )
+  expect status(tab, vacation) == "Mon, Aug 16, 2027 | Done"
+
+  // The saved plan had lost family leave, so that tick is for none of its days.
+  tab.click("Use due date")
+  expect tab.texts(css(".deadline:has(.changed) label"))
+    == ["Apply to HR for family leave", vacation]
+}
+
+test "an older save's tick doesn't follow a change from a tab that hadn't seen it" {
+  tab = open_deadlines(`{}`)
+  tab.store(:local, "leave-plan", older_save, is_heard: false)
+  tab.click(role(:radio, "Pay"))
+  expect status(tab, vacation) == "{changed} | Mon, May 24, 2027 | In 84 days"
+}
+
+test "a tick doesn't follow the example into another week" {
+  is_older = each(false, true)
+  tab = open_deadlines(if is_older { older_save } else { `{}` })
+  if not is_older { tab.click(vacation) }
+  wait(24h * 7)
+  tab.reload()
+  tab.click("Deadlines")
+  expect status(tab, vacation) == "{changed} | Mon, Oct 18, 2027 | In 224 days"
+}
+
+test "starting over erases the ticks" {
+  tab = open_deadlines(older_save)
+  tab.click("Confirm your first day back")
+  expect tab.count(css(".deadline :checked")) == 2
+  tab.click("Start over")
+  tab.click("Erase")
+  expect tab.count(css(".deadline :is(:checked, .changed)")) == 0
+  expect tab.stored_keys(:local) == ["leave-plan"]
 }
