@@ -39,6 +39,43 @@ test "a partner who works here uses up shared bonding leave" {
   expect headline(tab) == example
 }
 
+const bonding_field = "Weeks that are bonding leave"
+
+// The other parent, whose partner works here and takes 10 weeks from the birth.
+fn open_with_colleague() -> BrowserTab {
+  tab = open_tab("/")
+  tab.click(role(:radio, "A bit of both"))
+  tab.type("Who is giving birth?", "Someone else is")
+  tab.type("Where your partner works", "My partner works here too")
+  tab.type("Weeks off at birth", "10")
+  tab.type("Weeks after yours", "0")
+  tab
+}
+
+// Your bonding leave, your return, the pay that you give up and the start of childcare.
+fn share(tab: BrowserTab) -> Text {
+  figures = css(".overview strong:last-child, .figures > :is(:nth-child(2), :nth-child(3)) dd")
+  "{tab.name_of(css(".lane.kind-bonding .bar"))} | {tab.texts(figures).join(" | ")}"
+}
+
+const eight_weeks = "Jun 7 – Jul 30: 8 weeks | Wed, Aug 18, 2027 | $2,400 | Aug 18"
+const six_weeks = "Jun 7 – Jul 16: 6 weeks | Wed, Aug 4, 2027 | $1,800 | Aug 16"
+const four_weeks = "Jun 7 – Jul 2: 4 weeks | Wed, Jul 21, 2027 | $1,200 | Aug 16"
+
+test "only a colleague's bonding weeks are shared, and a blank counts all their weeks" {
+  (typed, expected) =
+    each(("4", eight_weeks), ("0", eight_weeks), ("6", six_weeks), ("8", four_weeks))
+  tab = open_with_colleague()
+  expect share(tab) == four_weeks
+  tab.type(bonding_field, typed)
+  expect share(tab) == expected
+  expect tab.name_of(css(".lane.kind-other .bar")) == "Jun 7 – Aug 15: 10 weeks"
+  tab.reload()
+  expect tab.value(bonding_field) == typed and share(tab) == expected
+  tab.type(bonding_field, "")
+  expect share(tab) == four_weeks and not is_marked(tab)
+}
+
 test "a mistake is explained, and the plan is marked as out of date until it's fixed" {
   (field, wrong, right, message) = each(
     ("Due date", "", "2027-06-07", "Enter a due date between 1950 and 2099."),
