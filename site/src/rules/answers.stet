@@ -1,6 +1,7 @@
 // What a parent has told us. The types rule out any answers that can't be planned for.
 import json { Json }
 import ./days { Day, Workweek, monday_of }
+import ./policy { bonding_weeks_each }
 
 pub const max_salary = 10_000_000
 pub const max_vacation_days = 60
@@ -13,6 +14,7 @@ pub type LikelyDay = Int where first_likely_day <= it <= last_likely_day
 pub type Salary = Int where 1 <= it <= max_salary
 pub type VacationDays = Int where 0 <= it <= max_vacation_days
 pub type PartnerWeeks = Int where 0 <= it <= max_partner_weeks
+pub type BondingWeeks = Int where 0 <= it <= bonding_weeks_each
 pub type Cents = Int
 
 // How many days after the due date a baby is born. It's negative for an early birth.
@@ -55,8 +57,12 @@ pub data Answers is Json {
   partner: Partner,
   partner_weeks_at_birth: PartnerWeeks,
   partner_weeks_after: PartnerWeeks,
+  // How many of those weeks are bonding leave, or none if that hasn't been said.
+  partner_bonding_weeks: BondingWeeks? = none,
   priority: Priority,
-} where hired <= due
+}
+  where hired <= due
+    and (partner_bonding_weeks else 0) <= partner_weeks_at_birth + partner_weeks_after
 
 // Normal pay for one working day, rounded down to the cent. A year has 52 weeks.
 pub fn Answers.daily_pay(self) -> Cents {

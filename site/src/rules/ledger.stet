@@ -40,6 +40,17 @@ pub type Ledger { pub readonly answers: Answers, pub readonly bookings: List<Boo
     @answers.workweek.includes(booking.day) and booking.day >= @answers.hired
   }
 
+// Two parents who work here never have more than 12 weeks of bonding leave, or more than 8 each.
+pub proof fn colleagues_keep_to_their_share(ledger: Ledger) {
+  require ledger.answers.partner == :colleague
+
+  spec week = ledger.answers.workweek.days_a_week()
+  spec in_all = ledger.answers.partner_weeks_at_birth + ledger.answers.partner_weeks_after
+  spec theirs = ledger.answers.partner_bonding_weeks else min(in_all, 8)
+  claim theirs <= 8 and ledger.days_used(:bonding) <= 8 * week
+  claim ledger.days_used(:bonding) + theirs * week <= 12 * week
+}
+
 pub fn Booking.pay_on(self, day: Day) -> Cents {
   if @day == day { @pay } else { 0 }
 }

@@ -62,7 +62,8 @@ fn Calendar.mark_medical_leave(edit self, birth: Day) {
 }
 
 fn Calendar.mark_bonding_leave(edit self, birth: Day) {
-  partner_weeks = @answers.partner_weeks_at_birth + @answers.partner_weeks_after
+  in_all = @answers.partner_weeks_at_birth + @answers.partner_weeks_after
+  partner_weeks = @answers.partner_bonding_weeks else in_all
   weeks = if @answers.partner == :colleague { (12 - partner_weeks).clamp(4, 8) } else { 8 }
   free = @next_at_work(birth)
   start = max(free, @answers.hired + 180)

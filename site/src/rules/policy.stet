@@ -63,8 +63,12 @@ pub fn bonding_weeks(answers: Answers) -> Int {
   // Whatever a partner takes, four weeks are left.
   claim 4 <= result <= 8
 
-  spec unclaimed = 12 - answers.partner_weeks_at_birth - answers.partner_weeks_after
+  spec in_all = answers.partner_weeks_at_birth + answers.partner_weeks_after
+  spec unclaimed = 12 - (answers.partner_bonding_weeks else in_all)
   claim result == if answers.partner == :colleague { max(4, min(unclaimed, 8)) } else { 8 }
+
+  // Nobody goes without a week that their partner isn't taking as bonding leave.
+  claim if answers.partner_bonding_weeks is some(theirs) { result == 8 or result + theirs == 12 }
 
   if answers.partner != :colleague { return bonding_weeks_each }
   planned = answers.partner_weeks_at_birth + answers.partner_weeks_after

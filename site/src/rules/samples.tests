@@ -1,6 +1,6 @@
 // Parents and dates that the other tests share.
 import time
-import ./answers { Answers, Partner, Priority, Role, Salary, StopWork, VacationDays }
+import ./answers { Answers, BondingWeeks, Partner, Priority, Role, Salary, StopWork, VacationDays }
 import ./days { Day, Weekday, Workweek }
 
 pub fn day(text: Str) -> Day {
@@ -44,11 +44,13 @@ pub data AnyParent {
   vacation_days: VacationDays,
   partner: Partner,
   partner_weeks: (FewWeeks, FewWeeks),
+  partner_bonding_weeks: BondingWeeks?,
   priority: Priority,
 }
 
 pub fn AnyParent.answers(self) -> Answers {
   due = day("2027-06-07") + @due_weekday
+  in_all = @partner_weeks.0 + @partner_weeks.1
   Answers {
     due,
     role: @role,
@@ -60,6 +62,7 @@ pub fn AnyParent.answers(self) -> Answers {
     partner: @partner,
     partner_weeks_at_birth: @partner_weeks.0,
     partner_weeks_after: @partner_weeks.1,
+    partner_bonding_weeks: @partner_bonding_weeks.map(weeks => min(weeks, in_all)),
     priority: @priority,
   }
 }
