@@ -27,7 +27,8 @@ The brief leaves the policy open, so all of this was decided here, and the owner
 - A leave starts on the first working day that it would cover. Qualifying later doesn't count, but if vacation can reach the day that someone qualifies for bonding leave, the plan spends it on that first. "Pay" does that too, though the longer leave can cost more.
 - Family leave is lost outright if it would start before 365 days of service. A job that begins after recovery leave would have started gives none.
 - Vacation can top up a partly paid day, which costs a whole vacation day. "Pay" tops up the worst-paid days first, "A bit of both" only the unpaid ones, and "Time" keeps vacation until family leave has run out. All three take all the disability pay and bonding leave that they can.
-- Two parents who both work here share 12 weeks of bonding leave, at most 8 each. The partner's are counted first, and the partner's own eligibility isn't tested.
+- Two parents who both work here share 12 weeks of bonding leave, at most 8 each. Only the partner's bonding weeks count against the 12, and they're counted first. They're a whole number from 0 to 8, and no more than the partner's weeks in all. Left blank, as in older saves, all those weeks count, up to 8. For any other partner the field is hidden and has no effect.
+- A partner's dates and the start of childcare go by all their weeks. Their own eligibility and allowances aren't checked.
 - Normal pay is yearly pay spread over 52 weeks of working days, rounded down to the cent and shown to the dollar. Tax and public holidays are left out.
 - A deadline before the birth goes by the due date. Any other goes by the birth, and is at least 7 days after it.
 - A tick holds only for the days that it was given for: every day of that leave, or the day of the return. For a deadline before the birth, those are the days in the due date's plan. While they differ, the notice is unticked, says that its dates have changed, counts toward the next deadline and is in the calendar file. If the days come back, so does the tick, and ticking again replaces it. That holds after a reload, and in every tab.
@@ -51,6 +52,7 @@ These are **proved**, for any answers and any birth date, of every plan that the
   - Recovery runs for all of its 6 or 8 weeks, and disability pay for all but the first of them.
   - Bonding leave runs for all of its weeks, in one block, from the birth or the end of recovery. That includes someone who only qualifies during recovery. Someone who qualifies later still gets it from that day if their saved vacation covers every working day in between, and the plan then takes those days as vacation.
   - Family leave runs from the birth until the return to work, for at most 20 weeks. Under "Time" it's all 20, and otherwise it adds no day of its own.
+- Two parents who work here never have more than 12 weeks of bonding leave between them, or more than 8 each, going by what the answers say of the partner. Your allowance is only short of 8 weeks if the two come to 12.
 - An employee's plan uses all of their saved vacation, and none of it before the birth.
 - The day given for the return to work is never before the job begins. From the birth until that day, an employee has every working day off, and there's no leave after it.
 - An employee who gives birth has every working day of the next six weeks off.

@@ -2,10 +2,11 @@
 import json { Json }
 import time
 import ./answers {
-  Answers, LikelyDay, Partner, PartnerWeeks, Priority, Role, Salary, StopWork, VacationDays,
-  max_partner_weeks, max_salary, max_vacation_days,
+  Answers, BondingWeeks, LikelyDay, Partner, PartnerWeeks, Priority, Role, Salary, StopWork,
+  VacationDays, max_partner_weeks, max_salary, max_vacation_days,
 }
 import ./days { Workweek, date_of }
+import ./policy { bonding_weeks_each }
 
 pub data Entries is Json {
   due: time.Date?,
@@ -18,6 +19,7 @@ pub data Entries is Json {
   partner: Partner,
   partner_weeks_at_birth: Text,
   partner_weeks_after: Text,
+  partner_bonding_weeks: Text = "",
 }
 
 pub type Field =
@@ -28,6 +30,7 @@ pub type Field =
   | vacation_days
   | partner_weeks_at_birth
   | partner_weeks_after
+  | partner_bonding_weeks
 
 pub fn Entries.new(answers: Answers) -> Entries {
   Entries {
@@ -41,6 +44,7 @@ pub fn Entries.new(answers: Answers) -> Entries {
     partner: answers.partner,
     partner_weeks_at_birth: "{answers.partner_weeks_at_birth}",
     partner_weeks_after: "{answers.partner_weeks_after}",
+    partner_bonding_weeks: answers.partner_bonding_weeks.map(weeks => "{weeks}") else "",
   }
 }
 
@@ -48,6 +52,7 @@ pub fn Entries.new(answers: Answers) -> Entries {
 pub fn Entries.answers(self, priority: Priority) -> Answers? {
   (due, hired) = (try read_day(@due), try read_day(@hired))
   if hired > due or not @is_worked.has(true) { return none }
+  if @problem(:partner_bonding_weeks) is not none { return none }
   Answers {
     due,
     role: @role,
@@ -59,6 +64,7 @@ pub fn Entries.answers(self, priority: Priority) -> Answers? {
     partner: @partner,
     partner_weeks_at_birth: try @read_partner_weeks(@partner_weeks_at_birth),
     partner_weeks_after: try @read_partner_weeks(@partner_weeks_after),
+    partner_bonding_weeks: @read_bonding_weeks(),
     priority,
   }
 }
@@ -76,6 +82,10 @@ pub fn Entries.problem(self, field: Field) -> Text? {
       "Enter whole days, from 0 to {max_vacation_days}."
     :partner_weeks_at_birth if @read_partner_weeks(@partner_weeks_at_birth) is none => weeks_hint
     :partner_weeks_after if @read_partner_weeks(@partner_weeks_after) is none => weeks_hint
+    :partner_bonding_weeks if @has_bonding_weeks() and @read_bonding_weeks() is none =>
+      "Enter whole weeks, from 0 to {bonding_weeks_each}."
+    :partner_bonding_weeks if @is_bonding_too_long() =>
+      "That's more than your partner's weeks off in all."
     else => none
   }
 }
@@ -102,6 +112,23 @@ fn Entries.read_vacation_days(self) -> VacationDays? {
 fn Entries.read_partner_weeks(self, typed: Str) -> PartnerWeeks? {
   if @partner == :nobody { return 0 }
   PartnerWeeks.of(try read_count(typed))
+}
+
+// This field is hidden for any partner but a colleague, and may be left blank.
+fn Entries.has_bonding_weeks(self) -> Bool {
+  @partner == :colleague and not @partner_bonding_weeks.is_blank()
+}
+
+fn Entries.read_bonding_weeks(self) -> BondingWeeks? {
+  if not @has_bonding_weeks() { return none }
+  BondingWeeks.of(try read_count(@partner_bonding_weeks))
+}
+
+fn Entries.is_bonding_too_long(self) -> Bool {
+  @read_bonding_weeks() is some(bonding)
+    and @read_partner_weeks(@partner_weeks_at_birth) is some(at_birth)
+    and @read_partner_weeks(@partner_weeks_after) is some(afterward)
+    and bonding > at_birth + afterward
 }
 
 fn read_count(typed: Str) -> Int? {

@@ -58,7 +58,8 @@ pub fn reason_against(answers: Answers, kind: Kind, start: Day) -> Reason? {
   none
 }
 
-// Two parents who both work here share their bonding leave. The partner's weeks are counted first.
+// Two parents who both work here share their bonding leave. The partner's is counted first, and
+// unless we've been told how much that is, all their weeks count.
 pub fn bonding_weeks(answers: Answers) -> Int {
   // Whatever a partner takes, four weeks are left.
   claim 4 <= result <= 8
@@ -71,7 +72,8 @@ pub fn bonding_weeks(answers: Answers) -> Int {
   claim if answers.partner_bonding_weeks is some(theirs) { result == 8 or result + theirs == 12 }
 
   if answers.partner != :colleague { return bonding_weeks_each }
-  planned = answers.partner_weeks_at_birth + answers.partner_weeks_after
+  weeks_off = answers.partner_weeks_at_birth + answers.partner_weeks_after
+  planned = answers.partner_bonding_weeks else weeks_off
   min(bonding_weeks_each, bonding_weeks_per_couple - min(planned, bonding_weeks_each))
 }
 

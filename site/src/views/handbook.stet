@@ -23,6 +23,9 @@ pub view Handbook() {
       "Together they never pay more than your normal day, which is your yearly pay spread over 52 weeks of working days."
     </li>
     <li>
+      "If your partner works here, their recovery and other leave don't use up your shared bonding leave. Unless you say how many of their weeks are bonding leave, they all count, up to {policy.bonding_weeks_each}. This page doesn't check their own eligibility or allowances."
+    </li>
+    <li>
       "Deadlines before the birth go by the due date. The rest go by the birth, and are never less than {grace_days} days after it. Confirm your return {words.notice_period(:going_back)}."
     </li>
   </ul>
@@ -53,7 +56,7 @@ fn describe(kind: Kind) -> Text {
     :recovery => "For a parent who gives birth. It's {recovery_weeks(:gives_birth)} weeks from the birth, or {recovery_weeks(:has_cesarean)} after a cesarean."
     :disability =>
       "It runs alongside recovery leave, after a {policy.disability_wait_weeks}-week wait."
-    :bonding => "It's {policy.bonding_weeks_each} weeks in one block, straight after the birth or recovery. Only vacation may come between. Two parents who work here share {policy.bonding_weeks_per_couple} weeks, and your partner's are counted first."
+    :bonding => "It's {policy.bonding_weeks_each} weeks in one block, straight after the birth or recovery. Only vacation may come between. Two parents who work here share {policy.bonding_weeks_per_couple} weeks, and your partner's bonding weeks are counted first."
     :family => "It protects your job for {policy.family_weeks} weeks from the birth, and runs alongside any other leave in that time."
     :vacation => "You can save up to {max_vacation_days} days. Take a day by itself, or use it to top up another leave's pay."
   }

@@ -1,4 +1,4 @@
-import test_tabs { open_tab }
+import test_tabs { css, open_tab }
 import ./reading { rows }
 
 test "the handbook gives each kind's terms" with test_tabs {
@@ -12,4 +12,14 @@ test "the handbook gives each kind's terms" with test_tabs {
     "Family leave | None of its own | 365 days of service, and 3 working days a week | 30 days before it starts",
     "Vacation | 100% | No minimum service | 14 days before it starts",
   ]
+}
+
+test "the handbook says which of a colleague's weeks are shared" with test_tabs {
+  tab = open_tab("/")
+  tab.click("Handbook")
+  expect tab.has_text(
+    css(".entry", showing: "Two parents"),
+    "share 12 weeks, and your partner's bonding weeks are counted first.",
+  )
+  expect tab.has_text(css(".principles"), "weeks are bonding leave, they all count, up to 8.")
 }

@@ -2,7 +2,7 @@
 import locale
 import time
 import ../rules/entries { Entries }
-import ../rules/policy { bonding_weeks_per_couple }
+import ../rules/policy { bonding_weeks_each, bonding_weeks_per_couple }
 import ../state
 
 pub view Questions() {
@@ -113,7 +113,22 @@ view PartnerQuestions(edit typed: Entries) {
         problem={@typed.problem(:partner_weeks_after)}
       />
     }
+    if @typed.partner == :colleague { <BondingQuestion typed={edit @typed}/> }
   </fieldset>
+}
+
+view BondingQuestion(edit typed: Entries) {
+  <div class="field whole-row">
+    <NumberField
+      label="Weeks that are bonding leave"
+      text={edit @typed.partner_bonding_weeks}
+      problem={@typed.problem(:partner_bonding_weeks)}
+      aria-describedby="bonding-hint"
+    />
+    <small class="muted" id="bonding-hint">
+      "Left blank, all your partner's weeks count, up to {bonding_weeks_each}. Their own eligibility and allowances aren't checked."
+    </small>
+  </div>
 }
 
 view DateField(label: Str, edit date: time.Date?, problem: Text?) {
@@ -125,10 +140,10 @@ view DateField(label: Str, edit date: time.Date?, problem: Text?) {
   </div>
 }
 
-view NumberField(label: Str, edit text: Text, problem: Text?) {
+view NumberField(label: Str, edit text: Text, problem: Text?, ...input) {
   <div class="field">
     <label>
-      {label} <input inputmode="numeric" value={edit @text} aria-invalid={problem is not none}/>
+      {label} <input inputmode="numeric" value={edit @text} aria-invalid={problem is not none} .../>
     </label>
     <Problem text={problem}/>
   </div>

@@ -76,6 +76,46 @@ test "only a colleague's bonding weeks are shared, and a blank counts all their 
   expect share(tab) == four_weeks and not is_marked(tab)
 }
 
+test "an older save has the bonding weeks blank" {
+  both = `"role":"other_parent","stop_work":"two_weeks_before","partner":"colleague",`
+  week = `"is_worked":[true,true,true,true,true,false,false]`
+  answers = both
+    + `"due":20976,"hired":20604,"salary":78000,"vacation_days":12,"priority":"balance",`
+    + `"partner_weeks_at_birth":10,"partner_weeks_after":0,"workweek":{`
+    + week
+    + `}`
+  form = both
+    + `"due":"2027-06-07","hired":"2026-05-31","salary":"78,000","vacation_days":"12",`
+    + `"partner_weeks_at_birth":"10","partner_weeks_after":"0",`
+    + week
+  tab = open_tab("/")
+  tab.store(:local, "leave-plan", `{"answers":{` + answers + `},"form":{` + form + `}}`)
+  tab.reload()
+  expect tab.value(bonding_field) == "" and share(tab) == four_weeks and not is_marked(tab)
+  expect tab.is_visible(
+    "Left blank, all your partner's weeks count, up to 8. Their own eligibility and allowances aren't checked."
+  )
+}
+
+test "wrong bonding weeks are refused, for as long as the partner works here" {
+  (at_birth, afterward, wrong, message) = each(
+    ("10", "0", "9", "Enter whole weeks, from 0 to 8."),
+    ("10", "0", "4.5", "Enter whole weeks, from 0 to 8."),
+    ("2", "1", "4", "That's more than your partner's weeks off in all."),
+  )
+  tab = open_with_colleague()
+  tab.type("Weeks off at birth", at_birth)
+  tab.type("Weeks after yours", afterward)
+  before = share(tab)
+  tab.type(bonding_field, wrong)
+  expect tab.texts(css(".problem")) == [message] and share(tab) == before
+  expect is_marked(tab) and tab.is_disabled("Add to calendar")
+
+  tab.type("Where your partner works", "My partner works elsewhere")
+  expect not tab.is_visible(bonding_field) and tab.count(css(".problem, .out-of-date")) == 0
+  expect share(tab).starts_with("Jun 7 – Jul 30: 8 weeks") and tab.is_enabled("Add to calendar")
+}
+
 test "a mistake is explained, and the plan is marked as out of date until it's fixed" {
   (field, wrong, right, message) = each(
     ("Due date", "", "2027-06-07", "Enter a due date between 1950 and 2099."),
