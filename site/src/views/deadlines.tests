@@ -84,6 +84,25 @@ fn deadlines_in_file(tab: BrowserTab) -> List<Text> {
   file.lines().filter_map(line => Text(try line.strip_prefix("SUMMARY:Deadline: ")))
 }
 
+test "someone who's back within days isn't told to confirm it afterward" {
+  tab = open_tab("/")
+  tab.type("Who is giving birth?", "Someone else is")
+  tab.type("Hire date", "2027-03-01")
+  tab.type("Vacation days saved", "3")
+  tab.type("Birth date", "2027-05-24")
+  tab.click("Deadlines")
+  expect tab.has_text(css(".overview"), "you're back on Thu, May 27, 2027")
+  expect rows(tab, ".deadline :is(label, strong)", 2) == ["{vacation} | Mon, May 31, 2027"]
+  expect deadlines_in_file(tab) == [vacation]
+  tab.click(vacation)
+  expect tab.texts(css(".figures > div"))[3] == "Next deadline All done"
+
+  // It stays if it's due on the day itself.
+  tab.type("Vacation days saved", "5")
+  expect tab.has_text(css(".overview"), "you're back on Mon, May 31, 2027")
+  expect status(tab, "Confirm your first day back") == "Mon, May 31, 2027 | In 91 days"
+}
+
 fn open_deadlines(saved: Str) -> BrowserTab {
   tab = open_blank_tab()
   tab.store(:local, "leave-plan", saved)
