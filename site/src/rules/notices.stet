@@ -33,6 +33,11 @@ pub fn deadlines(expected: Plan, plan: Plan) -> List<Deadline> {
     deadline.notice.is_for(deadline.covers, if deadline.day < plan.birth { expected } else { plan })
   }
 
+  // Nobody is told to confirm their first day back once it has passed.
+  claim every deadline in result {
+    if deadline.notice == :going_back { deadline.day <= plan.back_at_work() }
+  }
+
   var found = List<Deadline>()
   for notice in Notice.all {
     invariant every it in found {

@@ -1,5 +1,5 @@
-import ./answers { Shift }
-import ./samples { AnyParent }
+import ./answers { Answers, Shift }
+import ./samples { AnyParent, ada }
 
 // The handbook's periods, written out again so that they share no slip with the table of notices.
 fn counted_back(notice: Notice, plan: Plan) -> Day? {
@@ -17,21 +17,34 @@ fn counted_back(notice: Notice, plan: Plan) -> Day? {
   (try plan.ledger.bookings.filter(it => it.kind == kind).map(it => it.day).min()) - days
 }
 
+fn expect_handbook_days(answers: Answers, shift: Shift) {
+  (expected, plan) = (Plan(answers, answers.due), Plan(answers, answers.due + shift))
+  found = deadlines(expected, plan)
+  for notice in Notice.all {
+    due: List<Day> = match (counted_back(notice, expected), counted_back(notice, plan)) {
+      (_, none) => []
+      (some(planned), _) if max(planned, answers.hired) < plan.birth => [
+        max(planned, answers.hired),
+      ]
+      (_, some(actual)) => [max(actual, plan.birth + 7)]
+    }
+
+    expect found.filter(it => it.notice == notice).map(it => it.day)
+      == due.filter(day => notice != :going_back or day <= plan.back_at_work())
+  }
+}
+
 test "each leave that's taken has one deadline, on the handbook's day" (
   parent: AnyParent,
   shift: Shift,
 ) {
-  answers = parent.answers()
-  (expected, plan) = (Plan(answers, answers.due), Plan(answers, answers.due + shift))
-  found = deadlines(expected, plan)
-  for notice in Notice.all {
-    days = found.filter(it => it.notice == notice).map(it => it.day)
-    match (counted_back(notice, expected), counted_back(notice, plan)) {
-      (_, none) => expect days.is_empty()
-      (some(planned), _) if max(planned, answers.hired) < plan.birth =>
-        expect days == [max(planned, answers.hired)]
-      (_, some(actual)) => expect days == [max(actual, plan.birth + 7)]
-    }
+  expect_handbook_days(parent.answers(), shift)
+}
+
+test "that holds for a leave of a few days, whatever day the baby comes" {
+  for vacation_days in 0..=7 {
+    newcomer = Answers { ..ada(), role: :other_parent, hired: ada().due - 98, vacation_days }
+    for shift in -21..=7 { expect_handbook_days(newcomer, shift) }
   }
 }
 
