@@ -30,7 +30,7 @@ The brief leaves the policy open, so all of this was decided here, and the owner
 - Two parents who both work here share 12 weeks of bonding leave, at most 8 each. Only the partner's bonding weeks count against the 12, and they're counted first. They're a whole number from 0 to 8, and no more than the partner's weeks in all. Left blank, as in older saves, all those weeks count, up to 8. For any other partner the field is hidden and has no effect.
 - A partner's dates and the start of childcare go by all their weeks. Their own eligibility and allowances aren't checked.
 - Normal pay is yearly pay spread over 52 weeks of working days, rounded down to the cent and shown to the dollar. Tax and public holidays are left out.
-- A deadline before the birth goes by the due date. Any other goes by the birth, and is at least 7 days after it.
+- A deadline before the birth goes by the due date. Any other goes by the birth, and is at least 7 days after it. "Confirm your first day back" is left out if it would be due after the return. Other notices stay, since HR still needs them.
 - A tick holds only for the days that it was given for: every day of that leave, or the day of the return. For a deadline before the birth, those are the days in the due date's plan. While they differ, the notice is unticked, says that its dates have changed, counts toward the next deadline and is in the calendar file. If the days come back, so does the tick, and ticking again replaces it. That holds after a reload, and in every tab.
 - A tick in an older save counts as given for the plan saved with it, and for no days if that plan doesn't need the notice. If the save has no answers, its plan is the example as it stands when the save is first opened. The example moves on every Monday, and its ticks then lapse.
 - The birth can be from 20 weeks early to 3 weeks late. It keeps its distance from the due date if that's corrected, even when it was typed as a date.
@@ -58,12 +58,13 @@ These are **proved**, for any answers and any birth date, of every plan that the
 - An employee who gives birth has every working day of the next six weeks off.
 - The allowances, the pay rates, normal pay, the start of prenatal leave, the service that each kind needs and a couple's share of bonding leave are those in the policy above. The claims write those numbers out again, so a change of policy has to be made in both places. Working days fall on the calendar's own weekdays.
 - Each deadline is for exactly the days of its leave, or the day of the return, and one before the birth takes them from the due date's plan. A ticked notice is done for those days and no others, and ticking it changes no other notice.
+- Nobody is told to confirm their first day back by a day that comes after it.
 
 Where the proofs stop:
 
 - They cover calls that return. The planner is proved to end, but that it never panics is only tested, and `stet prove` lists one assumption, that adding up a day's pay returns.
 - They reach the list of days off that the page's figures are made from. It has each booked day once, with just the kinds that were booked, and each day's pay is the ledger's. No claim covers its order, what's done with it, or what's drawn.
-- The rule that settles a deadline keeps one that was planned for before the birth, and otherwise gives the new date or a week after the birth, whichever is later. Counting back to those dates is only tested.
+- The rule that settles a deadline keeps one that was planned for before the birth, and otherwise gives the new date or a week after the birth, whichever is later. Counting back to those dates is only tested, and so is that every notice which is needed gets listed.
 
 These are **only tested**.
 

@@ -46,6 +46,9 @@ pub fn deadlines(expected: Plan, plan: Plan) -> List<Deadline> {
 
     actual = notice.day_in(plan) else continue
     (day, basis) = settle(notice.day_in(expected), actual, plan.birth, plan.ledger.answers.hired)
+
+    // It's too late to confirm a return that has happened, but HR still needs the other notices.
+    if notice == :going_back and day > plan.back_at_work() { continue }
     covers = notice.covers_in(if day < plan.birth { expected } else { plan })
     found.push(Deadline { notice, day, basis, covers })
   }
