@@ -8,7 +8,7 @@ It's written in Stet, whose pages are experimental, and it has only been tried i
 
     stet run --watch    # serves the page
     stet prove          # proves the claims
-    stet test           # runs the tests
+    stet test           # runs the tests, and with --scripts the one in test/ too
     stet release        # writes the site to site/dist
 
 ## The policy
@@ -73,7 +73,7 @@ These are **only tested**.
 - That leave which is refused or lost is always explained, that a refusal names the day on which the leave would have started, and the birth dates that lose some.
 - The stages, weeks and totals, the partner's weeks, and the calendar file, which hasn't been tried in a calendar app.
 - That a tick comes back with its days, and that an older save's ticks open as done, for its own plan.
-- All that the page shows and saves, including that it makes a new plan whenever the birth date moves, and marks one that's out of date. The dimming itself has only been looked at.
+- All that the page shows and saves, including that it makes a new plan whenever the birth date moves, and marks and dims one that's out of date.
 
 The limits on answers are **checked at run time**, both as they're typed and as they're read back from the browser.
 
@@ -81,6 +81,7 @@ The limits on answers are **checked at run time**, both as they're typed and as 
 
 - site/src/rules/ has no vars or views. Start with policy.stet, then ledger.stet, which has the rules for any booking, and planner.stet. promises.stet says what's proved of a whole plan, and model.tests has the plain model.
 - site/src/state.stet has all that the page stores, and site/src/views/ has each part of the screen with its styles and tests.
+- test/dimming.mjs reads the built site's dimming from Chromium, which a page test can't do.
 - proofs/ has the proofs that took a long search, and saved/ has the layout of what's stored.
 
 The page uses Stet's look, icons, tabs, dialog, tooltips and extra/data_table. The timeline is drawn by hand and the .ics file is written by hand, since this copy of Stet has no part for either. The sequence and the deadlines are lists and not data tables, since they're read in one order. Toasts are left out because each change shows in place.
