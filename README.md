@@ -57,12 +57,12 @@ These are **proved**, for any answers and any birth date, of every plan that the
 - The day given for the return to work is never before the job begins. From the birth until that day, an employee has every working day off, and there's no leave after it.
 - An employee who gives birth has every working day of the next six weeks off.
 - The allowances, the pay rates, normal pay, the start of prenatal leave, the service that each kind needs and a couple's share of bonding leave are those in the policy above. The claims write those numbers out again, so a change of policy has to be made in both places. Working days fall on the calendar's own weekdays.
-- Each deadline is for exactly the days of its leave, or the day of the return, and one before the birth takes them from the due date's plan. A ticked notice is done for those days and no others, and ticking it changes no other notice.
+- Each deadline is for exactly the days of its leave, or the day of the return, and one before the birth takes them from the due date's plan. A notice that's ticked is never done for any other days, and ticking it changes no other notice.
 - Nobody is told to confirm their first day back by a day that comes after it.
 
 Where the proofs stop:
 
-- They cover calls that return. The planner is proved to end, but that it never panics is only tested, and `stet prove` lists one assumption, that adding up a day's pay returns.
+- They cover calls that return. The planner is proved to end, but that it never panics is only tested, and `stet prove` assumes that two calls return: adding up a day's pay, and finding the first day back.
 - They reach the list of days off that the page's figures are made from. It has each booked day once, with just the kinds that were booked, and each day's pay is the ledger's. No claim covers its order, what's done with it, or what's drawn.
 - The rule that settles a deadline keeps one that was planned for before the birth, and otherwise gives the new date or a week after the birth, whichever is later. Counting back to those dates is only tested, and so is that every notice which is needed gets listed.
 
@@ -72,7 +72,7 @@ These are **only tested**.
 - That of the three plans, "Pay" never gives up more and "Time" is never shorter. Nothing says that no better plan exists.
 - That leave which is refused or lost is always explained, that a refusal names the day on which the leave would have started, and the birth dates that lose some.
 - The stages, weeks and totals, the partner's weeks, and the calendar file, which hasn't been tried in a calendar app.
-- That a tick comes back with its days, and that an older save's ticks open as done, for its own plan.
+- That a tick comes back with its days, keeps them through a reload and in other tabs, and gets its own plan's days if it's from an older save.
 - All that the page shows and saves, including that it makes a new plan whenever the birth date moves, and marks and dims one that's out of date.
 
 The limits on answers are **checked at run time**, both as they're typed and as they're read back from the browser.
