@@ -39,6 +39,16 @@ The brief leaves the policy open, so all of this was decided here, and the owner
 - While an answer or the birth date is missing or wrong, the last complete plan stays, dimmed and marked, and can't be downloaded. That's the plan from when the focus entered the field, so the 7 that's typed on the way to a refused 70 isn't kept.
 - The form is saved as it's typed, with any mistakes and hidden fields, and is the same in every tab. An unfinished date comes back blank, and a refused birth date isn't saved.
 
+### A return date, a budget and kept vacation
+
+- Under "A return date", the return is the first working day on or after the date, which stays put when the birth or the due date moves. The earliest return is the first working day after recovery leave, or without that the first from the birth or a later hire date. The latest is that of "Time". Outside those, the plan is for the nearer one, and says by the headline why, and by how many working days.
+- That plan is the plan of "Time", stopped at the return. So vacation first covers the days that nothing else does. The rest tops up the worst-paid days, earliest first among equals, and a day that would add nothing stays saved. The page says how many days of bonding leave are given up.
+- Leave that's only cut out by the return isn't called refused or lost, and needs no notice. If the date or the budget leaves no days off, the page says that it's why.
+- "A budget" is whole dollars from 0 to 10,000,000. Its plan is that of the latest return whose cost, to the dollar as shown, is within it. If even the earliest costs more, that's shown, with how much it's over.
+- "Vacation days to keep" is from 0 to the days saved. Blank is 0, as in older saves. All five choices plan as if that many fewer were saved, and every plan shows the days left on return. If keeping them is what loses bonding leave, the page gives the most that could be kept.
+- Selecting a choice whose field is empty fills it from the plan on show. Both values are saved, and survive choosing something else. A missing or wrong one only counts while its choice is selected.
+- Moving the birth plans afresh for the same date or budget, and "Early or late" marks the births for which that can't be met.
+
 ## The rules that it keeps
 
 These are **proved**, for any answers and any birth date, of every plan that the planner returns.
