@@ -54,6 +54,8 @@ pub data Answers is Json {
   workweek: Workweek,
   salary: Salary,
   vacation_days: VacationDays,
+  // How many of those days no plan may spend.
+  vacation_kept: VacationDays = 0,
   partner: Partner,
   partner_weeks_at_birth: PartnerWeeks,
   partner_weeks_after: PartnerWeeks,
@@ -62,6 +64,7 @@ pub data Answers is Json {
   priority: Priority,
 }
   where hired <= due
+    and vacation_kept <= vacation_days
     and (partner_bonding_weeks else 0) <= partner_weeks_at_birth + partner_weeks_after
 
 // Normal pay for one working day, rounded down to the cent. A year has 52 weeks.
@@ -85,6 +88,7 @@ pub fn example(today: Day) -> Answers {
     workweek: Workweek { is_worked: [true, true, true, true, true, false, false] },
     salary: 78_000,
     vacation_days: 12,
+    vacation_kept: 0,
     partner: :works_elsewhere,
     partner_weeks_at_birth: 2,
     partner_weeks_after: 4,

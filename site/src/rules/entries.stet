@@ -16,6 +16,7 @@ pub data Entries is Json {
   is_worked: [Bool; 7],
   salary: Text,
   vacation_days: Text,
+  vacation_kept: Text = "0",
   partner: Partner,
   partner_weeks_at_birth: Text,
   partner_weeks_after: Text,
@@ -28,6 +29,7 @@ pub type Field =
   | workweek
   | salary
   | vacation_days
+  | vacation_kept
   | partner_weeks_at_birth
   | partner_weeks_after
   | partner_bonding_weeks
@@ -41,6 +43,7 @@ pub fn Entries.new(answers: Answers) -> Entries {
     is_worked: answers.workweek.is_worked,
     salary: answers.salary.with_commas(),
     vacation_days: "{answers.vacation_days}",
+    vacation_kept: "{answers.vacation_kept}",
     partner: answers.partner,
     partner_weeks_at_birth: "{answers.partner_weeks_at_birth}",
     partner_weeks_after: "{answers.partner_weeks_after}",
@@ -61,6 +64,7 @@ pub fn Entries.answers(self, priority: Priority) -> Answers? {
     workweek: Workweek { is_worked: @is_worked },
     salary: try @read_salary(),
     vacation_days: try @read_vacation_days(),
+    vacation_kept: try @read_vacation_kept(),
     partner: @partner,
     partner_weeks_at_birth: try @read_partner_weeks(@partner_weeks_at_birth),
     partner_weeks_after: try @read_partner_weeks(@partner_weeks_after),
@@ -80,6 +84,8 @@ pub fn Entries.problem(self, field: Field) -> Text? {
       "Enter whole dollars, from $1 to ${max_salary.with_commas()}."
     :vacation_days if @read_vacation_days() is none =>
       "Enter whole days, from 0 to {max_vacation_days}."
+    :vacation_kept if @read_vacation_kept() is none =>
+      "Enter whole days, from 0 to the days that you've saved."
     :partner_weeks_at_birth if @read_partner_weeks(@partner_weeks_at_birth) is none => weeks_hint
     :partner_weeks_after if @read_partner_weeks(@partner_weeks_after) is none => weeks_hint
     :partner_bonding_weeks if @has_bonding_weeks() and @read_bonding_weeks() is none =>
@@ -106,6 +112,13 @@ fn Entries.read_salary(self) -> Salary? {
 
 fn Entries.read_vacation_days(self) -> VacationDays? {
   VacationDays.of(try read_count(@vacation_days))
+}
+
+// A mistake in the days saved isn't held against this field too.
+fn Entries.read_vacation_kept(self) -> VacationDays? {
+  kept = try read_count(@vacation_kept)
+  if @read_vacation_days() is some(saved) and kept > saved { return none }
+  VacationDays.of(kept)
 }
 
 // Without a partner these fields are hidden, so what's left in them mustn't hold up the plan.

@@ -10,6 +10,8 @@ test "the form has answers exactly when it shows no problem" (entries: Entries) 
     Entries { ..good, is_worked: entries.is_worked },
     Entries { ..good, salary: entries.salary },
     Entries { ..good, vacation_days: entries.vacation_days },
+    Entries { ..good, vacation_kept: entries.vacation_kept },
+    Entries { ..good, vacation_days: entries.vacation_days, vacation_kept: "5" },
     Entries { ..good, partner: entries.partner, partner_weeks_at_birth: entries.salary },
     Entries { ..good, partner: entries.partner, partner_weeks_after: entries.salary },
     Entries { ..good, partner: entries.partner, partner_bonding_weeks: entries.salary },

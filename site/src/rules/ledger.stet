@@ -67,6 +67,15 @@ pub fn Ledger.days_used(self, kind: Kind) -> Int {
 
 pub fn Ledger.days_left(self, kind: Kind) -> Int { allowance(@answers, kind) - @days_used(kind) }
 
+// The vacation days that are still saved on the return to work.
+pub fn Ledger.vacation_left(self) -> Int {
+  // Kept vacation is never spent.
+  claim @answers.vacation_kept <= result <= @answers.vacation_days
+  claim result + @bookings.count(booking => booking.kind == :vacation) == @answers.vacation_days
+
+  @answers.vacation_days - @days_used(:vacation)
+}
+
 pub fn Ledger.pay_on(self, day: Day) -> Cents { @bookings.sum(booking => booking.pay_on(day)) }
 
 pub fn Ledger.can_book(self, day: Day, kind: Kind) -> Bool {

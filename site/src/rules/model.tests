@@ -37,7 +37,7 @@ fn Calendar.mark(edit self, kind: Kind, from: Day, until: Day) {
 }
 
 fn Calendar.vacation_left(self) -> Int {
-  @answers.vacation_days - @leave.count((_, kinds) => kinds.has(:vacation))
+  @answers.vacation_days - @answers.vacation_kept - @leave.count((_, kinds) => kinds.has(:vacation))
 }
 
 fn Calendar.normal_pay(self) -> Int { @answers.salary * 100 / @worked(0, 52 * 7).size }

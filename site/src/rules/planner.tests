@@ -117,3 +117,11 @@ test "a parent who gets no bonding or family leave is told why" (parent: AnyPare
     expect (plan.refusal(kind) is none) == (plan.ledger.days_used(kind) > 0)
   }
 }
+
+test "keeping vacation plans as if that much less were saved" (parent: AnyParent, shift: Shift) {
+  answers = parent.answers()
+  spendable = answers.vacation_days - answers.vacation_kept
+  plan = Plan(answers, answers.due + shift)
+  poorer = Plan(Answers { ..answers, vacation_days: spendable, vacation_kept: 0 }, plan.birth)
+  expect plan.ledger.bookings == poorer.ledger.bookings and plan.refusals == poorer.refusals
+}

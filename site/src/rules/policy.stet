@@ -90,7 +90,7 @@ pub fn allowance(answers: Answers, kind: Kind) -> Int {
     (:recovery | :disability, :other_parent) => 0
     (:bonding, _) => bonding_weeks(answers) * week
     (:family, _) => 20 * week
-    (:vacation, _) => answers.vacation_days
+    (:vacation, _) => answers.vacation_days - answers.vacation_kept
   }
 
   weeks = match kind {
@@ -99,7 +99,7 @@ pub fn allowance(answers: Answers, kind: Kind) -> Int {
     :disability => max(0, recovery_weeks(answers.role) - disability_wait_weeks)
     :bonding => bonding_weeks(answers)
     :family => family_weeks
-    :vacation => return answers.vacation_days
+    :vacation => return answers.vacation_days - answers.vacation_kept
   }
 
   weeks * answers.workweek.days_a_week()

@@ -18,6 +18,10 @@ spec fn Plan.service_from(self, day: CalendarDay) -> Int {
   @ledger.answers.workweek.first_from(day) - @ledger.answers.hired
 }
 
+spec fn Plan.vacation_to_spend(self) -> Int {
+  @ledger.answers.vacation_days - @ledger.answers.vacation_kept
+}
+
 spec fn Plan.recovery_end(self) -> Day {
   match @ledger.answers.role {
     :gives_birth => @birth + 6 * 7
@@ -50,7 +54,7 @@ spec fn Plan.bonding_start(self) -> Day { max(@recovery_end(), @ledger.answers.h
 
 spec fn Plan.is_due_bonding_leave(self) -> Bool {
   gap = @ledger.answers.workweek.count_between(@recovery_end(), @bonding_start())
-  @service_from(@birth) >= 0 and gap <= @ledger.answers.vacation_days
+  @service_from(@birth) >= 0 and gap <= @vacation_to_spend()
 }
 
 pub spec fn Plan.has_bonding_leave_if_due(self) -> Bool {
@@ -101,9 +105,9 @@ pub spec fn Plan.adds_unpaid_days_only_for_time(self) -> Bool {
   }
 }
 
-// An employee's plan puts every saved vacation day to use.
+// An employee's plan uses every vacation day that isn't kept.
 pub spec fn Plan.spends_all_vacation(self) -> Bool {
-  @service_from(@birth) < 0 or @ledger.days_used(:vacation) == @ledger.answers.vacation_days
+  @service_from(@birth) < 0 or @ledger.days_used(:vacation) == @vacation_to_spend()
 }
 
 // None of it is spent before the baby has come.

@@ -42,6 +42,7 @@ pub data AnyParent {
   workweek: Workweek,
   salary: Salary,
   vacation_days: VacationDays,
+  vacation_kept: VacationDays?,
   partner: Partner,
   partner_weeks: (FewWeeks, FewWeeks),
   partner_bonding_weeks: BondingWeeks?,
@@ -59,6 +60,7 @@ pub fn AnyParent.answers(self) -> Answers {
     workweek: @workweek,
     salary: @salary,
     vacation_days: @vacation_days,
+    vacation_kept: (@vacation_kept else 0) % (@vacation_days + 1),
     partner: @partner,
     partner_weeks_at_birth: @partner_weeks.0,
     partner_weeks_after: @partner_weeks.1,

@@ -25,7 +25,11 @@ view Verdict(plan: Plan, kind: Kind) {
         "{(run.first - answers.hired).with_noun("day", "days")} of service. "
         if kind.service_days == 0 { "There's no minimum." } else { "It needs {kind.service_days}." }
       </p>
-      <Usage used={plan.ledger.days_used(kind)} allowed={allowance(answers, kind)}/>
+      <Usage
+        used={plan.ledger.days_used(kind)}
+        allowed={allowance(answers, kind)}
+        kept={if kind == :vacation { answers.vacation_kept } else { 0 }}
+      />
     } else if plan.refusal(kind) is some(refusal) {
       <header><KindTag kind={kind}/><span class="badge danger">"Not eligible"</span></header>
       <p>{words.refusal(refusal, answers)}</p>
@@ -36,10 +40,13 @@ view Verdict(plan: Plan, kind: Kind) {
   </li>
 }
 
-view Usage(used: Int, allowed: Int) {
+view Usage(used: Int, allowed: Int, kept: Int) {
   <div class="usage">
     <div class="gauge"><div style.width="{words.percent(used, allowed)}%"></div></div>
-    <small>"{used} of {allowed.with_noun("day", "days")} used"</small>
+    <small>
+      "{used} of {allowed.with_noun("day", "days")} used"
+      if kept > 0 { ", and {kept} more kept" }
+    </small>
   </div>
 }
 
@@ -48,6 +55,7 @@ fn why_unused(plan: Plan, kind: Kind) -> Str {
     :prenatal if plan.ledger.answers.stop_work == :at_birth =>
       "You've chosen to work until the baby arrives."
     :prenatal => "The baby arrives before your first day of it."
+    :vacation if plan.ledger.answers.vacation_kept > 0 => "You're keeping all that you've saved."
     :vacation => "You have none saved."
     :recovery | :disability | :bonding | :family => "This plan has no days for it to cover."
   }

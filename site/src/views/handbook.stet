@@ -58,7 +58,7 @@ fn describe(kind: Kind) -> Text {
       "It runs alongside recovery leave, after a {policy.disability_wait_weeks}-week wait."
     :bonding => "It's {policy.bonding_weeks_each} weeks in one block, straight after the birth or recovery. Only vacation may come between. Two parents who work here share {policy.bonding_weeks_per_couple} weeks, and your partner's bonding weeks are counted first."
     :family => "It protects your job for {policy.family_weeks} weeks from the birth, and runs alongside any other leave in that time."
-    :vacation => "You can save up to {max_vacation_days} days. Take a day by itself, or use it to top up another leave's pay."
+    :vacation => "You can save up to {max_vacation_days} days. Take a day by itself, or use it to top up another leave's pay. Any that you keep are still yours when you're back."
   }
 }
 

@@ -35,6 +35,11 @@ pub view Overview(plan: Plan, next_deadline: Day?, today: Day) {
         <p>"Nothing in the handbook covers you for a birth on {words.date(plan.birth)}."</p>
       </hgroup>
     }
+    <p class="vacation-left muted">
+      "You'll have "
+      <strong>{plan.ledger.vacation_left().with_noun("vacation day", "vacation days")}</strong>
+      " left."
+    </p>
   </section>
 }
 

@@ -85,6 +85,13 @@ view JobQuestions(edit typed: Entries) {
       text={edit @typed.vacation_days}
       problem={@typed.problem(:vacation_days)}
     />
+    <div class="whole-row">
+      <NumberField
+        label="Vacation days to keep"
+        text={edit @typed.vacation_kept}
+        problem={@typed.problem(:vacation_kept)}
+      />
+    </div>
   </fieldset>
 }
 

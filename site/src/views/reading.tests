@@ -33,3 +33,10 @@ pub fn is_marked(tab: BrowserTab) -> Bool {
   tab.texts(css(".out-of-date .needs-fixing"))
     == ["An answer needs fixing. Until then, this is the plan for your last complete answers."]
 }
+
+// The day of the return without its weekday, the pay that's given up and the vacation that's left.
+pub fn outcome(tab: BrowserTab) -> Text {
+  back = tab.texts(css(".overview hgroup strong:last-child")).map(day => Text(day[5..]))
+  figures = tab.texts(css(".figures > :nth-child(2) dd, .vacation-left strong"))
+  (back + figures).join(" | ").replace(", 2027", "")
+}

@@ -1,0 +1,54 @@
+// Keeping some vacation for after the return.
+import test_tabs { css, open_tab, role }
+import ./reading { headline, is_marked, outcome }
+
+with test_tabs
+
+const keep = "Vacation days to keep"
+
+test "each choice leaves the days that are kept" {
+  (choice, expected) = each(
+    ("Time", "Nov 3 | $15,900"),
+    ("A bit of both", "Sep 15 | $5,400"),
+    ("Pay", "Sep 13 | $5,160"),
+  )
+  tab = open_tab("/")
+  tab.type(keep, "5")
+  tab.click(role(:radio, choice))
+  tab.reload()
+  expect tab.value(keep) == "5" and outcome(tab) == "{expected} | 5 vacation days"
+}
+
+test "only whole days that are saved can be kept, and a blank keeps none" {
+  tab = open_tab("/")
+  tab.type(keep, each("13", "-1", "1.5", "some"))
+  expect tab.texts(css(".problem")) == ["Enter whole days, from 0 to the days that you've saved."]
+  expect is_marked(tab) and tab.is_disabled("Add to calendar")
+  expect outcome(tab) == "Nov 10 | $15,900 | 0 vacation days"
+  tab.type(keep, "")
+  expect not is_marked(tab) and outcome(tab) == "Nov 10 | $15,900 | 0 vacation days"
+}
+
+test "saving fewer days than are kept is refused" {
+  tab = open_tab("/")
+  tab.type(keep, "5")
+  tab.type("Vacation days saved", each("4", "70"))
+  expect tab.count(css(".problem")) == 1 and is_marked(tab)
+  expect outcome(tab) == "Nov 3 | $15,900 | 5 vacation days"
+}
+
+test "the eligibility tab accounts for the days that are kept" {
+  tab = open_tab("/")
+  tab.click("Eligibility")
+  tab.type(keep, "5")
+  expect tab.texts(css(".verdict.kind-vacation .usage")) == ["7 of 7 days used, and 5 more kept"]
+  tab.type(keep, "12")
+  expect tab.texts(css(".verdict.kind-vacation p")) == ["You're keeping all that you've saved."]
+}
+
+test "a plan with no leave still shows the vacation that's left" {
+  tab = open_tab("/")
+  tab.type("Hire date", "2027-06-01")
+  tab.type("Days from the due date", "-14")
+  expect headline(tab) == "No leave applies" and outcome(tab) == "12 vacation days"
+}
