@@ -25,9 +25,15 @@ pub type Shift = Int where earliest_shift <= it <= latest_shift
 pub type Birthday = Int
   where first_likely_day + earliest_shift <= it <= last_likely_day + latest_shift
 
+// A return can be asked for until the end of 2101, which is after the longest leave from 2099.
+pub type ReturnDay = Int where first_likely_day <= it <= last_likely_day + 2 * 365
+
 pub type Role = gives_birth | has_cesarean | other_parent
 pub type Partner = nobody | works_elsewhere | colleague
-pub type Priority = pay | balance | time
+pub type Priority = pay | balance | time | return_date(ReturnDay)
+
+// Whether the parent's own limit decides the return. Otherwise it comes when the leave is used up.
+pub fn Priority.sets_return(self) -> Bool { self is :return_date(_) }
 
 // When someone who gives birth would like to stop work.
 pub table StopWork | days_before_due: Int? {

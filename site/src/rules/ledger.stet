@@ -1,6 +1,6 @@
 // The record of which days are taken under which kinds of leave. Every plan is one of these, and
 // its claims are the rules that no plan can break, whatever the planner asks for.
-import ./answers { Answers, Cents }
+import ./answers { Answers, Cents, Priority }
 import ./days { CalendarDay, Day }
 import ./policy { Kind, allowance, daily_benefit, reason_against }
 
@@ -56,6 +56,14 @@ pub fn Booking.pay_on(self, day: Day) -> Cents {
 }
 
 pub fn Ledger.new(answers: Answers) -> Ledger { Ledger { answers, bookings: [] } }
+
+// What's left for someone whose priority brings them back on this day.
+pub fn Ledger.before(self, back: Day, priority: Priority) -> Ledger {
+  Ledger {
+    answers: Answers { ..@answers, priority },
+    bookings: @bookings.filter(booking => booking.day < back),
+  }
+}
 
 pub fn Ledger.has(self, day: Day, kind: Kind) -> Bool {
   @bookings.any(booking => booking.day == day and booking.kind == kind)

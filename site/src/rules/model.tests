@@ -61,27 +61,61 @@ fn Calendar.mark_medical_leave(edit self, birth: Day) {
   if @has_service(90, birth + 7) { @mark(:disability, birth + 7, recovered) }
 }
 
-fn Calendar.mark_bonding_leave(edit self, birth: Day) {
+fn Calendar.mark_bonding_leave(edit self, birth: Day, back: Day = Int.max_value()) {
   in_all = @answers.partner_weeks_at_birth + @answers.partner_weeks_after
   partner_weeks = @answers.partner_bonding_weeks else in_all
   weeks = if @answers.partner == :colleague { (12 - partner_weeks).clamp(4, 8) } else { 8 }
   free = @next_at_work(birth)
   start = max(free, @answers.hired + 180)
   if @has_service(0, free) and @worked(free, start).size <= @vacation_left() {
-    @mark(:vacation, free, start)
-    @mark(:bonding, start, start + 7 * weeks)
+    @mark(:vacation, free, min(start, back))
+    @mark(:bonding, start, min(start + 7 * weeks, back))
   }
 }
 
 fn Calendar.top_up(edit self) {
   if @answers.priority == :time { return }
   for (pay, day) in @leave.map((day, kinds) => (@pay(kinds), day)).sorted() {
-    is_wanted = pay < @normal_pay() and (@answers.priority == :pay or pay == 0)
+    is_wanted = pay < @normal_pay() and (@answers.priority != :balance or pay == 0)
     if is_wanted and @vacation_left() > 0 { @mark(:vacation, day, day + 1) }
   }
 }
 
+// Each day on which the parent could be back, in order.
+fn possible_returns(answers: Answers, birth: Day) -> List<Day> {
+  longest = calendar_in_full(Answers { ..answers, priority: :time }, birth)
+  recovery = longest.leave.filter((_, kinds) => kinds.has(:recovery)).keys()
+  earliest = recovery.max().map(last => last + 1) else max(birth, answers.hired)
+  longest.worked(earliest, longest.next_at_work(max(birth, answers.hired)) + 1)
+}
+
+fn calendar_until(answers: Answers, birth: Day, back: Day) -> Calendar {
+  var calendar = Calendar { answers }
+  if answers.role != :other_parent { calendar.mark_medical_leave(birth) }
+  calendar.mark_bonding_leave(birth, back)
+  if calendar.worked(0, 7).size >= 3 and calendar.has_service(365, birth) {
+    calendar.mark(:family, birth, min(birth + 140, back))
+  }
+
+  for day in calendar.worked(max(birth, answers.hired), back) {
+    if not calendar.leave.has(day) { calendar.mark(:vacation, day, day + 1) }
+  }
+
+  calendar.top_up()
+  calendar
+}
+
 fn calendar_for(answers: Answers, birth: Day) -> Calendar {
+  match answers.priority {
+    :pay | :balance | :time => calendar_in_full(answers, birth)
+    :return_date(date) => {
+      days = possible_returns(answers, birth)
+      calendar_until(answers, birth, days.first_where(day => day >= date) else days[days.size - 1])
+    }
+  }
+}
+
+fn calendar_in_full(answers: Answers, birth: Day) -> Calendar {
   var calendar = Calendar { answers }
   if answers.role != :other_parent { calendar.mark_medical_leave(birth) }
   calendar.mark_bonding_leave(birth)
@@ -141,12 +175,23 @@ test "that holds for each day of service, through every threshold" {
   parent = Answers {
     ..ada(),
     role: each(Role.all),
-    priority: each(Priority.all),
+    priority: each(Priority.pay, :balance, :time, :return_date(ada().due + 66)),
     vacation_days: 40,
   }
 
   // The birth is on a Saturday, so no leave starts on the day itself.
   for service in 0..=370 {
     expect_same_plan(Answers { ..parent, hired: parent.due - service }, parent.due - 2)
+  }
+}
+
+test "that holds for each return date, from before the birth until leave has run out" {
+  set_time_limit(120s)
+
+  // These have family leave, bonding leave alone, a gap to bridge, and neither.
+  service = each(372, 200, 170, 130, 30)
+  parent = Answers { ..ada(), role: each(Role.all), hired: ada().due - service, vacation_kept: 2 }
+  for date in parent.due - 20..parent.due + 170 {
+    expect_same_plan(Answers { ..parent, priority: :return_date(date) }, parent.due - 2)
   }
 }

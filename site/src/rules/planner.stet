@@ -1,6 +1,6 @@
 // Fits the kinds of leave together around a birth date. A plan is always made from nothing, so a
 // different birth date tests each kind's eligibility again.
-import ./answers { Answers, Birthday }
+import ./answers { Answers, Birthday, Priority }
 import ./days {
   CalendarDay, Day, counts_add_up, counts_grow, skip_free_days, weeks_run_out, whole_weeks,
 }
@@ -11,6 +11,7 @@ import ./policy {
 }
 
 part promises
+part returning
 
 // A kind of leave that couldn't start on the day when it was wanted.
 pub data Refusal { kind: Kind, day: Day, reason: Reason }
@@ -42,6 +43,22 @@ pub fn Plan.new(answers: Answers, birth: Birthday) -> Plan {
   claim result.saves_vacation_for_the_baby()
   claim result.is_unbroken()
 
+  match answers.priority {
+    :pay | :balance | :time => Plan.in_full(answers, birth)
+    :return_date(date) => {
+      longest = Plan.longest(answers, birth)
+      longest.stopped_at(longest.return_nearest(date), answers.priority)
+    }
+  }
+}
+
+// The plan of "Time", whatever has been chosen.
+pub fn Plan.longest(answers: Answers, birth: Birthday) -> Plan {
+  Plan.in_full(Answers { ..answers, priority: :time }, birth)
+}
+
+// A plan that goes on until all its paid leave is used up.
+fn Plan.in_full(answers: Answers, birth: Birthday) -> Plan {
   var plan = Plan { birth, ledger: Ledger(answers), refusals: [] }
   plan.take_medical_leave()
   plan.bridge_to_bonding_leave()
@@ -206,7 +223,7 @@ fn Plan.is_worth_topping_up(self, day: Day) -> Bool {
   pay = @ledger.pay_on(day)
   is_short = pay < @ledger.answers.daily_pay()
   match @ledger.answers.priority {
-    :pay => is_short
+    :pay | :return_date(_) => is_short
     :balance => is_short and pay == 0
     :time => false
   }

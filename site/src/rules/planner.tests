@@ -106,15 +106,22 @@ test "leave is one unbroken stretch" (parent: AnyParent, shift: Shift) {
 
 test "each priority is best at what it promises" (parent: AnyParent, shift: Shift) {
   answers = parent.answers()
-  plans = Priority.all.map(priority => Plan(Answers { ..answers, priority }, answers.due + shift))
+  plans = [Priority.pay, :balance, :time].map(
+    priority => Plan(Answers { ..answers, priority }, answers.due + shift)
+  )
   expect pay_lost(plans[0]) <= pay_lost(plans[1]) <= pay_lost(plans[2])
   expect plans[0].back_at_work() <= plans[1].back_at_work() <= plans[2].back_at_work()
 }
 
 test "a parent who gets no bonding or family leave is told why" (parent: AnyParent, shift: Shift) {
-  plan = Plan(parent.answers(), parent.answers().due + shift)
+  answers = parent.answers()
+  plan = Plan(answers, answers.due + shift)
+  longest = Plan(Answers { ..answers, priority: :time }, plan.birth)
   for kind in [Kind.bonding, Kind.family] {
-    expect (plan.refusal(kind) is none) == (plan.ledger.days_used(kind) > 0)
+    start = longest.ledger.bookings.filter(it => it.kind == kind).map(it => it.day).min()
+    is_cut_out =
+      answers.priority.sets_return() and start is some(first) and first >= plan.back_at_work()
+    expect (plan.refusal(kind) is none) == (plan.ledger.days_used(kind) > 0 or is_cut_out)
   }
 }
 

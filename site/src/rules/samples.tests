@@ -32,6 +32,10 @@ pub fn ada() -> Answers {
 
 type Service = Int where 0 <= it <= 450
 type FewWeeks = Int where 0 <= it <= 9
+type WeeksFromDue = Int where -4 <= it <= 30
+
+// A priority whose date is near enough to the leave to fall inside it.
+pub type Wish = pay | balance | time | back_after(WeeksFromDue, Weekday)
 
 // A generated parent, who was hired recently enough for the handbook's thresholds to matter.
 pub data AnyParent {
@@ -46,7 +50,7 @@ pub data AnyParent {
   partner: Partner,
   partner_weeks: (FewWeeks, FewWeeks),
   partner_bonding_weeks: BondingWeeks?,
-  priority: Priority,
+  wish: Wish,
 }
 
 pub fn AnyParent.answers(self) -> Answers {
@@ -65,6 +69,11 @@ pub fn AnyParent.answers(self) -> Answers {
     partner_weeks_at_birth: @partner_weeks.0,
     partner_weeks_after: @partner_weeks.1,
     partner_bonding_weeks: @partner_bonding_weeks.map(weeks => min(weeks, in_all)),
-    priority: @priority,
+    priority: match @wish {
+      :pay => Priority.pay
+      :balance => :balance
+      :time => :time
+      :back_after(weeks, days) => :return_date(due + 7 * weeks + days)
+    },
   }
 }

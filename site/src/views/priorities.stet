@@ -6,15 +6,16 @@ import ../state
 import ../words
 
 table wording(priority: Priority) -> (Str, Str) {
-  :pay     => ("Pay", "Vacation tops up the worst-paid days.")
-  :balance => ("A bit of both", "Vacation fills unpaid days, then adds time.")
-  :time    => ("Time", "Take every week you can, paid or not.")
+  :pay            => ("Pay", "Vacation tops up the worst-paid days.")
+  :balance        => ("A bit of both", "Vacation fills unpaid days, then adds time.")
+  :time           => ("Time", "Take every week you can, paid or not.")
+  :return_date(_) => ("A return date", "Be back on the day you need.")
 }
 
 pub view Priorities() {
   <fieldset class="priorities">
     <legend>"What matters more?"</legend>
-    for priority in Priority.all { <Choice priority={priority}/> }
+    for i, priority in [Priority.pay, :balance, :time] key i { <Choice priority={priority}/> }
   </fieldset>
 }
 
@@ -22,19 +23,20 @@ view Choice(priority: Priority) {
   live totals = schedule.totals(Plan(Answers { ..state.given, priority }, state.plan.birth))
 
   (title, summary) = wording(priority)
+  id = title.replace(" ", "-")
 
   <label>
     <input
       type="radio"
       name="priority"
       aria-label={title}
-      aria-describedby="outcome-{priority.name}"
+      aria-describedby="outcome-{id}"
       checked={state.given.priority == priority}
       on.change={state.choose(priority)}
     />
     <strong>{title}</strong>
     <small>{summary}</small>
-    <span class="outcome" id="outcome-{priority.name}">
+    <span class="outcome" id="outcome-{id}">
       <span>{words.length(@totals.days_off, state.given.workweek)}</span>
       <span>"costs {words.dollars(@totals.pay_lost)}"</span>
     </span>
