@@ -1,6 +1,6 @@
 // How dates, lengths of time, money and the handbook's decisions are written.
 import locale
-import ./rules/answers { Answers, Cents }
+import ./rules/answers { Answers, Cents, whole_dollars }
 import ./rules/days { Day, Workweek, date_of }
 import ./rules/early_birth { Cutoff }
 import ./rules/notices { Notice }
@@ -37,7 +37,7 @@ fn weeks_and_days(days: Int, days_a_week: Int) -> Text {
 }
 
 // To the nearest dollar.
-pub fn dollars(cents: Cents) -> Text { "${((cents + 50) / 100).with_commas()}" }
+pub fn dollars(cents: Cents) -> Text { "${whole_dollars(cents).with_commas()}" }
 
 // To the nearest percent.
 pub fn percent(part: Cents, whole: Cents) -> Int {

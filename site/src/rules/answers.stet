@@ -4,6 +4,7 @@ import ./days { Day, Workweek, monday_of }
 import ./policy { bonding_weeks_each }
 
 pub const max_salary = 10_000_000
+pub const max_budget = 10_000_000
 pub const max_vacation_days = 60
 pub const max_partner_weeks = 52
 
@@ -15,7 +16,15 @@ pub type Salary = Int where 1 <= it <= max_salary
 pub type VacationDays = Int where 0 <= it <= max_vacation_days
 pub type PartnerWeeks = Int where 0 <= it <= max_partner_weeks
 pub type BondingWeeks = Int where 0 <= it <= bonding_weeks_each
+pub type Budget = Int where 0 <= it <= max_budget
 pub type Cents = Int
+
+// Money is shown to the nearest dollar, and that's what a budget is compared with.
+pub fn whole_dollars(cents: Cents) -> Int {
+  claim if cents >= 0 { 100 * result - 50 <= cents < 100 * result + 50 }
+
+  (cents + 50) / 100
+}
 
 // How many days after the due date a baby is born. It's negative for an early birth.
 pub const earliest_shift = -140
@@ -30,10 +39,10 @@ pub type ReturnDay = Int where first_likely_day <= it <= last_likely_day + 2 * 3
 
 pub type Role = gives_birth | has_cesarean | other_parent
 pub type Partner = nobody | works_elsewhere | colleague
-pub type Priority = pay | balance | time | return_date(ReturnDay)
+pub type Priority = pay | balance | time | return_date(ReturnDay) | budget(Budget)
 
 // Whether the parent's own limit decides the return. Otherwise it comes when the leave is used up.
-pub fn Priority.sets_return(self) -> Bool { self is :return_date(_) }
+pub fn Priority.sets_return(self) -> Bool { self is :return_date(_) | :budget(_) }
 
 // When someone who gives birth would like to stop work.
 pub table StopWork | days_before_due: Int? {

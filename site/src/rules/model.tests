@@ -48,6 +48,8 @@ fn Calendar.pay(self, kinds: [Kind]) -> Int {
   if kinds.has(:disability) { @normal_pay() * 3 / 5 } else { 0 }
 }
 
+fn Calendar.cost(self) -> Int { @leave.values().sum(kinds => @normal_pay() - @pay(kinds)) }
+
 fn Calendar.mark_medical_leave(edit self, birth: Day) {
   stop = match @answers.stop_work {
     :at_birth => birth
@@ -112,6 +114,12 @@ fn calendar_for(answers: Answers, birth: Day) -> Calendar {
       days = possible_returns(answers, birth)
       calendar_until(answers, birth, days.first_where(day => day >= date) else days[days.size - 1])
     }
+    :budget(dollars) => {
+      days = possible_returns(answers, birth)
+      latest =
+        days.last_where(day => calendar_until(answers, birth, day).cost() < dollars * 100 + 50)
+      calendar_until(answers, birth, latest else days[0])
+    }
   }
 }
 
@@ -158,6 +166,7 @@ fn expect_same_plan(answers: Answers, birth: Day) {
   })
 
   expect schedule.days_off(plan) == days_off.sorted_by(off => off.day)
+  expect plan.pay_lost() == calendar.cost()
   expect plan.back_at_work() == calendar.next_at_work(max(birth, answers.hired))
   expect plan.refusals.all(refusal => refusal.day == calendar.tested_on(refusal.kind, birth))
 }
@@ -193,5 +202,22 @@ test "that holds for each return date, from before the birth until leave has run
   parent = Answers { ..ada(), role: each(Role.all), hired: ada().due - service, vacation_kept: 2 }
   for date in parent.due - 20..parent.due + 170 {
     expect_same_plan(Answers { ..parent, priority: :return_date(date) }, parent.due - 2)
+  }
+}
+
+test "that holds for a budget of just what each return costs, and of a dollar less" {
+  set_time_limit(120s)
+
+  // At $200 a year, several returns are shown as costing the same. At $1, a day pays nothing.
+  (role, salary) = each((Role.gives_birth, 80_000), (:other_parent, 200), (:has_cesarean, 1))
+  parent = Answers { ..ada(), role, salary, priority: :budget(0) }
+  var budgets = Set<Int>()
+  for back in possible_returns(parent, parent.due) {
+    cost = (calendar_until(parent, parent.due, back).cost() + 50) / 100
+    for dollars in max(0, cost - 1)..=cost { _ = budgets.add(dollars) }
+  }
+
+  for dollars in budgets {
+    expect_same_plan(Answers { ..parent, priority: :budget(dollars) }, parent.due)
   }
 }

@@ -1,6 +1,6 @@
 // Fits the kinds of leave together around a birth date. A plan is always made from nothing, so a
 // different birth date tests each kind's eligibility again.
-import ./answers { Answers, Birthday, Priority }
+import ./answers { Answers, Birthday, Budget, Cents, Priority, whole_dollars }
 import ./days {
   CalendarDay, Day, counts_add_up, counts_grow, skip_free_days, weeks_run_out, whole_weeks,
 }
@@ -48,6 +48,10 @@ pub fn Plan.new(answers: Answers, birth: Birthday) -> Plan {
     :return_date(date) => {
       longest = Plan.longest(answers, birth)
       longest.stopped_at(longest.return_nearest(date), answers.priority)
+    }
+    :budget(dollars) => {
+      longest = Plan.longest(answers, birth)
+      longest.stopped_at(longest.latest_return_within(dollars), answers.priority)
     }
   }
 }
@@ -109,6 +113,14 @@ fn Plan.next_uncovered_day(self) -> Day {
   }
 
   @ledger.answers.workweek.first_from(free)
+}
+
+// Prenatal leave is paid in full, so only the days from the birth give anything up.
+pub fn Plan.pay_lost(self) -> Cents {
+  answers = @ledger.answers
+  days_off = answers.workweek.days_between(@birth, @next_uncovered_day())
+  paid = @ledger.bookings.sum(booking => if booking.day >= @birth { booking.pay } else { 0 })
+  days_off.size * answers.daily_pay() - paid
 }
 
 pub fn Plan.refusal(self, kind: Kind) -> Refusal? {
@@ -223,7 +235,7 @@ fn Plan.is_worth_topping_up(self, day: Day) -> Bool {
   pay = @ledger.pay_on(day)
   is_short = pay < @ledger.answers.daily_pay()
   match @ledger.answers.priority {
-    :pay | :return_date(_) => is_short
+    :pay | :return_date(_) | :budget(_) => is_short
     :balance => is_short and pay == 0
     :time => false
   }

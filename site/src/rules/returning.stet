@@ -21,3 +21,16 @@ fn Plan.earliest_return(self) -> Day {
 fn Plan.return_nearest(self, date: CalendarDay) -> Day {
   min(max(@ledger.answers.workweek.first_from(date), @earliest_return()), @back_at_work())
 }
+
+// A later return never costs less, so this can halve its way there. If none fits, it's the
+// earliest.
+fn Plan.latest_return_within(self, budget: Budget) -> Day {
+  var best = @earliest_return(), too_late = @back_at_work() + 1
+  while best + 1 < too_late {
+    middle = best + (too_late - best) / 2
+    cost = @stopped_at(middle, :budget(budget)).pay_lost()
+    if whole_dollars(cost) <= budget { best = middle } else { too_late = middle }
+  }
+
+  best
+}

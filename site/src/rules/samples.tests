@@ -33,9 +33,10 @@ pub fn ada() -> Answers {
 type Service = Int where 0 <= it <= 450
 type FewWeeks = Int where 0 <= it <= 9
 type WeeksFromDue = Int where -4 <= it <= 30
+type PercentOfPay = Int where 0 <= it <= 30
 
-// A priority whose date is near enough to the leave to fall inside it.
-pub type Wish = pay | balance | time | back_after(WeeksFromDue, Weekday)
+// A priority whose date or budget is near enough to the leave to fall inside it.
+pub type Wish = pay | balance | time | back_after(WeeksFromDue, Weekday) | spend(PercentOfPay)
 
 // A generated parent, who was hired recently enough for the handbook's thresholds to matter.
 pub data AnyParent {
@@ -74,6 +75,7 @@ pub fn AnyParent.answers(self) -> Answers {
       :balance => :balance
       :time => :time
       :back_after(weeks, days) => :return_date(due + 7 * weeks + days)
+      :spend(percent) => :budget(@salary * percent / 100)
     },
   }
 }

@@ -57,7 +57,7 @@ pub fn totals(plan: Plan) -> Totals {
     back_at_work: plan.back_at_work(),
     days_off: days.size,
     pay,
-    pay_lost: days.size * plan.ledger.answers.daily_pay() - pay,
+    pay_lost: plan.pay_lost(),
   }
 }
 

@@ -10,6 +10,7 @@ table wording(priority: Priority) -> (Str, Str) {
   :balance        => ("A bit of both", "Vacation fills unpaid days, then adds time.")
   :time           => ("Time", "Take every week you can, paid or not.")
   :return_date(_) => ("A return date", "Be back on the day you need.")
+  :budget(_) => ("A budget", "Stay home as long as it lasts.")
 }
 
 pub view Priorities() {
