@@ -30,11 +30,12 @@ view Page() {
         next_deadline={state.open_deadlines.first()?.day}
         today={state.today}
       />
-      <Priorities/>
+      <Priorities key={state.form_version}/>
+      // These go below the field at fault, so that it doesn't jump while it's typed in.
+      if state.is_choice_refused and not state.is_form_refused { <NeedsFixing/> }
       <section class="sheet stack birth-sheet" aria-label="Timeline">
         <BirthControl key={state.form_version}/>
-        // This goes below the birth date, so that the field doesn't jump while it's typed in.
-        if state.is_birth_refused and not state.is_form_refused { <NeedsFixing/> }
+        if state.is_birth_refused and not (state.is_form_refused or state.is_choice_refused) { <NeedsFixing/> }
         <Timeline expected={state.expected} plan={state.plan}/>
         <WhatChanges expected={state.expected} plan={state.plan}/>
       </section>

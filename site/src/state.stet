@@ -2,12 +2,15 @@
 import json { Json }
 import locale
 import storage
-import ./rules/answers { Answers, Priority, Shift, example }
+import time
+import ./rules/answers { Answers, Shift, example }
+import ./rules/choices { Choice, Choices }
 import ./rules/days { Day }
 import ./rules/early_birth
 import ./rules/entries { Entries }
 import ./rules/notices { Deadline, Notice }
 import ./rules/planner { Plan }
+import ./rules/schedule
 import ./rules/ticks { Ticks }
 
 data Saved is Json {
@@ -15,6 +18,8 @@ data Saved is Json {
   answers: Answers? = none,
   // The form as it was left, with any mistakes and hidden fields.
   form: Entries? = none,
+  // So are the choices. The answers have the last one that was complete.
+  choices: Choices? = none,
   shift: Shift = 0,
   ticks: Ticks = Ticks(),
   // An older save has its ticks here, without their days.
@@ -39,11 +44,14 @@ var first_answers = example(read_today())
 // The form is filled from `saved_form` again whenever this changes.
 pub var form_version = 0
 pub live saved_form = @saved.value.form else Entries(@given)
+pub live saved_choices = @saved.value.choices else Choices(@given.priority)
+live chosen = @saved_choices.priority(@saved_choices.selected)
 
 // While any field has a problem, the plan doesn't match what's been typed.
 pub live is_form_refused = @saved_form.answers(@given.priority) is none
+pub live is_choice_refused = @chosen is none
 pub var is_birth_refused = false
-pub live is_out_of_date = @is_form_refused or @is_birth_refused
+pub live is_out_of_date = @is_form_refused or @is_choice_refused or @is_birth_refused
 
 // What the plan was made from when the focus entered a field. Each key is acted on at once, so a
 // refused 70 has already been taken as 7, and this is what's put back.
@@ -101,7 +109,8 @@ fn keep_choice() {
 }
 
 pub fn enter(form: Entries) {
-  complete = form.answers(@given.priority) else @before_edit?.answers else @given
+  typed = if @chosen is some(priority) { form.answers(priority) } else { none }
+  complete = typed else @before_edit?.answers else @given
 
   // A new due date moves the birth, which replaces a birth date that was refused.
   if complete.due != @given.due { @is_birth_refused = false }
@@ -111,10 +120,31 @@ pub fn enter(form: Entries) {
   })
 }
 
-pub fn choose(priority: Priority) {
-  shown = @given
-  save(it => it.answers = Answers { ..(it.answers else shown), priority })
+pub fn choose(choice: Choice) {
+  shown = schedule.totals(@plan)
+  change_choices(it => it.select(choice, shown))
   keep_choice()
+}
+
+pub fn enter_return_date(date: time.Date?) { change_choices(it => it.return_date = date) }
+
+pub fn enter_budget(text: Str) { change_choices(it => it.budget = text) }
+
+fn change_choices(make_change: pure fn(edit Choices)) {
+  (shown, before) = (copy @given, @before_edit?.answers)
+  save(it => {
+    last = it.answers else shown
+    var changed = it.choices else Choices(last.priority)
+    make_change(edit changed)
+    it.answers = if changed.priority(changed.selected) is some(priority) {
+      // The form may have changed while a wrong date or budget held up the plan.
+      (it.form else Entries(last)).answers(priority) else Answers { ..last, priority }
+    } else {
+      before else last
+    }
+
+    it.choices = changed
+  })
 }
 
 // `days` is none for a birth date that's missing, or too far from the due date.

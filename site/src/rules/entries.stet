@@ -102,12 +102,14 @@ fn Entries.is_hired_too_late(self) -> Bool {
 
 fn read_day(date: time.Date?) -> LikelyDay? { LikelyDay.of((try date).day_number()) }
 
+fn Entries.read_salary(self) -> Salary? { Salary.of(try read_dollars(@salary)) }
+
 // A comma has to come before three digits, so that "78000,50" isn't taken for millions.
-fn Entries.read_salary(self) -> Salary? {
-  typed = @salary.trim()
+pub fn read_dollars(text: Str) -> Int? {
+  typed = text.trim()
   groups = (typed.strip_prefix("$") else typed).split(',').list()
   if groups[1..].any(group => group.size != 3) { return none }
-  Salary.of(try groups.join("").to_int())
+  groups.join("").to_int()
 }
 
 fn Entries.read_vacation_days(self) -> VacationDays? {

@@ -1,5 +1,5 @@
 import test_tabs { BrowserTab, css, in_row, open_blank_tab, open_tab, role, wait }
-import ./reading { rows }
+import ./reading { outcome, rows, set_return }
 
 with test_tabs
 
@@ -205,4 +205,52 @@ test "starting over erases the ticks" {
   tab.click("Erase")
   expect tab.count(css(".deadline :is(:checked, .changed)")) == 0
   expect tab.stored_keys(:local) == ["leave-plan"]
+}
+
+test "a save from before there were five choices has the same plan and ticks, and keeps no days" {
+  both = `"role":"gives_birth","stop_work":"two_weeks_before","partner":"works_elsewhere",`
+  week = `"is_worked":[true,true,true,true,true,false,false]`
+  answers = both
+    + `"due":20976,"hired":20604,"salary":78000,"vacation_days":5,"priority":"pay",`
+    + `"partner_weeks_at_birth":2,"partner_weeks_after":4,"workweek":{`
+    + week
+    + `}`
+  form = both
+    + `"due":"2027-06-07","hired":"2026-05-31","salary":"78,000","vacation_days":"5",`
+    + `"partner_weeks_at_birth":"2","partner_weeks_after":"4","partner_bonding_weeks":"",`
+    + week
+  ticks = `"days_told":[["vacation",[20976,20977,20978,20979,20980]],["going_back",[21074]]]`
+  tab = open_deadlines(
+    `{"answers":{` + answers + `},"form":{` + form + `},"ticks":{` + ticks + `}}`
+  )
+  expect tab.is_checked(role(:radio, "Pay")) and outcome(tab) == "Sep 13 | $5,400 | 0 vacation days"
+  expect tab.texts(css(".deadline:has(:checked) label"))
+    == [vacation, "Confirm your first day back"]
+  expect tab.value("Vacation days to keep") == "0" and tab.count(css(".out-of-date")) == 0
+}
+
+test "the return's tick holds while its date is met, and lapses when a birth moves it" {
+  going_back = "Confirm your first day back"
+  tab = open_deadlines(`{}`)
+  set_return(tab, "2027-10-04")
+  tab.click(going_back)
+  tab.type("Birth date", "2027-05-31")
+  expect outcome(tab) == "Oct 4 | $9,300 | 0 vacation days"
+  expect status(tab, going_back) == "Mon, Sep 20, 2027 | Done"
+  expect not deadlines_in_file(tab).has(going_back)
+  expect tab.downloads()[0].text().contains("20271004\r\nDTEND;VALUE=DATE:20271005\r\nSUMMARY:Back")
+
+  tab.type("Birth date", "2027-05-28")
+  expect outcome(tab) == "Sep 21 | $6,900 | 0 vacation days"
+  expect tab.is_visible("You lose family leave.") and not tab.is_checked(going_back)
+  expect status(tab, going_back) == "{changed} | Tue, Sep 7, 2027 | In 190 days"
+}
+
+test "leave that the return cuts out needs no notice" {
+  bonding = "Ask your manager for bonding leave"
+  tab = open_deadlines(`{}`)
+  set_return(tab, "2027-07-20")
+  expect tab.is_visible(bonding) and deadlines_in_file(tab).has(bonding)
+  set_return(tab, "2027-07-01")
+  expect not tab.is_visible(bonding) and not deadlines_in_file(tab).has(bonding)
 }

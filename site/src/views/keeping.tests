@@ -1,6 +1,6 @@
 // Keeping some vacation for after the return.
 import test_tabs { css, open_tab, role }
-import ./reading { headline, is_marked, outcome }
+import ./reading { budget_field, headline, is_marked, outcome }
 
 with test_tabs
 
@@ -11,9 +11,13 @@ test "each choice leaves the days that are kept" {
     ("Time", "Nov 3 | $15,900"),
     ("A bit of both", "Sep 15 | $5,400"),
     ("Pay", "Sep 13 | $5,160"),
+    ("A return date", "Oct 4 | $9,300"),
+    ("A budget", "Oct 6 | $9,900"),
   )
   tab = open_tab("/")
   tab.type(keep, "5")
+  tab.type("Return date", "2027-10-04")
+  tab.type(budget_field, "10000")
   tab.click(role(:radio, choice))
   tab.reload()
   expect tab.value(keep) == "5" and outcome(tab) == "{expected} | 5 vacation days"

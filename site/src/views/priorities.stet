@@ -1,45 +1,93 @@
-// Time or pay: the three plans side by side, to choose from.
+// Time, pay, a return date or a budget: the five plans side by side, to choose from.
 import ../rules/answers { Answers, Priority }
+import ../rules/choices { Choice }
 import ../rules/planner { Plan }
 import ../rules/schedule
 import ../state
 import ../words
 
-table wording(priority: Priority) -> (Str, Str) {
-  :pay            => ("Pay", "Vacation tops up the worst-paid days.")
-  :balance        => ("A bit of both", "Vacation fills unpaid days, then adds time.")
-  :time           => ("Time", "Take every week you can, paid or not.")
-  :return_date(_) => ("A return date", "Be back on the day you need.")
-  :budget(_) => ("A budget", "Stay home as long as it lasts.")
+table wording(choice: Choice) -> (Str, Str) {
+  :pay         => ("Pay", "Vacation tops up the worst-paid days.")
+  :balance     => ("A bit of both", "Vacation fills unpaid days, then adds time.")
+  :time        => ("Time", "Take every week you can, paid or not.")
+  :return_date => ("A return date", "Give up the least pay to be back that day.")
+  :budget      => ("A budget", "Stay home for as long as it allows.")
 }
 
 pub view Priorities() {
+  var return_date = state.saved_choices.return_date
+
+  fn choose(choice: Choice) {
+    state.choose(choice)
+    @return_date = state.saved_choices.return_date
+  }
+
   <fieldset class="priorities">
     <legend>"What matters more?"</legend>
-    for i, priority in [Priority.pay, :balance, :time] key i { <Choice priority={priority}/> }
+    for choice in Choice.all {
+      problem = state.saved_choices.problem(choice)
+      <div class="choice">
+        <Option choice={choice} on.choose={choose(choice)}/>
+        match choice {
+          :pay | :balance | :time => {}
+          :return_date => <Field label="Return date">
+            <input
+              type="date"
+              aria-invalid={problem is not none}
+              value={edit @return_date}
+              on.input={state.enter_return_date(@return_date)}
+            />
+          </Field>
+          :budget => <Field label="Most pay to give up ($)">
+            <input
+              inputmode="numeric"
+              aria-invalid={problem is not none}
+              value={state.saved_choices.budget}
+              on.input={state.enter_budget(value)}
+            />
+          </Field>
+        }
+        if problem is some(message) {
+          <small class="problem danger" role="alert">{message}</small>
+        }
+      </div>
+    }
   </fieldset>
 }
 
-view Choice(priority: Priority) {
-  live totals = schedule.totals(Plan(Answers { ..state.given, priority }, state.plan.birth))
+view Option(choice: Choice, on.choose) {
+  live priority = state.saved_choices.priority(choice)
 
-  (title, summary) = wording(priority)
-  id = title.replace(" ", "-")
+  (title, summary) = wording(choice)
 
-  <label>
+  <label class="option">
     <input
       type="radio"
       name="priority"
       aria-label={title}
-      aria-describedby="outcome-{id}"
-      checked={state.given.priority == priority}
-      on.change={state.choose(priority)}
+      aria-describedby="outcome-{choice.name}"
+      checked={state.saved_choices.selected == choice}
+      on.change={on.choose()}
     />
     <strong>{title}</strong>
     <small>{summary}</small>
-    <span class="outcome" id="outcome-{id}">
-      <span>{words.length(@totals.days_off, state.given.workweek)}</span>
-      <span>"costs {words.dollars(@totals.pay_lost)}"</span>
+    <span id="outcome-{choice.name}">
+      if @priority is some(priority) { <Outcome priority={priority}/> }
     </span>
+  </label>
+}
+
+view Outcome(priority: Priority) {
+  live totals = schedule.totals(Plan(Answers { ..state.given, priority }, state.plan.birth))
+
+  <span class="outcome">
+    <span>{words.length(@totals.days_off, state.given.workweek)}</span>
+    <span>"costs {words.dollars(@totals.pay_lost)}"</span>
+  </span>
+}
+
+view Field(label: Str, children: view()) {
+  <label class="limit" on.focusin={state.begin_edit()} on.focusout={state.end_edit()}>
+    {label} children()
   </label>
 }

@@ -1,6 +1,6 @@
-// Reads the page back, for its tests. A test's clock starts on March 1, 2027, so the page's example
-// is Ada from rules/samples.tests.
-import test_tabs { BrowserTab, css }
+// Fills the page in and reads it back, for its tests. A test's clock starts on March 1, 2027, so the
+// page's example is Ada from rules/samples.tests.
+import test_tabs { BrowserTab, css, role }
 import time
 import ../rules/days { Day }
 
@@ -39,4 +39,26 @@ pub fn outcome(tab: BrowserTab) -> Text {
   back = tab.texts(css(".overview hgroup strong:last-child")).map(day => Text(day[5..]))
   figures = tab.texts(css(".figures > :nth-child(2) dd, .vacation-left strong"))
   (back + figures).join(" | ").replace(", 2027", "")
+}
+
+pub const budget_field = "Most pay to give up ($)"
+
+pub fn set_return(tab: BrowserTab, date: Str) {
+  tab.click(role(:radio, "A return date"))
+  tab.type("Return date", date)
+}
+
+pub fn set_budget(tab: BrowserTab, dollars: Str) {
+  tab.click(role(:radio, "A budget"))
+  tab.type(budget_field, dollars)
+}
+
+// The dates of each bar in a lane of the timeline.
+pub fn bars(tab: BrowserTab, kind: Str) -> List<Text> {
+  bar = ".lane.kind-{kind} .bar"
+  names = List.filled_by(
+    tab.count(css(bar)),
+    i => tab.name_of(css("{bar}:nth-last-child({i + 1})")),
+  )
+  names.reversed().map(name => Text(name.cut(':').0))
 }
