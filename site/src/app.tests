@@ -2,7 +2,7 @@
 import test_tabs { BrowserTab, css, open_tab, role }
 import ./rules/days { Day, date_of }
 import ./rules/samples { ada }
-import ./views/reading { dates_in }
+import ./views/reading { dates_in, set_budget, set_return }
 
 with test_tabs
 
@@ -42,6 +42,33 @@ test "the slider stays put while it's moved" {
 
   // With seven weeks, a late birth moves childcare into the next year, which makes its date longer.
   tab.type("Weeks after yours", each("4", "7"))
+  expect_steady_slider(tab)
+}
+
+test "it stays put while a date or a budget comes in and out of reach" {
+  set_time_limit(120s)
+  tab = open_tab("/")
+  match each(0..4) {
+    0 => set_return(tab, "2027-10-04")
+    1 => set_return(tab, "2027-07-19")
+    2 => {
+      tab.type("Who is giving birth?", "Someone else is")
+      set_return(tab, "2027-06-09")
+    }
+    else => {
+      tab.type("Hire date", "2027-03-01")
+      set_budget(tab, "3000")
+    }
+  }
+
+  for width in [360, 390, 768, 1100, 1344] {
+    tab.resize(width, 900)
+    expect_steady_slider(tab)
+    expect not tab.overflows_horizontally(css("html"))
+  }
+}
+
+fn expect_steady_slider(tab: BrowserTab) {
   var offsets = List<F64>()
   for days in ["-56", "-12", "-4", "0", "16"] {
     tab.type("Days from the due date", days)

@@ -3,6 +3,7 @@ import locale
 import ./rules/answers { Answers, Cents, whole_dollars }
 import ./rules/days { Day, Workweek, date_of }
 import ./rules/early_birth { Cutoff }
+import ./rules/misses { Miss }
 import ./rules/notices { Notice }
 import ./rules/planner { Refusal }
 import ./rules/policy { Kind }
@@ -65,6 +66,25 @@ pub fn refusal(refused: Refusal, answers: Answers) -> Text {
 pub fn cutoff(risk: Cutoff, answers: Answers) -> Text {
   when = "{short_date(answers.due + risk.shift, answers)} ({shift(risk.shift)})"
   "A birth on or before {when} would lose you {kind(risk.kind)}."
+}
+
+pub fn miss(missed: Miss) -> Text {
+  match missed {
+    :later(days, :recovery) =>
+      "Recovery keeps you off, so you're back {working_days(days)} later than you asked."
+    :later(days, :birth) =>
+      "Your date is before the birth, so you're back {working_days(days)} later than you asked."
+    :later(days, :hire_date) => "Your job only begins {working_days(days)} later than you asked."
+    :sooner(days) => "Leave runs out, so you're back {working_days(days)} sooner than you asked."
+    :over(amount) => "Even the earliest return is ${amount.with_commas()} over your budget."
+  }
+}
+
+fn working_days(days: Int) -> Text { days.with_noun("working day", "working days") }
+
+// What sets the return, for someone who has chosen a return date or a budget.
+pub fn limit(answers: Answers) -> Str {
+  if answers.priority is :budget(_) { "budget" } else { "return date" }
 }
 
 pub fn notice_period(notice: Notice) -> Text {

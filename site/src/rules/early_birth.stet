@@ -2,6 +2,7 @@
 import fields
 import ./answers { Cents, Shift, earliest_shift }
 import ./days { Day }
+import ./misses { miss_of }
 import ./planner { Plan, Refusal }
 import ./policy { Kind }
 import ./schedule
@@ -20,10 +21,12 @@ pub fn cutoffs(expected: Plan) -> List<Cutoff> {
   answers = expected.ledger.answers
   shifts = List.filled_by(-earliest_shift, i => earliest_shift + i)
   var found = List<Cutoff>()
-  for loss in losses(expected, Plan(answers, answers.due + earliest_shift)) {
+
+  // The return has no bearing on what's refused, so there's no need to search for it.
+  for loss in losses(expected, Plan.longest(answers, answers.due + earliest_shift)) {
     // A later birth never has less service, so the dates that lose it all come first.
     losing = shifts.partition_point(
-      shift => Plan(answers, answers.due + shift).refusal(loss.kind) is not none
+      shift => Plan.longest(answers, answers.due + shift).refusal(loss.kind) is not none
     )
     found.push(Cutoff { kind: loss.kind, shift: shifts[losing - 1] })
   }
@@ -36,6 +39,8 @@ pub data Scenario {
   back_at_work: Day,
   days_off: Int,
   pay_lost: Cents,
+  // Whether the return date or the budget can't be met.
+  is_missed: Bool,
   lost: List<Kind>,
   gained: List<Kind>,
 }
@@ -50,6 +55,7 @@ pub fn scenario(expected: Plan, shift: Shift) -> Scenario {
     back_at_work: totals.back_at_work,
     days_off: totals.days_off,
     pay_lost: totals.pay_lost,
+    is_missed: miss_of(plan) is not none,
     lost: losses(expected, plan).map(refusal => refusal.kind),
     gained: losses(plan, expected).map(refusal => refusal.kind),
   }

@@ -127,6 +127,11 @@ pub fn Plan.refusal(self, kind: Kind) -> Refusal? {
   @refusals.first_where(refusal => refusal.kind == kind)
 }
 
+// The days of bonding leave that someone qualifies for, but is back too soon to take.
+pub fn Plan.bonding_given_up(self) -> Int {
+  if @refusal(:bonding) is none { @ledger.days_left(:bonding) } else { 0 }
+}
+
 spec fn Plan.medical_end(self) -> Day {
   if @service_from(@birth) < 0 { @birth } else { @recovery_end() }
 }

@@ -31,14 +31,19 @@ pub view EarlyOrLate() {
 
 view ScenarioCell(row: Scenario, field: Str) {
   match field {
-    "shift" => <button
-      class="link"
-      class.chosen={row.shift == state.shift}
-      aria-current={row.shift == state.shift}
-      on.click={show(row.shift)}
-    >
-      {words.shift(row.shift)}
-    </button>
+    "shift" => <div class="born">
+      <button
+        class="link"
+        class.chosen={row.shift == state.shift}
+        aria-current={row.shift == state.shift}
+        on.click={show(row.shift)}
+      >
+        {words.shift(row.shift)}
+      </button>
+      if row.is_missed {
+        <span class="badge warning missed">"Misses your {words.limit(state.given)}"</span>
+      }
+    </div>
     "back_at_work" => "{words.short_date(row.back_at_work, state.given)}"
     "days_off" => "{words.length(row.days_off, state.given.workweek)}"
     "pay_lost" => "{words.dollars(row.pay_lost)}"

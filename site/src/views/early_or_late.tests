@@ -1,5 +1,5 @@
 import test_tabs { css, open_tab }
-import ./reading { headline, rows }
+import ./reading { headline, rows, set_budget, set_return }
 
 with test_tabs
 
@@ -55,4 +55,23 @@ test "a birth before the job begins doesn't bring the first day at work forward"
   tab.type("Hire date", "2027-06-01")
   tab.click("Early or late")
   expect tab.texts(css("td:nth-child(2)"))[3..6] == ["Jun 1", "Jun 1", "Aug 4"]
+}
+
+test "the births that can't meet the return date are marked" {
+  tab = open_tab("/")
+  set_return(tab, "2027-10-04")
+  tab.click("Early or late")
+  expect rows(tab, "tr:has(.missed) :is(button, .missed)", 2)
+    == [8, 6, 4, 2].map(weeks => "{weeks} weeks early | Misses your return date")
+  expect rows(tab, "tbody td", 5)[4] == "1 week early | Oct 4 | 19 weeks | $9,300 | No change"
+}
+
+test "so are those that can't meet the budget" {
+  // A birth before May 23 has no disability pay, and then recovery alone costs $5,400.
+  tab = open_tab("/")
+  tab.type("Hire date", "2027-03-01")
+  set_budget(tab, "3000")
+  tab.click("Early or late")
+  expect rows(tab, "tr:has(.missed) :is(button, .missed, td:nth-child(4))", 3)
+    == [8, 6, 4].map(weeks => "{weeks} weeks early | Misses your budget | $5,400")
 }

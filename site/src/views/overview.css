@@ -9,11 +9,16 @@ strong { color: var(--foreground); white-space: nowrap }
 dt { color: var(--muted-foreground); font-size: 0.8rem }
 dd { margin: 0; font: 600 1.4rem/1.3 var(--font-heading) }
 
+/* This has room for the most that it can say. */
+.fit { --lines: 2; align-items: center; box-sizing: content-box; min-height: calc(var(--lines) * 1lh); margin-top: 0.5rem; padding-block: 0.5rem }
+
 @media (max-width: 40rem) {
+  .fit { --lines: 3 }
   .figures { grid-template-columns: 1fr 1fr }
 }
 
 @media (width >= 84rem) {
   .overview { grid-template-columns: 1fr auto }
+  .fit { --lines: 1 }
   .figures { grid-area: 1 / 2; margin: 0 }
 }

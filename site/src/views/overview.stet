@@ -2,24 +2,21 @@
 import ../rules/answers { Answers }
 import ../rules/days { Day }
 import ../rules/household
+import ../rules/misses { miss_of }
 import ../rules/planner { Plan }
 import ../rules/schedule
 import ../words
 
 pub view Overview(plan: Plan, next_deadline: Day?, today: Day) {
   live totals = schedule.totals(plan)
+  live does_leave_apply = @totals.days_off > 0
+    or not Plan.longest(plan.ledger.answers, plan.birth).ledger.bookings.is_empty()
 
   answers = plan.ledger.answers
 
   <section class="overview" id="plan" aria-label="Your plan">
-    if @totals.first_day is some(first_day) {
-      <hgroup aria-live="polite">
-        <h2>"{words.length(@totals.days_off, answers.workweek)} off"</h2>
-        <p>
-          "Your leave starts on " <strong>{words.full_date(first_day)}</strong>
-          ", and you're back on " <strong>{words.full_date(@totals.back_at_work)}</strong> "."
-        </p>
-      </hgroup>
+    if @does_leave_apply {
+      <Headline totals={@totals} answers={answers}/>
       <dl class="figures">
         <div><dt>"Pay while away"</dt><dd>{words.dollars(@totals.pay)}</dd></div>
         <div><dt>"Pay you give up"</dt><dd>{words.dollars(@totals.pay_lost)}</dd></div>
@@ -27,7 +24,7 @@ pub view Overview(plan: Plan, next_deadline: Day?, today: Day) {
           <dt>"Childcare from"</dt>
           <dd>{words.short_date(household.childcare_start(plan), answers)}</dd>
         </div>
-        <NextDeadline deadline={next_deadline} today={today} answers={answers}/>
+        <NextDeadline deadline={next_deadline} today={today} plan={plan}/>
       </dl>
     } else {
       <hgroup aria-live="polite">
@@ -40,10 +37,51 @@ pub view Overview(plan: Plan, next_deadline: Day?, today: Day) {
       <strong>{plan.ledger.vacation_left().with_noun("vacation day", "vacation days")}</strong>
       " left."
     </p>
+    if answers.priority.sets_return() { <HowItFits plan={plan}/> }
   </section>
 }
 
-view NextDeadline(deadline: Day?, today: Day, answers: Answers) {
+view Headline(totals: schedule.Totals, answers: Answers) {
+  back = words.full_date(totals.back_at_work)
+
+  <hgroup aria-live="polite">
+    if totals.first_day is some(first_day) {
+      <h2>"{words.length(totals.days_off, answers.workweek)} off"</h2>
+      <p>
+        "Your leave starts on " <strong>{words.full_date(first_day)}</strong>
+        ", and you're back on " <strong>{back}</strong> "."
+      </p>
+    } else {
+      <h2>"No days off"</h2>
+      <p>
+        "Your {words.limit(answers)} leaves you no days off, so you're at work on "
+        <strong>{back}</strong> "."
+      </p>
+    }
+  </hgroup>
+}
+
+// This is there whether or not the limit is met, so that the slider below stays put.
+view HowItFits(plan: Plan) {
+  live miss = miss_of(plan)
+
+  given_up = plan.bonding_given_up()
+
+  <p class="fit alert" class.warning={@miss is not none} role="status">
+    <span>
+      if @miss is some(miss) {
+        {words.miss(miss)}
+      } else {
+        "This plan meets your {words.limit(plan.ledger.answers)}."
+      }
+      if given_up > 0 {
+        " You give up {given_up.with_noun("day", "days")} of bonding leave."
+      }
+    </span>
+  </p>
+}
+
+view NextDeadline(deadline: Day?, today: Day, plan: Plan) {
   is_overdue = deadline is some(due) and due < today
 
   <div class.danger={is_overdue}>
@@ -51,7 +89,13 @@ view NextDeadline(deadline: Day?, today: Day, answers: Answers) {
       if is_overdue { "Notice overdue" } else { "Next deadline" }
     </dt>
     <dd>
-      if deadline is some(day) { {words.short_date(day, answers)} } else { "All done" }
+      if deadline is some(day) {
+        {words.short_date(day, plan.ledger.answers)}
+      } else if plan.ledger.bookings.is_empty() {
+        "None"
+      } else {
+        "All done"
+      }
     </dd>
   </div>
 }

@@ -24,10 +24,15 @@ legend { margin-bottom: 0.5rem; font: 600 1.2rem var(--font-heading) }
 .option > :is(small, span) { grid-column: 1 / -1; align-self: start }
 .outcome { display: flex; flex-wrap: wrap; column-gap: 0.75rem; justify-content: space-between; font-size: 0.85rem; font-weight: 600; line-height: 1.3rem }
 
-.limit { display: grid; grid-template-columns: 1fr 10rem; gap: 0.5rem; align-items: center; padding: 0 0.9rem 0.7rem; font-size: 0.85rem }
-.limit input { width: 100%; min-width: 0 }
+.limit { display: flex; gap: 0.5rem; align-items: center; justify-content: space-between; padding: 0 0.9rem 0.7rem; font-size: 0.85rem }
+.limit input { flex: none; width: 9.5rem; min-width: 0 }
 .problem { padding: 0 0.9rem 0.7rem }
 
 @media (max-width: 40rem) {
   .choice, .choice:has(.limit) { grid-column: 1 / -1 }
+}
+
+/* These would only fit on one line for some births, which would move the slider as it's dragged. */
+@media (40rem < width < 84rem) {
+  .option:only-child .outcome { flex-direction: column }
 }
