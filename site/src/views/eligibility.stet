@@ -55,8 +55,11 @@ fn why_unused(plan: Plan, kind: Kind) -> Str {
     :prenatal if plan.ledger.answers.stop_work == :at_birth =>
       "You've chosen to work until the baby arrives."
     :prenatal => "The baby arrives before your first day of it."
+    :vacation if plan.ledger.days_left(:vacation) > 0 =>
+      "No day before your return would gain from it."
     :vacation if plan.ledger.answers.vacation_kept > 0 => "You're keeping all that you've saved."
     :vacation => "You have none saved."
-    :recovery | :disability | :bonding | :family => "This plan has no days for it to cover."
+    :bonding | :family => "You qualify, but you're back at work before it would start."
+    :recovery | :disability => "This plan has no days for it to cover."
   }
 }

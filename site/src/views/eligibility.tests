@@ -1,4 +1,5 @@
 import test_tabs { css, open_tab }
+import ./reading { set_return }
 
 with test_tabs
 
@@ -55,5 +56,24 @@ test "a newcomer with no other leave is still told why there's no family leave" 
   tab.click("Eligibility")
   expect tab.texts(css(".verdict.kind-family")) == [
     "Family leave Not eligible It would start on Jun 7, when you have 35 of the 365 days of service that it needs.",
+  ]
+}
+
+test "leave that's only cut out by the return isn't called refused" {
+  cut_out = "Not used You qualify, but you're back at work before it would start."
+  tab = open_tab("/")
+  set_return(tab, "2027-07-01")
+  tab.click("Eligibility")
+  expect tab.texts(css(".verdict:not(:has(.usage))")) == ["Bonding leave {cut_out}"]
+  expect tab.texts(css(".lane:has(.nothing)")) == ["Bonding leave Not used"]
+
+  // Leave that would be refused anyway still is.
+  tab.type("Who is giving birth?", "Someone else is")
+  tab.type("Hire date", "2026-09-01")
+  set_return(tab, "2027-06-07")
+  expect tab.texts(css(".verdict")) == [
+    "Bonding leave {cut_out}",
+    "Family leave Not eligible It would start on Jun 7, when you have 279 of the 365 days of service that it needs.",
+    "Vacation Not used No day before your return would gain from it.",
   ]
 }

@@ -23,6 +23,9 @@ pub view Handbook() {
       "Together they never pay more than your normal day, which is your yearly pay spread over 52 weeks of working days."
     </li>
     <li>
+      "You can come back before your leave is used up, though not during recovery leave. Bonding and family leave then stop, and the rest of them is given up. Vacation that you haven't used stays saved."
+    </li>
+    <li>
       "If your partner works here, their recovery and other leave don't use up your shared bonding leave. Unless you say how many of their weeks are bonding leave, they all count, up to {policy.bonding_weeks_each}. This page doesn't check their own eligibility or allowances."
     </li>
     <li>

@@ -23,3 +23,9 @@ test "the handbook says which of a colleague's weeks are shared" with test_tabs 
   )
   expect tab.has_text(css(".principles"), "weeks are bonding leave, they all count, up to 8.")
 }
+
+test "the handbook says what coming back early does" with test_tabs {
+  tab = open_tab("/")
+  tab.click("Handbook")
+  expect tab.has_text(css(".principles"), "Bonding and family leave then stop")
+}

@@ -150,3 +150,13 @@ test "both values reach another tab, and starting over clears them" {
     expect it.is_checked(role(:radio, "Time"))
   }
 }
+
+test "the sequence tells vacation that reaches the return from vacation that tops up" {
+  tab = open_tab("/")
+  set_return(tab, "2027-11-01")
+  expect tab.texts(css(".stage .what small"))[4..] == [
+    "Vacation pays for these days of family leave.",
+    "Family leave keeps your job safe.",
+    "Vacation covers the days before your return that nothing else does.",
+  ]
+}

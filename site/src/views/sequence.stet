@@ -39,13 +39,18 @@ fn explain(stage: Stage, plan: Plan) -> Str {
     return "Vacation keeps you home until you qualify for bonding leave."
   }
 
+  is_return_set = plan.ledger.answers.priority.sets_return()
   match stage.kinds.filter(kind => kind != :family) {
     [:prenatal] => "Time to rest. It ends when the baby arrives."
     [:recovery] if plan.ledger.days_used(:disability) > 0 => "Disability pay has a waiting week."
     [:recovery] => "This time is yours to recover in, though you don't qualify for disability pay."
     [:recovery, :disability] => "Disability pay covers part of your wages while you recover."
     [:bonding] => "Paid time with your baby, taken in one block."
+    [] if is_return_set => "Family leave keeps your job safe."
     [] => "The rest of your family leave keeps your job safe."
+    [:vacation] if is_return_set and stage.kinds.has(:family) =>
+      "Vacation pays for these days of family leave."
+    [:vacation] if is_return_set => "Vacation covers the days before your return that nothing else does."
     [:vacation] if stage.kinds.has(:family) =>
       "Vacation adds time at full pay, and uses family leave too."
     [:vacation] => "Vacation goes last, where each day of it is one more day at home."

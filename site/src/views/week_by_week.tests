@@ -1,5 +1,5 @@
 import test_tabs { css, open_tab, role }
-import ./reading { rows }
+import ./reading { rows, set_budget }
 
 with test_tabs
 
@@ -45,4 +45,11 @@ test "days before the job begins aren't counted as worked" {
   tab.click("Week by week")
   expect tab.has_text(css(".lead"), "A normal week pays $1,500.")
   expect rows(tab, "tbody td", 5)[0] == "Jun 7 | 7 8 9 10 11 12 13 | Recovery leave | 2 | $375 33%"
+}
+
+test "the weeks end with the one in which a budget runs out" {
+  tab = open_tab("/")
+  set_budget(tab, "10000")
+  tab.click("Week by week")
+  expect rows(tab, "tbody td:not(:has(.days))", 4)[20..] == ["Oct 11 | Family leave | 2 | $900 60%"]
 }
