@@ -68,6 +68,11 @@ pub fn cutoff(risk: Cutoff, answers: Answers) -> Text {
   "A birth on or before {when} would lose you {kind(risk.kind)}."
 }
 
+pub fn keeping(most: Int) -> Text {
+  fewer = if most == 0 { "none" } else { "at most {most.with_noun("day", "days")}" }
+  "The vacation that you're keeping loses you bonding leave. Keeping {fewer} would save it."
+}
+
 pub fn miss(missed: Miss) -> Text {
   match missed {
     :later(days, :recovery) =>

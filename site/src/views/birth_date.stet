@@ -3,6 +3,7 @@ import time
 import ../rules/answers { Shift, earliest_shift, latest_shift }
 import ../rules/days { date_of }
 import ../rules/early_birth { losses }
+import ../rules/keeping { most_to_keep_for_bonding }
 import ../rules/planner { Plan }
 import ../rules/schedule
 import ../state
@@ -77,6 +78,9 @@ pub view WhatChanges(expected: Plan, plan: Plan) {
       <p class="alert danger">
         <span><strong>"You lose {words.kind(loss.kind)}. "</strong> {reason}</span>
       </p>
+    }
+    if most_to_keep_for_bonding(plan) is some(most) {
+      <p class="alert danger keeping">{words.keeping(most)}</p>
     }
     for gain in losses(plan, expected) key gain.kind {
       <p class="alert success"><strong>"You now qualify for {words.kind(gain.kind)}."</strong></p>

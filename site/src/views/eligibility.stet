@@ -1,4 +1,5 @@
 // For each kind of leave: the day it was tested on, the answer, and how much of it the plan uses.
+import ../rules/keeping { most_to_keep_for_bonding }
 import ../rules/planner { Plan }
 import ../rules/policy { Kind, allowance, kinds_for }
 import ../rules/schedule { runs }
@@ -33,6 +34,9 @@ view Verdict(plan: Plan, kind: Kind) {
     } else if plan.refusal(kind) is some(refusal) {
       <header><KindTag kind={kind}/><span class="badge danger">"Not eligible"</span></header>
       <p>{words.refusal(refusal, answers)}</p>
+      if kind == :bonding and most_to_keep_for_bonding(plan) is some(most) {
+        <p class="keeping">{words.keeping(most)}</p>
+      }
     } else {
       <header><KindTag kind={kind}/><span class="badge">"Not used"</span></header>
       <p>{why_unused(plan, kind)}</p>

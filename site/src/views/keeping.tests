@@ -1,6 +1,6 @@
 // Keeping some vacation for after the return.
 import test_tabs { css, open_tab, role }
-import ./reading { budget_field, headline, is_marked, outcome }
+import ./reading { bars, budget_field, headline, is_marked, outcome }
 
 with test_tabs
 
@@ -55,4 +55,25 @@ test "a plan with no leave still shows the vacation that's left" {
   tab.type("Hire date", "2027-06-01")
   tab.type("Days from the due date", "-14")
   expect headline(tab) == "No leave applies" and outcome(tab) == "12 vacation days"
+}
+
+test "keeping so much that bonding leave is out of reach is pointed out" {
+  tab = open_tab("/")
+  tab.type("Who is giving birth?", "Someone else is")
+  tab.type("Hire date", "2026-12-23")
+  tab.click("Eligibility")
+  tab.type(keep, "2")
+  expect bars(tab, "vacation") == ["Jun 7 – Jun 18"] and bars(tab, "bonding") == ["Jun 21 – Aug 13"]
+  expect tab.count(css(".keeping")) == 0
+
+  tab.type(keep, "3")
+  expect bars(tab, "bonding").is_empty() and outcome(tab) == "Jun 18 | $0 | 3 vacation days"
+  advice = "The vacation that you're keeping loses you bonding leave. Keeping at most 2 days would save it."
+  expect tab.texts(css(".keeping")) == [advice, advice]
+
+  // The gap grows with an early birth, until no amount of vacation would cross it.
+  tab.type("Days from the due date", "-4")
+  expect tab.has_text(css(".changes"), "Keeping none would save it.")
+  tab.type("Days from the due date", "-5")
+  expect tab.count(css(".keeping")) == 0
 }
