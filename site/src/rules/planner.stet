@@ -222,22 +222,21 @@ fn Plan.top_up_pay(edit self) {
   claim @is_unbroken()
 
   days_off = @ledger.answers.workweek.days_between(@birth, @next_uncovered_day())
-  wanted = days_off.filter(day => @is_worth_topping_up(day)).sorted_by(day => @ledger.pay_on(day))
-  prove every day in wanted { @ledger.is_off(day) }
-  for day in wanted {
+  worst_first = days_off.map(day => (@ledger.pay_on(day), day)).sorted()
+  for (pay, day) in worst_first {
     invariant @only_adds([:vacation], old self)
     invariant every other: Day {
       if @ledger.has(other, :vacation) { (old @ledger).is_off(other) }
     }
 
+    if @ledger.days_left(:vacation) == 0 or not @is_worth_topping_up(pay) { break }
     @ledger.book(day, :vacation)
   }
 
   prove every day: Day { @ledger.is_off(day) == (old @ledger).is_off(day) }
 }
 
-fn Plan.is_worth_topping_up(self, day: Day) -> Bool {
-  pay = @ledger.pay_on(day)
+fn Plan.is_worth_topping_up(self, pay: Cents) -> Bool {
   is_short = pay < @ledger.answers.daily_pay()
   match @ledger.answers.priority {
     :pay | :return_date(_) | :budget(_) => is_short

@@ -78,7 +78,11 @@ view Option(choice: Choice, on.choose) {
 }
 
 view Outcome(priority: Priority) {
-  live totals = schedule.totals(Plan(Answers { ..state.given, priority }, state.plan.birth))
+  live totals = if priority == state.given.priority {
+    schedule.totals(state.plan)
+  } else {
+    schedule.totals(Plan(Answers { ..state.given, priority }, state.plan.birth))
+  }
 
   <span class="outcome">
     <span>{words.length(@totals.days_off, state.given.workweek)}</span>
