@@ -35,7 +35,9 @@ view Page() {
       if state.is_choice_refused and not state.is_form_refused { <NeedsFixing/> }
       <section class="sheet stack birth-sheet" aria-label="Timeline">
         <BirthControl key={state.form_version}/>
-        if state.is_birth_refused and not (state.is_form_refused or state.is_choice_refused) { <NeedsFixing/> }
+        if state.is_birth_refused and not (state.is_form_refused or state.is_choice_refused) {
+          <NeedsFixing/>
+        }
         <Timeline expected={state.expected} plan={state.plan}/>
         <WhatChanges expected={state.expected} plan={state.plan}/>
       </section>

@@ -48,16 +48,16 @@ pub fn Workweek.first_from(self, day: CalendarDay) -> Day {
   claim day <= result < day + 7 and @includes(result)
   claim every skipped in day..result { not @includes(skipped) }
 
-  for candidate in day..day + 7 {
+  for candidate in day..day + 6 {
     if @includes(candidate) { return candidate }
   }
 
-  // The loop has tried each day of the week.
-  prove every weekday in 0..7 { not @is_worked[weekday] } by {
-    prove not @includes(day + (weekday + 7 - weekday_of(day)) % 7)
+  // Every week has a working day, and the loop has tried all the others.
+  prove every weekday in 0..7 { not @is_worked[weekday] or @includes(day + 6) } by {
+    prove @includes(day + (weekday + 7 - weekday_of(day)) % 7) == @is_worked[weekday]
   }
 
-  panic("every week has a working day")
+  day + 6
 }
 
 // The working days from `from`, up to but not including `until`.

@@ -4,6 +4,8 @@ import ./answers { Answers, Cents, Priority }
 import ./days { CalendarDay, Day }
 import ./policy { Kind, allowance, daily_benefit, reason_against }
 
+part topping_up
+
 // One day under one kind of leave. A day under two kinds has two bookings.
 pub data Booking { day: Day, kind: Kind, pay: Cents }
 
@@ -59,6 +61,11 @@ pub fn Ledger.new(answers: Answers) -> Ledger { Ledger { answers, bookings: [] }
 
 // What's left for someone whose priority brings them back on this day.
 pub fn Ledger.before(self, back: Day, priority: Priority) -> Ledger {
+  claim result.answers == Answers { ..@answers, priority }
+  claim every kind: Kind {
+    every day: Day { result.has(day, kind) == (day < back and @has(day, kind)) }
+  }
+
   Ledger {
     answers: Answers { ..@answers, priority },
     bookings: @bookings.filter(booking => booking.day < back),

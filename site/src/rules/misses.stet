@@ -10,12 +10,22 @@ pub type Miss = later(days: Int, obstacle: Obstacle) | sooner(days: Int) | over(
 
 // Returns none if the plan meets its date or budget, or has neither.
 pub fn miss_of(plan: Plan) -> Miss? {
+  spec answers = plan.ledger.answers
+  claim (result is none) == match answers.priority {
+    :pay | :balance | :time => true
+    :return_date(date) => plan.back_at_work() == answers.workweek.first_from(date)
+    :budget(dollars) => plan.pay_lost() < 100 * dollars + 50
+  }
+
   week = plan.ledger.answers.workweek
   match plan.ledger.answers.priority {
     :pay | :balance | :time => {}
     :return_date(date) => {
       (asked, back) = (week.first_from(date), plan.back_at_work())
-      if asked < back { return :later(week.days_between(asked, back).size, obstacle(plan)) }
+      if asked < back {
+        return :later(week.days_between(asked, back).size, obstacle(plan))
+      }
+
       if back < asked { return :sooner(week.days_between(back, asked).size) }
     }
     :budget(dollars) => {

@@ -1,10 +1,13 @@
 // Fits the kinds of leave together around a birth date. A plan is always made from nothing, so a
 // different birth date tests each kind's eligibility again.
-import ./answers { Answers, Birthday, Budget, Cents, Priority, whole_dollars }
+import ./answers { Answers, Birthday, Budget, Cents, Priority, ReturnDay, whole_dollars }
 import ./days {
   CalendarDay, Day, counts_add_up, counts_grow, skip_free_days, weeks_run_out, whole_weeks,
 }
-import ./ledger { Ledger, days_off_follow }
+import ./ledger {
+  Ledger, charged_for_each_day, days_off_follow, losses_add_up, nothing_is_lost_at_work,
+  pay_follows_kinds, topping_up_is_best,
+}
 import ./policy {
   Kind, Reason, bonding_weeks, disability_wait_weeks, family_weeks, qualifying_day, reason_against,
   recovery_weeks,
@@ -12,6 +15,7 @@ import ./policy {
 
 part promises
 part returning
+part stopping
 
 // A kind of leave that couldn't start on the day when it was wanted.
 pub data Refusal { kind: Kind, day: Day, reason: Reason }
@@ -33,36 +37,61 @@ pub fn Plan.new(answers: Answers, birth: Birthday) -> Plan {
   claim result.has_prenatal_leave_if_due()
   claim result.has_recovery_leave_if_due()
   claim result.has_disability_pay_if_due()
-  claim result.has_bonding_leave_if_due()
-  claim result.has_vacation_until_bonding()
-  claim result.bonds_if_qualified_at_birth()
-  claim result.has_family_leave_if_due()
   claim result.charges_family_leave_for_each_day_off()
-  claim result.adds_unpaid_days_only_for_time()
-  claim result.spends_all_vacation()
   claim result.saves_vacation_for_the_baby()
   claim result.is_unbroken()
+  claim if not answers.priority.sets_return() {
+    result.keeps_promises_until(none)
+      and result.adds_unpaid_days_only_for_time()
+      and result.spends_all_vacation()
+  }
+
+  claim if answers.priority.sets_return() and result.back_at_work() returns back {
+    result.keeps_promises_until(back) and result.follows(Plan.longest(answers, birth), back)
+  }
+
+  claim if answers.priority is :return_date(date) and result.back_at_work() returns back {
+    longest = Plan.longest(answers, birth)
+    back == longest.return_nearest(date) and back >= longest.first_possible_return()
+  }
+
+  claim if answers.priority is :budget(dollars) and result.back_at_work() returns back {
+    result.is_latest_within(dollars, Plan.longest(answers, birth), back)
+  }
 
   match answers.priority {
     :pay | :balance | :time => Plan.in_full(answers, birth)
-    :return_date(date) => {
-      longest = Plan.longest(answers, birth)
-      longest.stopped_at(longest.return_nearest(date), answers.priority)
-    }
-    :budget(dollars) => {
-      longest = Plan.longest(answers, birth)
-      longest.stopped_at(longest.latest_return_within(dollars), answers.priority)
-    }
+    :return_date(date) => Plan.longest(answers, birth).stopped_near(date)
+    :budget(dollars) => Plan.longest(answers, birth).stopped_within(dollars)
   }
 }
 
 // The plan of "Time", whatever has been chosen.
 pub fn Plan.longest(answers: Answers, birth: Birthday) -> Plan {
+  claim result.birth == birth and result.ledger.answers == Answers { ..answers, priority: :time }
+  claim result.is_longest()
+
   Plan.in_full(Answers { ..answers, priority: :time }, birth)
 }
 
 // A plan that goes on until all its paid leave is used up.
 fn Plan.in_full(answers: Answers, birth: Birthday) -> Plan {
+  proved require not answers.priority.sets_return()
+  claim result.birth == birth and result.ledger.answers == answers
+  claim result.rests_for_six_weeks()
+  claim result.has_prenatal_leave_if_due()
+  claim result.has_recovery_leave_if_due()
+  claim result.has_disability_pay_if_due()
+  claim result.has_bonding_leave_if_due(none)
+  claim result.has_vacation_until_bonding(none)
+  claim result.bonds_if_qualified_at_birth(none)
+  claim result.has_family_leave_if_due(none)
+  claim result.charges_family_leave_for_each_day_off()
+  claim result.saves_vacation_for_the_baby()
+  claim result.is_unbroken()
+  claim result.adds_unpaid_days_only_for_time() and result.spends_all_vacation()
+  claim if answers.priority == :time { result.tops_up_nothing() }
+
   var plan = Plan { birth, ledger: Ledger(answers), refusals: [] }
   plan.take_medical_leave()
   plan.bridge_to_bonding_leave()
@@ -87,6 +116,12 @@ pub fn Plan.back_at_work(self) -> Day {
       if week.includes(day) { @ledger.is_off(day) }
     }
   }
+
+  claim every day: Day {
+    if @is_unbroken() and @is_back_on(day) { result == day }
+  }
+
+  claim @is_at_work_from(result)
 
   @ledger.answers.workweek.first_from(max(@next_uncovered_day(), @ledger.answers.hired))
 }
@@ -117,9 +152,28 @@ fn Plan.next_uncovered_day(self) -> Day {
 
 // Prenatal leave is paid in full, so only the days from the birth give anything up.
 pub fn Plan.pay_lost(self) -> Cents {
-  answers = @ledger.answers
-  days_off = answers.workweek.days_between(@birth, @next_uncovered_day())
+  claim every end: Day {
+    if @is_unbroken() and @is_at_work_from(end) { result == @ledger.lost_between(@birth, end) }
+  }
+
+  (answers, back) = (@ledger.answers, @next_uncovered_day())
+  days_off = answers.workweek.days_between(@birth, back)
   paid = @ledger.bookings.sum(booking => if booking.day >= @birth { booking.pay } else { 0 })
+  prove paid == @ledger.paid_between(@birth, back)
+  prove if @is_unbroken() {
+    days_off.size * answers.daily_pay() - paid == @ledger.lost_between(@birth, back)
+  } by {
+    losses_add_up(@ledger, @birth, back)
+  }
+
+  prove every end: Day {
+    if @is_at_work_from(end) {
+      @ledger.lost_between(@birth, end) == @ledger.lost_between(@birth, back)
+    }
+  } by {
+    nothing_is_lost_at_work(@ledger, @birth, min(end, back), max(end, back))
+  }
+
   days_off.size * answers.daily_pay() - paid
 }
 
@@ -164,9 +218,11 @@ fn Plan.take_medical_leave(edit self) {
 fn Plan.bridge_to_bonding_leave(edit self) {
   proved require @ledger.has_none(:vacation) and @is_off_until(@medical_end())
   claim @only_adds([:vacation], old self)
-  claim @has_vacation_until_bonding()
+  claim @has_vacation_until_bonding(none)
   claim @saves_vacation_for_the_baby()
   claim @is_off_until(@bridge_end())
+  claim @tops_up_nothing()
+  claim if @is_due_family_leave() { @ledger.is_clear_from(@birth, :vacation) }
 
   spec is_due = @is_due_bonding_leave()
   spec week = @ledger.answers.workweek
@@ -195,8 +251,9 @@ spec fn Plan.bridge_end(self) -> Day {
 fn Plan.take_bonding_leave(edit self) {
   proved require @ledger.has_none(:bonding) and @is_off_until(@bridge_end())
   claim @only_adds([:bonding], old self)
-  claim @has_bonding_leave_if_due()
-  claim @bonds_if_qualified_at_birth()
+  claim @has_bonding_leave_if_due(none)
+  claim @bonds_if_qualified_at_birth(none)
+  claim if (old self).tops_up_nothing() { @tops_up_nothing() }
   claim @is_unbroken()
 
   spec week = @ledger.answers.workweek
@@ -208,7 +265,7 @@ fn Plan.take_bonding_leave(edit self) {
   @take_all(:bonding, from)
   prove is_due == @is_due_bonding_leave()
   prove if is_due { @ledger.has(from, :bonding) }
-  prove @has_bonding_leave_if_due()
+  prove @has_bonding_leave_if_due(none)
   prove @is_off_until(
     if is_due { @bonding_start() + 7 * bonding_weeks(@ledger.answers) } else { @medical_end() }
   )
@@ -220,27 +277,81 @@ fn Plan.top_up_pay(edit self) {
   claim @only_adds([:vacation], old self)
   claim if (old self).saves_vacation_for_the_baby() { @saves_vacation_for_the_baby() }
   claim @is_unbroken()
+  claim every day: Day { @ledger.is_off(day) == (old @ledger).is_off(day) }
+  claim if @ledger.answers.priority == :time { identical(self, old self) }
+  claim @refusals == old @refusals
+  claim if @ledger.answers.priority.sets_return() and (old self).tops_up_nothing() {
+    @ledger.tops_up_worst_days_from(@birth)
+  }
 
-  days_off = @ledger.answers.workweek.days_between(@birth, @next_uncovered_day())
-  worst_first = days_off.map(day => (@ledger.pay_on(day), day)).sorted()
-  for (pay, day) in worst_first {
-    invariant @only_adds([:vacation], old self)
+  spec before = @ledger
+  worst_first = @days_by_pay()
+  for i, (pay, day) in worst_first {
+    invariant @only_adds([:vacation], old self) and @refusals == old @refusals
+    invariant if @ledger.answers.priority == :time { identical(self, old self) }
+    invariant every other: Day { @ledger.is_off(other) == before.is_off(other) }
+    invariant every done in 0..i { @ledger.has(worst_first[done].1, :vacation) }
     invariant every other: Day {
-      if @ledger.has(other, :vacation) { (old @ledger).is_off(other) }
+      if @ledger.has(other, :vacation) and not before.has(other, :vacation) {
+        other >= @birth
+          and before.base_pay(other) < before.answers.daily_pay()
+          and every next in i..worst_first.size {
+            not before.is_worse_paid(worst_first[next].1, other)
+          }
+      }
     }
 
     if @ledger.days_left(:vacation) == 0 or not @is_worth_topping_up(pay) { break }
     @ledger.book(day, :vacation)
   }
 
-  prove every day: Day { @ledger.is_off(day) == (old @ledger).is_off(day) }
+  prove every day: Day { @ledger.base_pay(day) == before.base_pay(day) }
+}
+
+// The days off that are short of normal pay, as (pay, day), worst paid and then earliest first.
+fn Plan.days_by_pay(self) -> List<(Cents, Day)> {
+  proved require @is_unbroken()
+  claim every it in result {
+    it.1 >= @birth and @ledger.lost_on(it.1) > 0 and it.0 == @ledger.base_pay(it.1)
+  }
+
+  claim every day: Day {
+    if day >= @birth and @ledger.lost_on(day) > 0 {
+      any at in 0..result.size { result[at].1 == day }
+    }
+  }
+
+  claim every later in 0..result.size {
+    every earlier in 0..later {
+      not @ledger.is_worse_paid(result[later].1, result[earlier].1)
+    }
+  }
+
+  var found = List<(Cents, Day)>()
+  for day in @birth..@next_uncovered_day() {
+    invariant every it in found {
+      it.1 >= @birth and @ledger.lost_on(it.1) > 0 and it.0 == @ledger.base_pay(it.1)
+    }
+
+    invariant every done in @birth..day {
+      if @ledger.lost_on(done) > 0 {
+        any it in found { it.1 == done }
+      }
+    }
+
+    if not @ledger.answers.workweek.includes(day) { continue }
+    proof pay_follows_kinds(@ledger, day)
+    pay = @ledger.pay_on(day)
+    if pay < @ledger.answers.daily_pay() { found.push((pay, day)) }
+  }
+
+  found.sorted()
 }
 
 fn Plan.is_worth_topping_up(self, pay: Cents) -> Bool {
-  is_short = pay < @ledger.answers.daily_pay()
   match @ledger.answers.priority {
-    :pay | :return_date(_) | :budget(_) => is_short
-    :balance => is_short and pay == 0
+    :pay | :return_date(_) | :budget(_) => true
+    :balance => pay == 0
     :time => false
   }
 }
@@ -248,11 +359,16 @@ fn Plan.is_worth_topping_up(self, pay: Cents) -> Bool {
 // Family leave runs alongside every day off from the birth. So the longest plan holds its vacation
 // back until family leave has run out, while the others end with their last paid day.
 fn Plan.take_remaining_leave(edit self) {
-  proved require @ledger.has_none(:family) and @bonds_if_qualified_at_birth() and @is_unbroken()
+  proved require @ledger.has_none(:family) and @bonds_if_qualified_at_birth(none) and @is_unbroken()
+  proved require if @ledger.answers.priority == :time {
+    @tops_up_nothing() and (not @is_due_family_leave() or @ledger.is_clear_from(@birth, :vacation))
+  }
+
   claim @only_adds([:family, :vacation], old self)
-  claim @has_family_leave_if_due()
+  claim @has_family_leave_if_due(none)
   claim @charges_family_leave_for_each_day_off()
   claim @adds_unpaid_days_only_for_time()
+  claim if @ledger.answers.priority == :time { @tops_up_nothing() }
   claim @spends_all_vacation()
   claim if (old self).saves_vacation_for_the_baby() { @saves_vacation_for_the_baby() }
   claim @is_unbroken()
@@ -293,6 +409,7 @@ fn Plan.take_remaining_vacation(edit self) {
   proved require @is_unbroken()
   claim @only_adds([:vacation], old self)
   claim @spends_all_vacation()
+  claim if (old self).tops_up_nothing() { @tops_up_nothing() }
   claim if (old self).saves_vacation_for_the_baby() { @saves_vacation_for_the_baby() }
   claim @is_unbroken()
 

@@ -1,6 +1,6 @@
 // What every plan promises a parent, which `Plan.new` claims. These go by the answers and the
 // plan's own birth date, and have README.md's numbers written out, so that they share no slip with
-// the code.
+// the code. `back` is the day of the return, if a date or a budget has set it.
 part of planner
 
 // No employee is expected at work in the six weeks after giving birth.
@@ -57,20 +57,26 @@ spec fn Plan.is_due_bonding_leave(self) -> Bool {
   @service_from(@birth) >= 0 and gap <= @vacation_to_spend()
 }
 
-pub spec fn Plan.has_bonding_leave_if_due(self) -> Bool {
-  if not @is_due_bonding_leave() { return @ledger.has_none(:bonding) }
-  start = @bonding_start()
-  @ledger.has_exactly(start, start + 7 * bonding_weeks(@ledger.answers), :bonding)
+spec fn stopped(end: Day, back: Day?) -> Day {
+  if back is some(day) { min(end, day) } else { end }
 }
 
-pub spec fn Plan.has_vacation_until_bonding(self) -> Bool {
-  not @is_due_bonding_leave() or every day in @recovery_end()..@bonding_start() {
+pub spec fn Plan.has_bonding_leave_if_due(self, back: Day?) -> Bool {
+  if not @is_due_bonding_leave() { return @ledger.has_none(:bonding) }
+  start = @bonding_start()
+  @ledger.has_exactly(start, stopped(start + 7 * bonding_weeks(@ledger.answers), back), :bonding)
+}
+
+pub spec fn Plan.has_vacation_until_bonding(self, back: Day?) -> Bool {
+  not @is_due_bonding_leave() or every day in @recovery_end()..stopped(@bonding_start(), back) {
     if @ledger.answers.workweek.includes(day) { @ledger.has(day, :vacation) }
   }
 }
 
-// Someone who already qualifies for bonding leave at the birth always gets it.
-pub spec fn Plan.bonds_if_qualified_at_birth(self) -> Bool {
+// Someone who already qualifies for bonding leave at the birth always gets it, unless they set a
+// return that leaves no day for it.
+pub spec fn Plan.bonds_if_qualified_at_birth(self, back: Day?) -> Bool {
+  if back is some(day) and day == @first_possible_return() { return true }
   start = @ledger.answers.workweek.first_from(@birth)
   start - @ledger.answers.hired < 180
     or any day: Day { day >= start and @ledger.has(day, :bonding) }
@@ -81,9 +87,10 @@ spec fn Plan.is_due_family_leave(self) -> Bool {
 }
 
 // Family leave runs from the birth for at most 20 weeks, and for all of them if time matters most.
-pub spec fn Plan.has_family_leave_if_due(self) -> Bool {
+pub spec fn Plan.has_family_leave_if_due(self, back: Day?) -> Bool {
   if not @is_due_family_leave() { return @ledger.has_none(:family) }
   limit = @birth + 20 * 7
+  if back is some(day) { return @ledger.has_exactly(@birth, min(limit, day), :family) }
   if @ledger.answers.priority == :time { return @ledger.has_exactly(@birth, limit, :family) }
   @ledger.has(@ledger.answers.workweek.first_from(@birth), :family)
     and any end: Day { end <= limit and @ledger.has_exactly(@birth, end, :family) }
@@ -130,4 +137,96 @@ pub spec fn Plan.is_off_until(self, end: Day) -> Bool {
       @ledger.is_off(day) == (day < end and @ledger.answers.workweek.includes(day))
     }
   }
+}
+
+pub spec fn Plan.is_away_until(self, back: Day) -> Bool {
+  every day in max(@birth, @ledger.answers.hired)..back {
+    if @ledger.answers.workweek.includes(day) { @ledger.is_off(day) }
+  }
+}
+
+pub spec fn Plan.is_at_work_from(self, back: Day) -> Bool {
+  every day: Day { day < back or not @ledger.is_off(day) }
+}
+
+pub spec fn Plan.is_back_on(self, back: Day) -> Bool {
+  back >= max(@birth, @ledger.answers.hired)
+    and @ledger.answers.workweek.includes(back)
+    and @is_away_until(back)
+    and @is_at_work_from(back)
+}
+
+pub spec fn Plan.tops_up_nothing(self) -> Bool {
+  every day: Day { not @ledger.is_topped_up(day) }
+}
+
+// The promises that no return date or budget changes.
+spec fn Plan.keeps_fixed_promises(self) -> Bool {
+  @rests_for_six_weeks()
+    and @has_prenatal_leave_if_due()
+    and @has_recovery_leave_if_due()
+    and @has_disability_pay_if_due()
+    and @charges_family_leave_for_each_day_off()
+    and @saves_vacation_for_the_baby()
+    and @is_unbroken()
+}
+
+// The promises that hold until the return.
+pub spec fn Plan.keeps_promises_until(self, back: Day?) -> Bool {
+  @has_bonding_leave_if_due(back)
+    and @has_vacation_until_bonding(back)
+    and @bonds_if_qualified_at_birth(back)
+    and @has_family_leave_if_due(back)
+}
+
+pub spec fn Plan.is_longest(self) -> Bool {
+  @ledger.answers.priority == :time
+    and @keeps_fixed_promises()
+    and @keeps_promises_until(none)
+    and @tops_up_nothing()
+}
+
+// The rest are about a return date or a budget, and `longest` is the plan of "Time".
+
+// That's after recovery leave. Without any, it's from the birth, or from a later hire date.
+pub spec fn Plan.first_possible_return(self) -> Day {
+  week = @ledger.answers.workweek
+  if @service_from(@birth) < 0 { return week.first_from(@ledger.answers.hired) }
+  week.first_from(@recovery_end())
+}
+
+// The plan is `longest` until the return, and refuses no more. No other use of its vacation gives
+// up less, for that return or a later one.
+pub spec fn Plan.follows(self, longest: Plan, back: Day) -> Bool {
+  @refusals == longest.refusals
+    and @ledger.follows_until(back, longest.ledger)
+    and @ledger.tops_up_worst_days_from(@birth)
+    and longest.costs_at_least(@ledger.lost_between(@birth, back), back)
+}
+
+// However the vacation is used, stopping this plan on any working day from `first` loses this much.
+pub spec fn Plan.costs_at_least(self, cost: Cents, first: Day) -> Bool {
+  every other: Ledger {
+    every back: Day {
+      is_return = back >= first and @ledger.answers.workweek.includes(back) and @is_away_until(back)
+      if is_return and other.follows_until(back, @ledger) {
+        other.lost_between(@birth, back) >= cost
+      }
+    }
+  }
+}
+
+// Of the longest plan: the first working day from the date, or else the nearest possible return.
+pub spec fn Plan.return_nearest(self, date: ReturnDay) -> Day {
+  (earliest, latest) = (@first_possible_return(), @back_at_work())
+  asked = @ledger.answers.workweek.first_from(date)
+  if asked < earliest { earliest } else if asked > latest { latest } else { asked }
+}
+
+// The plan fits the budget unless it has the earliest return, and no later return fits.
+pub spec fn Plan.is_latest_within(self, budget: Budget, longest: Plan, back: Day) -> Bool {
+  too_much = 100 * budget + 50
+  back >= longest.first_possible_return()
+    and (back == longest.first_possible_return() or @ledger.lost_between(@birth, back) < too_much)
+    and longest.costs_at_least(too_much, back + 1)
 }

@@ -1,36 +1,110 @@
-// Plans for a parent who sets their own return. Each is the longest plan, stopped on that day, and
-// these are methods of that longest plan.
+// Plans for a parent who sets their own return. Each is the longest plan, stopped on that day.
 part of planner
 
-// The longest plan only has vacation on days that nothing else covers, so those get it first. Its
-// refusals carry over, and leave that's merely cut out gets none.
-fn Plan.stopped_at(self, back: Day, priority: Priority) -> Plan {
-  var plan = Plan { birth: @birth, ledger: @ledger.before(back, priority), refusals: @refusals }
-  plan.top_up_pay()
+fn Plan.stopped_near(self, date: ReturnDay) -> Plan {
+  proved require @is_longest()
+  claim if result.back_at_work() returns day { result.is_stopped(self, day) }
+  claim result.is_made_from(self, :return_date(date))
+  claim if result.back_at_work() returns day {
+    day == @return_nearest(date) and day >= @first_possible_return()
+  }
+
+  asked = @ledger.answers.workweek.first_from(date)
+  (earliest, latest) = (@earliest_return(), @back_at_work())
+  prove not @ledger.is_off(latest) and earliest <= latest
+  back = asked.clamp(earliest, latest)
+  plan = @stopped_at(back, :return_date(date))
+  prove if plan.back_at_work() returns day { day == back }
   plan
+}
+
+// A later return never costs less, so this can halve its way to the latest that fits.
+fn Plan.stopped_within(self, budget: Budget) -> Plan {
+  proved require @is_longest()
+  claim if result.back_at_work() returns day { result.is_stopped(self, day) }
+  claim result.is_made_from(self, :budget(budget))
+  claim if result.back_at_work() returns day { result.is_latest_within(budget, self, day) }
+
+  earliest = @earliest_return()
+  var back = earliest, too_late = @back_at_work() + 1
+  var best = @stopped_at(back, :budget(budget))
+  prove not @ledger.is_off(too_late - 1)
+  while back + 1 < too_late {
+    decreases max(0, too_late - back)
+    invariant earliest <= back and @is_away_until(too_late - 1)
+    invariant best.is_made_from(self, :budget(budget))
+    invariant best.is_stopped(self, back)
+    invariant back == earliest or best.ledger.lost_between(@birth, back) < 100 * budget + 50
+    invariant @costs_at_least(100 * budget + 50, too_late)
+
+    middle = back + (too_late - back) / 2
+    day = @ledger.answers.workweek.first_from(middle)
+    plan = @stopped_at(day, :budget(budget))
+    cost = plan.pay_lost()
+    prove cost == plan.ledger.lost_between(@birth, day)
+    if whole_dollars(cost) <= budget {
+      back = day
+      best = plan
+    } else {
+      too_late = middle
+    }
+  }
+
+  prove if best.back_at_work() returns day { day == back }
+  best
 }
 
 // Nobody is back during recovery leave, before the birth or before their job begins.
 fn Plan.earliest_return(self) -> Day {
+  proved require @has_recovery_leave_if_due()
+  claim result == @first_possible_return() and @ledger.answers.workweek.includes(result)
+  claim result >= max(@medical_end(), @ledger.answers.hired) and @is_away_until(result)
+
   answers = @ledger.answers
   week = answers.workweek
   if week.first_from(@birth) < answers.hired { return week.first_from(answers.hired) }
   week.first_from(@birth + 7 * recovery_weeks(answers.role))
 }
 
-fn Plan.return_nearest(self, date: CalendarDay) -> Day {
-  min(max(@ledger.answers.workweek.first_from(date), @earliest_return()), @back_at_work())
-}
+// The longest plan only has vacation on days that nothing else covers, so those get it first. Its
+// refusals carry over, and leave that's merely cut out gets none.
+fn Plan.stopped_at(self, back: CalendarDay, priority: Priority) -> Plan {
+  proved require @is_longest() and priority.sets_return()
+  proved require @ledger.answers.workweek.includes(back) and @is_away_until(back)
+  proved require back >= max(@medical_end(), @ledger.answers.hired)
+  claim result.is_made_from(self, priority)
+  claim result.is_stopped(self, back)
 
-// A later return never costs less, so this can halve its way there. If none fits, it's the
-// earliest.
-fn Plan.latest_return_within(self, budget: Budget) -> Day {
-  var best = @earliest_return(), too_late = @back_at_work() + 1
-  while best + 1 < too_late {
-    middle = best + (too_late - best) / 2
-    cost = @stopped_at(middle, :budget(budget)).pay_lost()
-    if whole_dollars(cost) <= budget { best = middle } else { too_late = middle }
+  prove @has_prenatal_leave_if_due()
+    and @has_recovery_leave_if_due()
+    and @has_disability_pay_if_due()
+  var plan = Plan { birth: @birth, ledger: @ledger.before(back, priority), refusals: @refusals }
+  prove every day: Day {
+    plan.ledger.is_off(day) == (day < back and @ledger.is_off(day))
   }
 
-  best
+  prove plan.tops_up_nothing() and plan.saves_vacation_for_the_baby()
+  plan.top_up_pay()
+  prove plan.ledger.follows_until(back, @ledger)
+  prove plan.is_back_on(back)
+  proof stopping_gives_up_least(plan, self, back)
+  proof stopping_keeps_medical_leave(plan, self, back)
+  proof stopping_cuts_bonding_leave(plan, self, back)
+  proof stopping_cuts_family_leave(plan, self, back)
+  prove plan.has_prenatal_leave_if_due()
+  prove plan.has_bonding_leave_if_due(back)
+  prove plan.keeps_fixed_promises()
+  prove plan.keeps_promises_until(back)
+  plan
+}
+
+// These hold whichever day the plan was stopped on.
+spec fn Plan.is_made_from(self, longest: Plan, priority: Priority) -> Bool {
+  @birth == longest.birth
+    and @ledger.answers == Answers { ..longest.ledger.answers, priority }
+    and @keeps_fixed_promises()
+}
+
+spec fn Plan.is_stopped(self, longest: Plan, back: Day) -> Bool {
+  @is_back_on(back) and @follows(longest, back) and @keeps_promises_until(back)
 }

@@ -1,5 +1,5 @@
-// Fills the page in and reads it back, for its tests. A test's clock starts on March 1, 2027, so the
-// page's example is Ada from rules/samples.tests.
+// Fills the page in and reads it back, for its tests. A test's clock starts on March 1, 2027, so
+// the page's example is Ada from rules/samples.tests.
 import test_tabs { BrowserTab, css, role }
 import time
 import ../rules/days { Day }
@@ -56,9 +56,7 @@ pub fn set_budget(tab: BrowserTab, dollars: Str) {
 // The dates of each bar in a lane of the timeline.
 pub fn bars(tab: BrowserTab, kind: Str) -> List<Text> {
   bar = ".lane.kind-{kind} .bar"
-  names = List.filled_by(
-    tab.count(css(bar)),
-    i => tab.name_of(css("{bar}:nth-last-child({i + 1})")),
-  )
+  names =
+    List.filled_by(tab.count(css(bar)), i => tab.name_of(css("{bar}:nth-last-child({i + 1})")))
   names.reversed().map(name => Text(name.cut(':').0))
 }

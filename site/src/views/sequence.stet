@@ -50,7 +50,8 @@ fn explain(stage: Stage, plan: Plan) -> Str {
     [] => "The rest of your family leave keeps your job safe."
     [:vacation] if is_return_set and stage.kinds.has(:family) =>
       "Vacation pays for these days of family leave."
-    [:vacation] if is_return_set => "Vacation covers the days before your return that nothing else does."
+    [:vacation] if is_return_set =>
+      "Vacation covers the days before your return that nothing else does."
     [:vacation] if stage.kinds.has(:family) =>
       "Vacation adds time at full pay, and uses family leave too."
     [:vacation] => "Vacation goes last, where each day of it is one more day at home."
