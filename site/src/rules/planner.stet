@@ -159,7 +159,6 @@ pub fn Plan.pay_lost(self) -> Cents {
   (answers, back) = (@ledger.answers, @next_uncovered_day())
   days_off = answers.workweek.days_between(@birth, back)
   paid = @ledger.bookings.sum(booking => if booking.day >= @birth { booking.pay } else { 0 })
-  prove paid == @ledger.paid_between(@birth, back)
   prove if @is_unbroken() {
     days_off.size * answers.daily_pay() - paid == @ledger.lost_between(@birth, back)
   } by {

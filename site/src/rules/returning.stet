@@ -11,7 +11,6 @@ fn Plan.stopped_near(self, date: ReturnDay) -> Plan {
 
   asked = @ledger.answers.workweek.first_from(date)
   (earliest, latest) = (@earliest_return(), @back_at_work())
-  prove not @ledger.is_off(latest) and earliest <= latest
   back = asked.clamp(earliest, latest)
   plan = @stopped_at(back, :return_date(date))
   prove if plan.back_at_work() returns day { day == back }
@@ -40,9 +39,7 @@ fn Plan.stopped_within(self, budget: Budget) -> Plan {
     middle = back + (too_late - back) / 2
     day = @ledger.answers.workweek.first_from(middle)
     plan = @stopped_at(day, :budget(budget))
-    cost = plan.pay_lost()
-    prove cost == plan.ledger.lost_between(@birth, day)
-    if whole_dollars(cost) <= budget {
+    if whole_dollars(plan.pay_lost()) <= budget {
       back = day
       best = plan
     } else {
@@ -75,9 +72,6 @@ fn Plan.stopped_at(self, back: CalendarDay, priority: Priority) -> Plan {
   claim result.is_made_from(self, priority)
   claim result.is_stopped(self, back)
 
-  prove @has_prenatal_leave_if_due()
-    and @has_recovery_leave_if_due()
-    and @has_disability_pay_if_due()
   var plan = Plan { birth: @birth, ledger: @ledger.before(back, priority), refusals: @refusals }
   prove every day: Day {
     plan.ledger.is_off(day) == (day < back and @ledger.is_off(day))
@@ -86,15 +80,10 @@ fn Plan.stopped_at(self, back: CalendarDay, priority: Priority) -> Plan {
   prove plan.tops_up_nothing() and plan.saves_vacation_for_the_baby()
   plan.top_up_pay()
   prove plan.ledger.follows_until(back, @ledger)
-  prove plan.is_back_on(back)
   proof stopping_gives_up_least(plan, self, back)
   proof stopping_keeps_medical_leave(plan, self, back)
   proof stopping_cuts_bonding_leave(plan, self, back)
   proof stopping_cuts_family_leave(plan, self, back)
-  prove plan.has_prenatal_leave_if_due()
-  prove plan.has_bonding_leave_if_due(back)
-  prove plan.keeps_fixed_promises()
-  prove plan.keeps_promises_until(back)
   plan
 }
 

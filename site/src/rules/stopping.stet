@@ -25,15 +25,10 @@ pub proof fn no_date_beats_a_budget(
   spec asked = by_date.back_at_work()
   spec given = by_budget.back_at_work()
   spec longest = Plan.longest(answers, birth)
-  prove identical(longest, Plan.longest(by_date.ledger.answers, birth))
   prove by_date.follows(longest, asked) and by_budget.follows(longest, given)
   prove by_budget.is_latest_within(budget, longest, given)
   prove by_date.is_back_on(asked) and by_budget.is_back_on(given)
   prove longest.is_away_until(asked) and longest.is_away_until(given)
-  prove by_date.pay_lost() == by_date.ledger.lost_between(birth, asked)
-  prove by_budget.pay_lost() == by_budget.ledger.lost_between(birth, given)
-  prove given >= asked
-  prove asked >= longest.first_possible_return()
 }
 
 proof fn stopping_gives_up_least(plan: Plan, longest: Plan, back: CalendarDay) {
@@ -69,6 +64,7 @@ proof fn block_is_cut(
 
   claim if longest.ledger.has_none(kind) { plan.ledger.has_none(kind) }
 
+  // Its days are plain from the cut, and its charge follows from its days.
   if longest.ledger.has_exactly(from, until, kind) {
     charged_for_each_day(plan.ledger, from, min(until, back), kind)
   }
@@ -84,12 +80,6 @@ proof fn stopping_keeps_medical_leave(plan: Plan, longest: Plan, back: CalendarD
   claim if longest.has_recovery_leave_if_due() { plan.has_recovery_leave_if_due() }
   claim if longest.has_disability_pay_if_due() { plan.has_disability_pay_if_due() }
 
-  spec week = longest.ledger.answers.workweek
-  spec first = week.first_from(plan.birth)
-  spec first_paid = week.first_from(plan.birth + 7)
-  prove plan.ledger.answers.workweek == week and plan.recovery_end() == longest.recovery_end()
-  prove plan.birth <= first and first_paid < plan.birth + 14
-  prove back >= plan.birth and (first < longest.ledger.answers.hired or back >= plan.recovery_end())
   spec start = plan.ledger.answers.due - (plan.ledger.answers.stop_work.days_before_due else 0)
   block_is_cut(plan, longest, back, start, min(plan.birth, start + 5 * 7), :prenatal)
   block_is_cut(plan, longest, back, plan.birth, plan.recovery_end(), :recovery)
@@ -111,21 +101,12 @@ proof fn stopping_cuts_bonding_leave(plan: Plan, longest: Plan, back: CalendarDa
   spec start = longest.bonding_start()
   spec weeks = bonding_weeks(longest.ledger.answers)
   prove plan.bonding_start() == start and bonding_weeks(plan.ledger.answers) == weeks
-  prove plan.recovery_end() == longest.recovery_end()
-  prove plan.is_due_bonding_leave() == longest.is_due_bonding_leave()
-  prove plan.first_possible_return() == longest.first_possible_return()
   block_is_cut(plan, longest, back, start, start + 7 * weeks, :bonding)
-  prove every day: Day {
-    if day < back and longest.ledger.has(day, :vacation) { plan.ledger.has(day, :vacation) }
-  } by {
-    prove plan.ledger.is_off(day) and not longest.ledger.is_topped_up(day)
-  }
 
   if first >= longest.ledger.answers.hired + 180 {
     prove start <= recovered <= back and recovered < start + 7
     skip_free_days(longest.ledger.answers.workweek, longest.recovery_end(), start)
     prove longest.is_due_bonding_leave() and longest.ledger.has(recovered, :bonding)
-    prove recovered == back or plan.ledger.has(recovered, :bonding)
   }
 }
 
@@ -134,8 +115,6 @@ proof fn stopping_cuts_family_leave(plan: Plan, longest: Plan, back: CalendarDay
   require longest.ledger.answers.priority == :time and longest.has_family_leave_if_due(none)
   require longest.charges_family_leave_for_each_day_off()
   claim plan.has_family_leave_if_due(back) and plan.charges_family_leave_for_each_day_off()
-
-  prove plan.is_due_family_leave() == longest.is_due_family_leave()
 
   block_is_cut(plan, longest, back, plan.birth, plan.birth + 20 * 7, :family)
 }

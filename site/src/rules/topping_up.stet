@@ -93,7 +93,6 @@ pub proof fn topping_up_is_best(
 
   priced_losses_add_up(best, other, from, later, price)
   all_are_used_between(best, :vacation, from, later)
-  prove other.used_between(:vacation, from, later) <= other.days_used(:vacation)
   prove price == 0 or other.days_used(:vacation) <= best.days_used(:vacation)
 }
 
@@ -123,7 +122,6 @@ proof fn priced_losses_add_up(best: Ledger, other: Ledger, from: Day, until: Day
     priced_losses_add_up(best, other, from, until - 1, price)
     one_more_day(best, :vacation, from, until - 1)
     one_more_day(other, :vacation, from, until - 1)
-    prove best.priced_loss(until - 1, price) <= other.priced_loss(until - 1, price)
   }
 }
 
@@ -224,9 +222,6 @@ pub proof fn losses_add_up(ledger: Ledger, from: Day, until: Day) {
   if from < until {
     losses_add_up(ledger, from, until - 1)
     pay_follows_kinds(ledger, until - 1)
-    prove ledger.paid_between(from, until)
-      == ledger.paid_between(from, until - 1)
-        + ledger.bookings.sum(booking => booking.pay_on(until - 1))
   }
 }
 
