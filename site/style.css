@@ -35,8 +35,9 @@ h1, h2, h3 { font-family: var(--font-heading); letter-spacing: -0.01em }
   .page { grid-template-columns: 21rem minmax(0, 1fr) }
 }
 
-/* All of the plan is dimmed, but not the warning, or the birth date that may need fixing. */
-.out-of-date > :not(.needs-fixing, .birth-sheet),
+/* All of the plan is dimmed, but not the warning, or the fields that may need fixing. */
+.out-of-date > :not(.needs-fixing, .priorities, .birth-sheet),
+.out-of-date .outcome,
 .out-of-date .birth-sheet > :not(.needs-fixing, .birth-control, .problem) { opacity: 0.55 }
 
 .results { display: grid; grid-template-columns: minmax(0, 1fr); gap: 1.25rem; align-content: start }

@@ -99,11 +99,20 @@ try {
   await inPage(enter, birthDate, "2027-06-29");
   await waitFor("An answer needs fixing");
   for (const part of [".overview h2", ".timeline", ".details"]) await expectOpacity(part, 0.55);
+  await expectOpacity(".outcome", 0.55);
   for (const part of [".needs-fixing", ".problem", birthDate]) await expectOpacity(part, 1);
 
   await inPage(enter, birthDate, "2027-06-28");
   await waitFor("3 weeks late");
   await expectOpacity(`.overview h2, ${birthDate}, .results > *, .birth-sheet > *`, 1);
+
+  const budget = ".priorities [inputmode=numeric]";
+  await inPage(() => document.querySelector("[aria-label='A budget']").click());
+  await waitFor("meets your budget");
+  await inPage(enter, budget, "-1");
+  await waitFor("An answer needs fixing");
+  await expectOpacity(".overview h2, .fit, .outcome, .timeline, .details", 0.55);
+  for (const part of [".needs-fixing", ".problem", budget]) await expectOpacity(part, 1);
 } finally {
   server.close();
   await Promise.all([once(chromium, "exit"), send("Browser.close")]);
