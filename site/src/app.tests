@@ -30,6 +30,11 @@ test "the first screen shows the example's plan" {
 test "every tab fits a phone" {
   tab = open_tab("/")
   tab.resize(360, 740)
+  if each(false, true) {
+    set_budget(tab, "10,000,000")
+    set_return(tab, "2027-07-01")
+  }
+
   for topic in tab.texts(role(:tab)) {
     tab.click(role(:tab, topic))
     expect not tab.overflows_horizontally(css("html"))
