@@ -2,7 +2,7 @@
 
 A web page that asks about a job and a due date, and fits six overlapping kinds of leave into dated weeks of pay and absence. The employer, Alder & Finch, and its policy are made up. There's no server, and the answers stay in the browser.
 
-Change the example's answers to your own, and choose whether time or pay matters more. Then drag the birth date to see what an early baby would move, and what it would lose you. The tabs under the timeline have the recommended sequence, each week's pay, the eligibility tests, the notice deadlines and the handbook. "Add to calendar" downloads the plan as an .ics file.
+Change the example's answers to your own, and choose whether time or pay matters more, or plan to a return date or a budget. Then drag the birth date to see what an early baby would move, and what it would lose you. The tabs under the timeline have the recommended sequence, each week's pay, the eligibility tests, the notice deadlines and the handbook. "Add to calendar" downloads the plan as an .ics file.
 
 It's written in Stet, whose pages are experimental, and it has only been tried in Chromium. These need Node 22.15 or later, and some of the tests need Chromium.
 
@@ -49,21 +49,32 @@ The brief leaves the policy open, so all of this was decided here, and the owner
 - Selecting a choice whose field is empty fills it from the plan on show. Both values are saved, and survive choosing something else. A missing or wrong one only counts while its choice is selected.
 - Moving the birth plans afresh for the same date or budget, and "Early or late" marks the births for which that can't be met.
 
+The ticket left these open, so they were decided here.
+
+- A return date is from 1950 to 2101. That refuses a half-typed year, and holds the return of any plan, so a field that's filled from one is never wrong.
+- Leave that "Time" would be refused is still "Not eligible", even if the return comes before it.
+- The advice to keep fewer days is only given if following it brings some bonding leave under the selected choice. So a budget may allow fewer days than "Time" does, and a date before that leave would start gets no advice.
+- Typing a date or a budget shows its length and cost, but doesn't select it. While the selected one is missing or wrong, changes to the other answers are saved, and wait until it's fixed or something else is chosen.
+
 ## The rules that it keeps
 
 These are **proved**, for any answers and any birth date, of every plan that the planner returns.
 
-- No allowance is overdrawn.
+- No allowance is overdrawn, and kept vacation is never spent.
 - A day under two kinds of leave uses a day of each, and no day is charged twice to one allowance. For someone who has family leave, every day off in the 20 weeks from the birth uses a day of it, whatever else covers that day.
 - A day's combined pay never exceeds normal pay. Each kind adds its full benefit until normal pay is reached.
 - Leave is only charged for working days on which the person is employed and qualifies for it. A refusal's reason is true of the day that it names.
-- Eligibility goes by the plan's own birth date. Someone who qualifies on a leave's first working day gets exactly the working days below, and anyone else gets none.
+- Eligibility goes by the plan's own birth date. Someone who qualifies on a leave's first working day gets exactly the working days below, and anyone else gets none. A return date or a budget stops bonding leave, the vacation that reaches it and family leave at the return.
   - Prenatal leave runs from the chosen day until the birth, for at most 5 weeks.
   - Recovery runs for all of its 6 or 8 weeks, and disability pay for all but the first of them.
-  - Bonding leave runs for all of its weeks, in one block, from the birth or the end of recovery. That includes someone who only qualifies during recovery. Someone who qualifies later still gets it from that day if their saved vacation covers every working day in between, and the plan then takes those days as vacation.
-  - Family leave runs from the birth until the return to work, for at most 20 weeks. Under "Time" it's all 20, and otherwise it adds no day of its own.
+  - Bonding leave runs for all of its weeks, in one block, from the birth or the end of recovery. That includes someone who only qualifies during recovery. Someone who qualifies later still gets it from that day if the vacation that they don't keep covers every working day in between, and the plan then takes those days as vacation.
+  - Family leave runs from the birth until the return to work, for at most 20 weeks. Under "Time" it's all 20, and under "Pay" or "A bit of both" it adds no day of its own.
 - Two parents who work here never have more than 12 weeks of bonding leave between them, or more than 8 each, going by what the answers say of the partner. Your allowance is only short of 8 weeks if the two come to 12.
-- An employee's plan uses all of their saved vacation, and none of it before the birth.
+- No vacation is used before the birth. Under "Pay", "A bit of both" and "Time", an employee uses all that isn't kept.
+- A return date's plan is back on the first working day from that date, or on the earliest or the latest return if it's outside them.
+- A budget's plan fits it, to the dollar, unless it has the earliest return. No later return fits, however the vacation is used. If any return date's plan would fit, the budget's plan fits too, and is back no sooner.
+- Under those two, no other use of the vacation that isn't kept gives up less pay, for the same return and the same days of other leave. It tops up the worst-paid days, earliest first among equals, and none that's already paid in full. They refuse just the leave that "Time" does.
+- A plan counts as missing its date or budget exactly when it does.
 - The day given for the return to work is never before the job begins. From the birth until that day, an employee has every working day off, and there's no leave after it.
 - An employee who gives birth has every working day of the next six weeks off.
 - The allowances, the pay rates, normal pay, the start of prenatal leave, the service that each kind needs and a couple's share of bonding leave are those in the policy above. The claims write those numbers out again, so a change of policy has to be made in both places. Working days fall on the calendar's own weekdays.
@@ -72,14 +83,16 @@ These are **proved**, for any answers and any birth date, of every plan that the
 
 Where the proofs stop:
 
-- They cover calls that return. The planner is proved to end, but that it never panics is only tested, and `stet prove` assumes that two calls return: adding up a day's pay, and finding the first day back.
+- They cover calls that return. The planner is proved to end, but that it never panics is only tested, and `stet prove` assumes that four calls return: adding up a day's pay, adding up the pay that's given up, finding the first day back, and making the plan of "Time" to compare with.
+- The pay that's given up is proved to be what the days from the birth fall short of normal pay. That it agrees with the weeks and the other totals is only tested.
 - They reach the list of days off that the page's figures are made from. It has each booked day once, with just the kinds that were booked, and each day's pay is the ledger's. No claim covers its order, what's done with it, or what's drawn.
 - The rule that settles a deadline keeps one that was planned for before the birth, and otherwise gives the new date or a week after the birth, whichever is later. Counting back to those dates is only tested, and so is that every notice which is needed gets listed.
 
 These are **only tested**.
 
-- Which days vacation tops up, and that it tops up any. Each day's kinds and pay are compared with a plain model of the policy, for generated parents and birth dates.
-- That of the three plans, "Pay" never gives up more and "Time" is never shorter. Nothing says that no better plan exists.
+- Which days "Pay" and "A bit of both" top up, and that they top up any. Each day's kinds and pay are compared with a plain model of the policy, for generated parents and birth dates.
+- That of the first three plans, "Pay" never gives up more and "Time" is never shorter. Nothing says that those three can't be bettered.
+- Why and by how much a date or a budget is missed, the days of bonding leave that are given up, the most vacation that could be kept, and that keeping days gives the same plan as saving fewer.
 - That leave which is refused or lost is always explained, that a refusal names the day on which the leave would have started, and the birth dates that lose some.
 - The stages, weeks and totals, the partner's weeks, and the calendar file, which hasn't been tried in a calendar app.
 - That a tick comes back with its days, keeps them through a reload and in other tabs, and gets its own plan's days if it's from an older save.
@@ -89,7 +102,7 @@ The limits on answers are **checked at run time**, both as they're typed and as 
 
 ## The code
 
-- site/src/rules/ has no vars or views. Start with policy.stet, then ledger.stet, which has the rules for any booking, and planner.stet. promises.stet says what's proved of a whole plan, and model.tests has the plain model.
+- site/src/rules/ has no vars or views. Start with policy.stet, then ledger.stet, which has the rules for any booking, and planner.stet. returning.stet stops a plan at a date or a budget, and stopping.stet and topping_up.stet have its proofs. promises.stet says what's proved of a whole plan, and model.tests has the plain model.
 - site/src/state.stet has all that the page stores, and site/src/views/ has each part of the screen with its styles and tests.
 - test/dimming.mjs reads the built site's dimming from Chromium, which a page test can't do.
 - proofs/ has the proofs that took a long search, and saved/ has the layout of what's stored.
