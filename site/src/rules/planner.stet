@@ -69,7 +69,7 @@ pub fn Plan.new(answers: Answers, birth: Birthday) -> Plan {
 // The plan of "Time", whatever has been chosen.
 pub fn Plan.longest(answers: Answers, birth: Birthday) -> Plan {
   claim result.birth == birth and result.ledger.answers == Answers { ..answers, priority: :time }
-  claim result.is_longest()
+  claim result.is_longest() and result.spends_all_vacation()
 
   Plan.in_full(Answers { ..answers, priority: :time }, birth)
 }
