@@ -3,6 +3,9 @@ h3 { font-size: 1.2rem }
 output { color: var(--primary-text); font-weight: 600 }
 input { width: 100%; min-width: 0 }
 
+/* A scroll closes a tooltip, so the timeline's bars come into view before the keyboard gets to them. */
+.birth-control :is(input, button) { scroll-margin-bottom: 22rem }
+
 .changes { display: grid; gap: 0.5rem }
 .changes:not(:has(p)) { position: absolute }
 p { margin: 0 }
