@@ -54,7 +54,8 @@ fn open_with_colleague() -> BrowserTab {
 
 // Your bonding leave, your return, the pay that you give up and the start of childcare.
 fn share(tab: BrowserTab) -> Text {
-  figures = css(".overview hgroup strong:last-child, .figures > :is(:nth-child(2), :nth-child(3)) dd")
+  figures =
+    css(".overview hgroup strong:last-child, .figures > :is(:nth-child(2), :nth-child(3)) dd")
   "{tab.name_of(css(".lane.kind-bonding .bar"))} | {tab.texts(figures).join(" | ")}"
 }
 
