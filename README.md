@@ -11,13 +11,17 @@ It's written in Stet, whose pages are experimental, and it has only been tried i
     stet test           # runs the tests, and with --scripts the one in test/ too
     stet release        # writes the site to site/dist
 
+## An open question for the owner
+
+**Should prenatal leave be longer than 5 weeks?** The ticket for the earlier starts says that it keeps a parent home until the baby comes, but doesn't mention that allowance, and no allowance may be overdrawn. The two clash if someone stops 4 weeks before and the baby is over a week late, or 3 weeks before and it's over 2 weeks late. There the allowance was kept, so the leave runs out, and the page says which days they'd be back at work. It would take 7 weeks to cover every birth that can be entered.
+
 ## The policy
 
 The brief leaves the policy open, so all of this was decided here, and the owner has let it stand.
 
 | Leave | Length | Pay | Needs, on the day it starts |
 |-|-|-|-|
-| Prenatal | From 1 or 2 weeks before the due date until the birth, up to 5 weeks | 100% | Giving birth, and 90 days of service |
+| Prenatal | From 1, 2, 3 or 4 weeks before the due date until the birth, up to 5 weeks | 100% | Giving birth, and 90 days of service |
 | Recovery | 6 weeks from the birth, or 8 after a cesarean | None | Giving birth |
 | Disability pay | Alongside recovery, after a week's wait | 60% | Giving birth, and 90 days |
 | Bonding | 8 weeks, after the birth or recovery | 80% | 180 days |
@@ -55,6 +59,12 @@ The ticket left these open, so they were decided here.
 - Leave that "Time" would be refused is still "Not eligible", even if the return comes before it.
 - The advice to keep fewer days is only given if following it brings some bonding leave under the selected choice. So a budget may allow fewer days than "Time" does, and a date before that leave would start gets no advice.
 - Typing a date or a budget shows its length and cost, but doesn't select it. While the selected one is missing or wrong, changes to the other answers are saved, and wait until it's fixed or something else is chosen.
+
+### When to stop work
+
+- Prenatal leave starts on the first working day from the chosen day, under all five choices. The example stops 2 weeks before the due date.
+- If its 5 weeks run out before the birth, the working days in between are worked, at normal pay. They aren't time off or pay given up, and no vacation is spent on them. The page names them under the timeline, in "Sequence" and under "Eligibility", and "Early or late" marks the births that have any. The return in the headline, the deadlines and the calendar file is still the one after the birth.
+- If prenatal leave is refused, and a later start would give some for the birth date on show, the page says so above the tabs and under "Eligibility". It names the earliest such start and its paid days, and leaves the answer as it is. If no start would help, it adds nothing.
 
 ## The rules that it keeps
 
