@@ -44,17 +44,21 @@ pub type Priority = pay | balance | time | return_date(ReturnDay) | budget(Budge
 // Whether the parent's own limit decides the return. Otherwise it comes when the leave is used up.
 pub fn Priority.sets_return(self) -> Bool { self is :return_date(_) | :budget(_) }
 
-// When someone who gives birth would like to stop work.
-pub table StopWork | days_before_due: Int? {
-  at_birth         | none
-  one_week_before  | 7
-  two_weeks_before | 14
+// When someone who gives birth would like to stop work, from the latest to the earliest.
+pub table StopWork   | days_before_due: Int? {
+  at_birth           | none
+  one_week_before    | 7
+  two_weeks_before   | 14
+  three_weeks_before | 21
+  four_weeks_before  | 28
 }
 
 // The claims about prenatal leave go by that table, so this ties it to the policy.
 claim StopWork.at_birth.days_before_due is none
   and StopWork.one_week_before.days_before_due == 7
   and StopWork.two_weeks_before.days_before_due == 2 * 7
+  and StopWork.three_weeks_before.days_before_due == 3 * 7
+  and StopWork.four_weeks_before.days_before_due == 4 * 7
 
 pub Role is Json
 pub Partner is Json

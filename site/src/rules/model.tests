@@ -1,6 +1,6 @@
 // A slow, plain planner, written from the policy in README.md. It shares no rule and no number with
 // the real one, and mustn't be merged with it.
-import ./answers { Answers, Priority, Role, Shift }
+import ./answers { Answers, Priority, Role, Shift, StopWork }
 import ./days { Day }
 import ./planner { Plan }
 import ./policy { Kind }
@@ -50,15 +50,20 @@ fn Calendar.pay(self, kinds: [Kind]) -> Int {
 
 fn Calendar.cost(self) -> Int { @leave.values().sum(kinds => @normal_pay() - @pay(kinds)) }
 
-fn Calendar.mark_medical_leave(edit self, birth: Day) {
-  stop = match @answers.stop_work {
+fn Calendar.stop_day(self, birth: Day) -> Day {
+  match @answers.stop_work {
     :at_birth => birth
     :one_week_before => @answers.due - 7
     :two_weeks_before => @answers.due - 14
+    :three_weeks_before => @answers.due - 21
+    :four_weeks_before => @answers.due - 28
   }
+}
 
+fn Calendar.mark_medical_leave(edit self, birth: Day) {
+  stop = @stop_day(birth)
   recovered = birth + if @answers.role == :has_cesarean { 56 } else { 42 }
-  if @has_service(90, stop) { @mark(:prenatal, stop, birth) }
+  if @has_service(90, stop) { @mark(:prenatal, stop, min(birth, stop + 35)) }
   if @has_service(0, birth) { @mark(:recovery, birth, recovered) }
   if @has_service(90, birth + 7) { @mark(:disability, birth + 7, recovered) }
 }
@@ -150,7 +155,7 @@ fn calendar_in_full(answers: Answers, birth: Day) -> Calendar {
 fn Calendar.tested_on(self, kind: Kind, birth: Day) -> Day {
   recovery = @leave.filter((_, kinds) => kinds.has(:recovery)).keys()
   @next_worked(match kind {
-    :prenatal => @answers.due - if @answers.stop_work == :one_week_before { 7 } else { 14 }
+    :prenatal => @stop_day(birth)
     :disability => birth + 7
     :bonding => recovery.max().map(last => last + 1) else birth
     :recovery | :family | :vacation => birth
@@ -192,6 +197,17 @@ test "that holds for each day of service, through every threshold" {
   for service in 0..=370 {
     expect_same_plan(Answers { ..parent, hired: parent.due - service }, parent.due - 2)
   }
+}
+
+test "that holds for each day to stop work, with each birth from before it until the latest" {
+  set_time_limit(120s)
+  parent = Answers {
+    ..ada(),
+    stop_work: each(StopWork.all),
+    priority: each(Priority.pay, :balance, :time, :return_date(ada().due + 66)),
+  }
+
+  for shift in -30..=21 { expect_same_plan(parent, parent.due + shift) }
 }
 
 test "that holds for each return date, from before the birth until leave has run out" {

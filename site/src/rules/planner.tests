@@ -1,6 +1,6 @@
 import ./answers { Priority, Shift }
 import ./days { date_of }
-import ./samples { AnyParent, ada, day, tuesday_and_thursday }
+import ./samples { AnyParent, ada, day, is_past_prenatal_leave, tuesday_and_thursday }
 
 // A kind's first day, last day and number of days.
 fn taken(plan: Plan, kind: Kind) -> Text {
@@ -67,6 +67,17 @@ test "prenatal leave lasts until the birth, whether that's early or late" {
     == "none"
 }
 
+test "from an earlier start, its five weeks can run out before a late birth" {
+  (three, four) = (
+    Answers { ..ada(), stop_work: :three_weeks_before },
+    Answers { ..ada(), stop_work: :four_weeks_before },
+  )
+  expect taken(Plan(three, day("2027-06-18")), :prenatal) == "2027-05-17 2027-06-17 24"
+  expect taken(Plan(three, day("2027-06-28")), :prenatal) == "2027-05-17 2027-06-18 25"
+  expect taken(Plan(four, day("2027-06-14")), :prenatal) == "2027-05-10 2027-06-11 25"
+  expect taken(Plan(four, day("2027-06-28")), :prenatal) == "2027-05-10 2027-06-11 25"
+}
+
 test "disability pay is tested after its waiting week, and not at the birth" {
   birth = day("2027-06-07")
   expect taken(Plan(Answers { ..ada(), hired: birth - 83 }, birth), :disability)
@@ -97,11 +108,16 @@ test "a birth before the job begins gets no leave" {
     .is_empty()
 }
 
-test "leave is one unbroken stretch" (parent: AnyParent, shift: Shift) {
+test "leave is one unbroken stretch, unless prenatal leave runs out" (
+  parent: AnyParent,
+  shift: Shift,
+) {
   answers = parent.answers()
   plan = Plan(answers, answers.due + shift)
   first = days_off(plan).first() else return
-  expect days_off(plan) == answers.workweek.days_between(first, plan.back_at_work())
+  stretch = answers.workweek.days_between(first, plan.back_at_work())
+  expect days_off(plan)
+    == stretch.filter(date => not is_past_prenatal_leave(answers, plan.birth, date))
 }
 
 test "each priority is best at what it promises" (parent: AnyParent, shift: Shift) {

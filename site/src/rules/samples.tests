@@ -79,3 +79,12 @@ pub fn AnyParent.answers(self) -> Answers {
     },
   }
 }
+
+// Whether a day comes after all five weeks of prenatal leave, but before the birth.
+pub fn is_past_prenatal_leave(answers: Answers, birth: Day, date: Day) -> Bool {
+  match answers.stop_work {
+    :three_weeks_before => answers.due + 14 <= date < birth
+    :four_weeks_before => answers.due + 7 <= date < birth
+    :at_birth | :one_week_before | :two_weeks_before => false
+  }
+}

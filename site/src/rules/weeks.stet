@@ -19,7 +19,7 @@ pub data Week {
 
 pub Week is fields.Fields
 
-// Every week that has a day off in it.
+// Every week from the first day off to the last, with any that are worked before a late birth.
 pub fn weeks_of(plan: Plan) -> List<Week> {
   days_off = schedule.days_off(plan)
   (some(first), some(last)) = (days_off.first()?.day, days_off.last()?.day) else return []
