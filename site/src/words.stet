@@ -1,6 +1,6 @@
 // How dates, lengths of time, money and the handbook's decisions are written.
 import locale
-import ./rules/answers { Answers, Cents, whole_dollars }
+import ./rules/answers { Answers, Cents, StopWork, whole_dollars }
 import ./rules/days { Day, Workweek, date_of }
 import ./rules/early_birth { Cutoff }
 import ./rules/misses { Miss }
@@ -48,6 +48,11 @@ pub fn percent(part: Cents, whole: Cents) -> Int {
 pub fn shift(days: Int) -> Text {
   if days == 0 { return "On the due date" }
   "{calendar_length(days.abs())} {if days < 0 { "early" } else { "late" }}"
+}
+
+pub fn stop_work(choice: StopWork) -> Text {
+  days = choice.days_before_due else return "When the baby arrives"
+  "{calendar_length(days)} before the due date"
 }
 
 // A kind of leave's name, for the middle of a sentence.

@@ -55,7 +55,7 @@ view Entry(kind: Kind) {
 
 fn describe(kind: Kind) -> Text {
   match kind {
-    :prenatal => "For a parent who gives birth. It starts a week or two before the due date and ends at the birth, after at most {policy.prenatal_weeks} weeks."
+    :prenatal => "For a parent who gives birth. It starts 1, 2, 3 or 4 weeks before the due date and ends at the birth, or after {policy.prenatal_weeks} weeks if that comes first. If it runs out, you work until the baby arrives."
     :recovery => "For a parent who gives birth. It's {recovery_weeks(:gives_birth)} weeks from the birth, or {recovery_weeks(:has_cesarean)} after a cesarean."
     :disability =>
       "It runs alongside recovery leave, after a {policy.disability_wait_weeks}-week wait."

@@ -29,3 +29,12 @@ test "the handbook says what coming back early does" with test_tabs {
   tab.click("Handbook")
   expect tab.has_text(css(".principles"), "Bonding and family leave then stop")
 }
+
+test "the handbook gives the starts of prenatal leave, and its limit" with test_tabs {
+  tab = open_tab("/")
+  tab.click("Handbook")
+  expect tab.has_text(
+    css(".entry", showing: "Prenatal leave"),
+    "1, 2, 3 or 4 weeks before the due date and ends at the birth, or after 5 weeks if that comes first.",
+  )
+}

@@ -1,9 +1,11 @@
 // The questions about the baby, the job and the partner. The plan follows each answer at once.
 import locale
 import time
+import ../rules/answers { StopWork }
 import ../rules/entries { Entries }
 import ../rules/policy { bonding_weeks_each, bonding_weeks_per_couple }
 import ../state
+import ../words
 
 pub view Questions() {
   var typed = state.saved_form
@@ -46,9 +48,9 @@ view BabyQuestions(edit typed: Entries) {
       <label class="whole-row">
         "When would you like to stop work?"
         <select value={edit @typed.stop_work}>
-          <option value="two_weeks_before">"2 weeks before the due date"</option>
-          <option value="one_week_before">"1 week before the due date"</option>
-          <option value="at_birth">"When the baby arrives"</option>
+          for stop_work in StopWork.all.reversed() {
+            <option value={stop_work.name}>{words.stop_work(stop_work)}</option>
+          }
         </select>
       </label>
     }

@@ -1,0 +1,132 @@
+// Stopping work three or four weeks before the due date.
+import test_tabs { BrowserTab, css, open_tab, role }
+import ./reading { bars, headline, outcome, rows, set_budget, set_return }
+
+with test_tabs
+
+const question = "When would you like to stop work?"
+const ask_manager = "Ask your manager for prenatal leave"
+
+fn stop(tab: BrowserTab, weeks: Int) {
+  tab.type(question, "{weeks.with_noun("week", "weeks")} before the due date")
+}
+
+fn open_stopping(weeks: Int) -> BrowserTab {
+  tab = open_tab("/")
+  stop(tab, weeks)
+  tab
+}
+
+fn first_notice(tab: BrowserTab) -> Text {
+  tab.click("Deadlines")
+  tab.texts(css(".deadline:first-child :is(label, .changed, strong, .success)")).join(" | ")
+}
+
+fn calendar_has(tab: BrowserTab, title: Str, from: Str, until: Str) -> Bool {
+  tab.click("Add to calendar")
+  file = (tab.downloads().last() else panic("a file was downloaded")).text()
+  file.contains("DATE:{from}\r\nDTEND;VALUE=DATE:{until}\r\nSUMMARY:{title}\r\n")
+}
+
+test "the starts are offered in order, and the example stops two weeks before" {
+  tab = open_tab("/")
+  expect tab.texts(css("select:has([value=at_birth]) option")) == [
+    "4 weeks before the due date",
+    "3 weeks before the due date",
+    "2 weeks before the due date",
+    "1 week before the due date",
+    "When the baby arrives",
+  ]
+  expect tab.value(question) == "two_weeks_before"
+}
+
+test "four weeks before, the whole page follows, and is the same after a reload" {
+  tab = open_stopping(4)
+  if each(false, true) { tab.reload() }
+  expect tab.value(question) == "four_weeks_before"
+  expect headline(tab) == "26 weeks, 2 days off | $23,700 | $15,900"
+  expect tab.texts(css(".overview hgroup p"))
+    == ["Your leave starts on Mon, May 10, 2027, and you're back on Wed, Nov 10, 2027."]
+  expect bars(tab, "prenatal") == ["May 10 – Jun 4"]
+  expect tab.texts(css(".stage"))[0]
+    == "May 10 – Jun 4 4 weeks Prenatal leave Time to rest. It ends when the baby arrives. 100% pay $300 a day"
+  expect first_notice(tab) == "{ask_manager} | Sat, Apr 10, 2027"
+  expect calendar_has(tab, "Prenatal leave", "20270510", "20270605")
+  tab.click("Week by week")
+  expect rows(tab, "tbody td:not(:has(.days))", 4)[0] == "May 10 | Prenatal leave | 5 | $1,500 100%"
+  tab.click("Eligibility")
+  expect tab.texts(css(".verdict.kind-prenatal :is(p, .usage)")) == [
+    "It starts on May 10, when you have 344 days of service. It needs 90.",
+    "20 of 25 days used",
+  ]
+}
+
+test "that works with all five choices" {
+  tab = open_stopping(4)
+  set_return(tab, "2027-10-04")
+  expect headline(tab) == "21 weeks off | $23,700 | $7,800"
+  set_budget(tab, "10,000")
+  expect headline(tab) == "22 weeks, 2 days off | $23,700 | $9,900"
+  expect outcome(tab) == "Oct 13 | $9,900 | 0 vacation days"
+  for choice in ["Pay", "A bit of both", "Time", "A return date", "A budget"] {
+    tab.click(role(:radio, choice))
+    expect bars(tab, "prenatal") == ["May 10 – Jun 4"]
+  }
+}
+
+test "three weeks before, it lasts until a birth that's a little late" {
+  tab = open_stopping(3)
+  expect bars(tab, "prenatal") == ["May 17 – Jun 4"]
+  expect first_notice(tab) == "{ask_manager} | Sat, Apr 17, 2027"
+  tab.type("Birth date", "2027-06-10")
+  expect bars(tab, "prenatal") == ["May 17 – Jun 9"]
+  expect headline(tab) == "26 weeks off | $23,100 | $15,900"
+  expect outcome(tab) == "Nov 15 | $15,900 | 0 vacation days"
+}
+
+test "an early birth cuts it short, and one before it starts doesn't lose it" {
+  tab = open_stopping(4)
+  tab.type("Birth date", "2027-05-28")
+  expect bars(tab, "prenatal") == ["May 10 – May 27"]
+  expect tab.texts(css(".changes strong")) == ["You lose family leave."]
+  expect outcome(tab) == "Sep 21 | $6,900 | 0 vacation days"
+
+  tab.type("Birth date", "2027-05-03")
+  expect tab.texts(css(".lane.kind-prenatal")) == ["Prenatal leave Not used"]
+  expect tab.texts(css(".changes strong")) == ["You lose family leave."]
+  tab.click("Deadlines")
+  expect not tab.is_visible(ask_manager)
+}
+
+test "it starts on the first working day from the chosen one" {
+  tab = open_stopping(4)
+  for weekday in ["Monday", "Friday"] { tab.click(weekday) }
+  expect tab.texts(css(".stage:first-child :is(.when, .pay)"))
+    == ["May 11 – Jun 3 4 weeks", "100% pay $500 a day"]
+  tab.click("Eligibility")
+  expect tab.texts(css(".verdict.kind-prenatal .usage")) == ["12 of 15 days used"]
+}
+
+test "the notice's tick lapses with another start, and comes back with its own" {
+  tab = open_stopping(2)
+  tab.click("Deadlines")
+  tab.click(ask_manager)
+  stop(tab, 4)
+  expect not tab.is_checked(ask_manager)
+  expect first_notice(tab)
+    == "{ask_manager} | Its dates have changed since you ticked it. | Sat, Apr 10, 2027"
+  expect calendar_has(tab, "Deadline: {ask_manager}", "20270410", "20270411")
+  stop(tab, 2)
+  expect first_notice(tab) == "{ask_manager} | Sat, Apr 24, 2027 | Done"
+}
+
+test "the answer has no effect once someone else is giving birth" {
+  tab = open_stopping(4)
+  tab.type("Who is giving birth?", "Someone else is")
+  expect tab.texts(css(".overview hgroup > *")) == [
+    "22 weeks, 2 days off",
+    "Your leave starts on Mon, Jun 7, 2027, and you're back on Wed, Nov 10, 2027.",
+  ]
+  tab.click("Eligibility")
+  expect not tab.screen().lower_ascii().contains("prenatal")
+}
