@@ -73,6 +73,17 @@ test "it stays put while a date or a budget comes in and out of reach" {
   }
 }
 
+test "it stays put while prenatal leave runs out" {
+  set_time_limit(120s)
+  tab = open_tab("/")
+  tab.type("When would you like to stop work?", "4 weeks before the due date")
+  for width in [360, 390, 768, 1100, 1344] {
+    tab.resize(width, 900)
+    expect_steady_slider(tab)
+    expect not tab.overflows_horizontally(css("html"))
+  }
+}
+
 fn expect_steady_slider(tab: BrowserTab) {
   var offsets = List<F64>()
   for days in ["-56", "-12", "-4", "0", "16"] {

@@ -5,8 +5,9 @@ import ./rules/days { Day, Workweek, date_of }
 import ./rules/early_birth { Cutoff }
 import ./rules/misses { Miss }
 import ./rules/notices { Notice }
-import ./rules/planner { Refusal }
-import ./rules/policy { Kind }
+import ./rules/planner { Plan, Refusal }
+import ./rules/policy { Kind, prenatal_weeks }
+import ./rules/prenatal { days_worked_before_birth }
 
 // Jun 7, with its year if that isn't the due date's. A plan can be more than a year long.
 pub fn short_date(day: Day, answers: Answers) -> Text {
@@ -76,6 +77,13 @@ pub fn cutoff(risk: Cutoff, answers: Answers) -> Text {
 pub fn keeping(most: Int) -> Text {
   fewer = if most == 0 { "none" } else { "at most {most.with_noun("day", "days")}" }
   "The vacation that you're keeping loses you bonding leave. Keeping {fewer} would save it."
+}
+
+// Returns none unless prenatal leave ends with working days still to come before the birth.
+pub fn running_out(plan: Plan) -> Text? {
+  worked = days_worked_before_birth(plan)
+  dates = date_range(try worked.first(), try worked.last(), plan.ledger.answers)
+  "Prenatal leave runs out after {prenatal_weeks} weeks, so you're back at work for {working_days(worked.size)} before the birth ({dates})."
 }
 
 pub fn miss(missed: Miss) -> Text {

@@ -5,6 +5,7 @@ import ./days { Day }
 import ./misses { miss_of }
 import ./planner { Plan, Refusal }
 import ./policy { Kind }
+import ./prenatal { days_worked_before_birth }
 import ./schedule
 
 // The refusals in `after` of leave that `before` takes.
@@ -41,6 +42,7 @@ pub data Scenario {
   pay_lost: Cents,
   // Whether the return date or the budget can't be met.
   is_missed: Bool,
+  does_prenatal_run_out: Bool,
   lost: List<Kind>,
   gained: List<Kind>,
 }
@@ -56,6 +58,7 @@ pub fn scenario(expected: Plan, shift: Shift) -> Scenario {
     days_off: totals.days_off,
     pay_lost: totals.pay_lost,
     is_missed: miss_of(plan) is not none,
+    does_prenatal_run_out: not days_worked_before_birth(plan).is_empty(),
     lost: losses(expected, plan).map(refusal => refusal.kind),
     gained: losses(plan, expected).map(refusal => refusal.kind),
   }

@@ -79,6 +79,9 @@ pub view WhatChanges(expected: Plan, plan: Plan) {
         <span><strong>"You lose {words.kind(loss.kind)}. "</strong> {reason}</span>
       </p>
     }
+    if words.running_out(plan) is some(warning) {
+      <p class="alert warning running-out">{warning}</p>
+    }
     if most_to_keep_for_bonding(plan) is some(most) {
       <p class="alert danger keeping">{words.keeping(most)}</p>
     }

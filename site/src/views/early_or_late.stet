@@ -52,7 +52,11 @@ view ScenarioCell(row: Scenario, field: Str) {
       for kind in row.gained {
         <span class="badge success">"Gains {words.kind(kind)}"</span>
       }
-      if row.lost.is_empty() and row.gained.is_empty() { <span class="muted">"No change"</span> }
+      if row.does_prenatal_run_out {
+        <span class="badge warning">"Prenatal leave runs out"</span>
+      } else if row.lost.is_empty() and row.gained.is_empty() {
+        <span class="muted">"No change"</span>
+      }
     </div>
   }
 }

@@ -26,6 +26,9 @@ view Verdict(plan: Plan, kind: Kind) {
         "{(run.first - answers.hired).with_noun("day", "days")} of service. "
         if kind.service_days == 0 { "There's no minimum." } else { "It needs {kind.service_days}." }
       </p>
+      if kind == :prenatal and words.running_out(plan) is some(warning) {
+        <p class="running-out">{warning}</p>
+      }
       <Usage
         used={plan.ledger.days_used(kind)}
         allowed={allowance(answers, kind)}

@@ -4,6 +4,7 @@ import ../rules/days { Day }
 import ../rules/household
 import ../rules/misses { miss_of }
 import ../rules/planner { Plan }
+import ../rules/prenatal { days_worked_before_birth }
 import ../rules/schedule
 import ../words
 
@@ -11,12 +12,13 @@ pub view Overview(plan: Plan, next_deadline: Day?, today: Day) {
   live totals = schedule.totals(plan)
   live does_leave_apply = @totals.days_off > 0
     or not Plan.longest(plan.ledger.answers, plan.birth).ledger.bookings.is_empty()
+  live is_interrupted = not days_worked_before_birth(plan).is_empty()
 
   answers = plan.ledger.answers
 
   <section class="overview" id="plan" aria-label="Your plan">
     if @does_leave_apply {
-      <Headline totals={@totals} answers={answers}/>
+      <Headline totals={@totals} answers={answers} is_interrupted={@is_interrupted}/>
       <dl class="figures">
         <div><dt>"Pay while away"</dt><dd>{words.dollars(@totals.pay)}</dd></div>
         <div><dt>"Pay you give up"</dt><dd>{words.dollars(@totals.pay_lost)}</dd></div>
@@ -41,7 +43,8 @@ pub view Overview(plan: Plan, next_deadline: Day?, today: Day) {
   </section>
 }
 
-view Headline(totals: schedule.Totals, answers: Answers) {
+// An interruption is explained below the slider, which would move if this grew by a line.
+view Headline(totals: schedule.Totals, answers: Answers, is_interrupted: Bool) {
   back = words.full_date(totals.back_at_work)
 
   <hgroup aria-live="polite">
@@ -49,7 +52,8 @@ view Headline(totals: schedule.Totals, answers: Answers) {
       <h2>"{words.length(totals.days_off, answers.workweek)} off"</h2>
       <p>
         "Your leave starts on " <strong>{words.full_date(first_day)}</strong>
-        ", and you're back on " <strong>{back}</strong> "."
+        if is_interrupted { ", and you're back for good on " } else { ", and you're back on " }
+        <strong>{back}</strong> "."
       </p>
     } else {
       <h2>"No days off"</h2>

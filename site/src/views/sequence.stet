@@ -34,14 +34,14 @@ pub view Sequence(plan: Plan) {
   </ol>
 }
 
-fn explain(stage: Stage, plan: Plan) -> Str {
+fn explain(stage: Stage, plan: Plan) -> Text {
   if stage.is_bridge(plan) {
     return "Vacation keeps you home until you qualify for bonding leave."
   }
 
   is_return_set = plan.ledger.answers.priority.sets_return()
   match stage.kinds.filter(kind => kind != :family) {
-    [:prenatal] => "Time to rest. It ends when the baby arrives."
+    [:prenatal] => words.running_out(plan) else "Time to rest. It ends when the baby arrives."
     [:recovery] if plan.ledger.days_used(:disability) > 0 => "Disability pay has a waiting week."
     [:recovery] => "This time is yours to recover in, though you don't qualify for disability pay."
     [:recovery, :disability] => "Disability pay covers part of your wages while you recover."

@@ -130,3 +130,42 @@ test "the answer has no effect once someone else is giving birth" {
   tab.click("Eligibility")
   expect not tab.screen().lower_ascii().contains("prenatal")
 }
+
+test "if it runs out before a late birth, the page names the days at work" {
+  warning = "Prenatal leave runs out after 5 weeks, so you're back at work for 5 working days before the birth (Jun 14 – Jun 18)."
+  tab = open_stopping(4)
+  tab.type("Birth date", "2027-06-21")
+  expect headline(tab) == "27 weeks, 2 days off | $25,200 | $15,900"
+  expect tab.texts(css(".overview hgroup p"))
+    == ["Your leave starts on Mon, May 10, 2027, and you're back for good on Wed, Nov 24, 2027."]
+  expect bars(tab, "prenatal") == ["May 10 – Jun 11"]
+  expect tab.texts(css(".stage:first-child .what small")) == [warning]
+  expect calendar_has(tab, "Prenatal leave", "20270510", "20270612")
+  tab.click("Eligibility")
+  expect tab.texts(css(".running-out")) == [warning, warning]
+  tab.click("Week by week")
+  expect rows(tab, "tbody td:not(:has(.days))", 4)[4..7] == [
+    "Jun 7 | Prenatal leave | 5 | $1,500 100%",
+    "Jun 14 | At work | 0 | $1,500 100%",
+    "Jun 21 | Recovery leave Family leave | 5 | $0 0%",
+  ]
+  tab.click("Early or late")
+  expect rows(tab, "tbody td", 5)[6..] == [
+    "1 week late | Nov 17 | 27 weeks, 2 days | $15,900 | No change",
+    "2 weeks late | Nov 24 | 27 weeks, 2 days | $15,900 | Prenatal leave runs out",
+  ]
+}
+
+test "it's only said to run out once there's a day to work" {
+  (weeks, last_covered) = each((4, 14), (3, 21))
+  tab = open_stopping(weeks)
+  tab.type("Birth date", "2027-06-{last_covered}")
+  expect tab.count(css(".running-out")) == 0
+  expect tab.is_visible("Time to rest. It ends when the baby arrives.")
+
+  tab.type("Birth date", "2027-06-{last_covered + 1}")
+  expect tab.has_text(css(".running-out"), "1 working day before the birth (Jun {last_covered}).")
+  expect not tab.is_visible("Time to rest. It ends when the baby arrives.")
+  tab.click("Monday")
+  expect tab.count(css(".running-out")) == 0
+}

@@ -54,6 +54,7 @@ view WeekCell(week: Week, field: Str, answers: Answers) {
     </div>
     "kinds" => <div class="kind-tags">
       for kind in week.kinds() { <KindTag kind={kind}/> }
+      if week.days_off == 0 { <span class="muted">"At work"</span> }
     </div>
     "days_off" => "{week.days_off}"
     else => <span class="pay">
