@@ -7,7 +7,7 @@ import ./rules/misses { Miss }
 import ./rules/notices { Notice }
 import ./rules/planner { Plan, Refusal }
 import ./rules/policy { Kind, prenatal_weeks }
-import ./rules/prenatal { days_worked_before_birth }
+import ./rules/prenatal { LaterStart, days_worked_before_birth }
 
 // Jun 7, with its year if that isn't the due date's. A plan can be more than a year long.
 pub fn short_date(day: Day, answers: Answers) -> Text {
@@ -77,6 +77,11 @@ pub fn cutoff(risk: Cutoff, answers: Answers) -> Text {
 pub fn keeping(most: Int) -> Text {
   fewer = if most == 0 { "none" } else { "at most {most.with_noun("day", "days")}" }
   "The vacation that you're keeping loses you bonding leave. Keeping {fewer} would save it."
+}
+
+pub fn stopping_later(start: LaterStart) -> Text {
+  paid = start.paid_days.with_noun("paid day", "paid days")
+  "You'd stop work too soon to qualify for prenatal leave. Stopping {stop_work(start.stop_work)} would give you {paid}."
 }
 
 // Returns none unless prenatal leave ends with working days still to come before the birth.

@@ -5,6 +5,7 @@ import ../rules/days { date_of }
 import ../rules/early_birth { losses }
 import ../rules/keeping { most_to_keep_for_bonding }
 import ../rules/planner { Plan }
+import ../rules/prenatal { later_start }
 import ../rules/schedule
 import ../state
 import ../words
@@ -78,6 +79,9 @@ pub view WhatChanges(expected: Plan, plan: Plan) {
       <p class="alert danger">
         <span><strong>"You lose {words.kind(loss.kind)}. "</strong> {reason}</span>
       </p>
+    }
+    if later_start(plan) is some(start) {
+      <p class="alert danger stopping-later">{words.stopping_later(start)}</p>
     }
     if words.running_out(plan) is some(warning) {
       <p class="alert warning running-out">{warning}</p>

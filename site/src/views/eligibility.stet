@@ -2,6 +2,7 @@
 import ../rules/keeping { most_to_keep_for_bonding }
 import ../rules/planner { Plan }
 import ../rules/policy { Kind, allowance, kinds_for }
+import ../rules/prenatal { later_start }
 import ../rules/schedule { runs }
 import ../words
 import ./kind_tag { KindTag }
@@ -37,6 +38,9 @@ view Verdict(plan: Plan, kind: Kind) {
     } else if plan.refusal(kind) is some(refusal) {
       <header><KindTag kind={kind}/><span class="badge danger">"Not eligible"</span></header>
       <p>{words.refusal(refusal, answers)}</p>
+      if kind == :prenatal and later_start(plan) is some(start) {
+        <p class="stopping-later">{words.stopping_later(start)}</p>
+      }
       if kind == :bonding and most_to_keep_for_bonding(plan) is some(most) {
         <p class="keeping">{words.keeping(most)}</p>
       }

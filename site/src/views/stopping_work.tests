@@ -169,3 +169,60 @@ test "it's only said to run out once there's a day to work" {
   tab.click("Monday")
   expect tab.count(css(".running-out")) == 0
 }
+
+// The advice above the tabs, which has to be under "Eligibility" too.
+fn advice(tab: BrowserTab) -> List<Text> {
+  tab.click(role(:tab, "Eligibility"))
+  above = tab.texts(css(".changes .stopping-later"))
+  expect tab.texts(css(".verdict.kind-prenatal .stopping-later")) == above
+  above
+}
+
+fn advised(weeks: Str, days: Str) -> List<Text> {
+  [
+    "You'd stop work too soon to qualify for prenatal leave. Stopping {weeks} before the due date would give you {days}.",
+  ]
+}
+
+test "a newer employee is told of a later start, which gives what was promised" {
+  tab = open_stopping(4)
+  tab.type("Hire date", "2027-02-15")
+  expect advice(tab) == advised("3 weeks", "15 paid days")
+  expect tab.value(question) == "four_weeks_before"
+  expect tab.texts(css(".verdict.kind-prenatal :is(.badge, header + p)")) == [
+    "Not eligible",
+    "It would start on May 10, when you have 84 of the 90 days of service that it needs.",
+  ]
+
+  stop(tab, 3)
+  expect bars(tab, "prenatal") == ["May 17 – Jun 4"] and advice(tab).is_empty()
+  expect tab.texts(css(".verdict.kind-prenatal .usage")) == ["15 of 25 days used"]
+}
+
+test "the advice promises no more than the allowance, however late the birth" {
+  tab = open_stopping(4)
+  tab.type("Hire date", "2027-02-15")
+  tab.type("Birth date", "2027-06-28")
+  expect advice(tab) == advised("3 weeks", "25 paid days")
+  stop(tab, 3)
+  expect tab.texts(css(".verdict.kind-prenatal .usage")) == ["25 of 25 days used"]
+}
+
+test "it skips the starts that are refused too, and goes by the birth date on show" {
+  tab = open_stopping(each(2, 3, 4))
+  tab.type("Hire date", "2027-03-01")
+  expect advice(tab) == advised("1 week", "5 paid days")
+  tab.type("Birth date", "2027-06-01")
+  expect advice(tab) == advised("1 week", "1 paid day")
+  tab.type("Birth date", "2027-05-31")
+  expect advice(tab).is_empty()
+}
+
+test "there's no advice if no start would help, or for someone who isn't giving birth" {
+  tab = open_stopping(each(2, 3, 4))
+  tab.type("Hire date", "2027-03-15")
+  expect advice(tab).is_empty() and tab.has_text(css(".verdict.kind-prenatal"), "Not eligible")
+  tab.type("Hire date", "2027-03-01")
+  tab.type("Who is giving birth?", "Someone else is")
+  expect advice(tab).is_empty()
+}
