@@ -64,11 +64,13 @@ pub fn Workweek.first_from(self, day: CalendarDay) -> Day {
 pub fn Workweek.days_between(self, from: Day, until: Day) -> List<Day> {
   claim result.size == @count_between(from, until)
   claim every day in result { from <= day < until and @includes(day) }
+  claim every day in from..until { result.has(day) == @includes(day) }
 
   var found = List<Day>()
   for day in from..until {
     invariant found.size == @count_between(from, day)
     invariant every earlier in found { from <= earlier < day and @includes(earlier) }
+    invariant every earlier in from..day { found.has(earlier) == @includes(earlier) }
 
     if @includes(day) { found.push(day) }
   }

@@ -80,6 +80,15 @@ pub fn Ledger.days_used(self, kind: Kind) -> Int {
   @bookings.count(booking => booking.kind == kind)
 }
 
+pub fn Ledger.last_day(self, kind: Kind) -> Day? {
+  claim if result is some(last) { @has(last, kind) }
+  claim every day: Day {
+    if @has(day, kind) { result is some(last) and day <= last }
+  }
+
+  @bookings.filter(booking => booking.kind == kind).map(booking => booking.day).max()
+}
+
 pub fn Ledger.days_left(self, kind: Kind) -> Int { allowance(@answers, kind) - @days_used(kind) }
 
 // The vacation days that are still saved on the return to work.
