@@ -2,7 +2,7 @@
 // soon for a newer employee to qualify.
 import ./answers { Answers, StopWork }
 import ./days { Day }
-import ./ledger { Ledger, pay_follows_kinds }
+import ./ledger { Ledger }
 import ./planner { Plan }
 
 // The days that have to be worked between the last of prenatal leave and the birth, in order.
@@ -105,6 +105,4 @@ pub proof fn advice_comes_true(plan: Plan) {
 pub proof fn prenatal_leave_is_paid_in_full(ledger: Ledger, day: Day) {
   require ledger.has(day, :prenatal)
   claim ledger.bookings.sum(booking => booking.pay_on(day)) == ledger.answers.daily_pay()
-
-  pay_follows_kinds(ledger, day)
 }
