@@ -139,6 +139,7 @@ test "if it runs out before a late birth, the page names the days at work" {
   expect tab.texts(css(".overview hgroup p"))
     == ["Your leave starts on Mon, May 10, 2027, and you're back for good on Wed, Nov 24, 2027."]
   expect bars(tab, "prenatal") == ["May 10 – Jun 11"]
+  expect tab.name_of(css(".column.worked")) == "Jun 14 – Jun 18: at work, on normal pay"
   expect tab.texts(css(".stage:first-child .what small")) == [warning]
   expect calendar_has(tab, "Prenatal leave", "20270510", "20270612")
   tab.click("Eligibility")
@@ -160,7 +161,7 @@ test "it's only said to run out once there's a day to work" {
   (weeks, last_covered) = each((4, 14), (3, 21))
   tab = open_stopping(weeks)
   tab.type("Birth date", "2027-06-{last_covered}")
-  expect tab.count(css(".running-out")) == 0
+  expect tab.count(css(".running-out, .worked")) == 0
   expect tab.is_visible("Time to rest. It ends when the baby arrives.")
 
   tab.type("Birth date", "2027-06-{last_covered + 1}")

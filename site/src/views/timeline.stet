@@ -4,6 +4,7 @@ import ../rules/days { Span, date_of }
 import ../rules/household
 import ../rules/planner { Plan }
 import ../rules/policy { Kind, kinds_for }
+import ../rules/prenatal { days_worked_before_birth }
 import ../rules/schedule { Stage, runs, stages }
 import ../words
 import ./axis { Axis }
@@ -21,6 +22,7 @@ pub view Timeline(expected: Plan, plan: Plan) {
     <Lane title="Your pay" class="pay-lane">
       <span class="normal">"Normal pay"</span>
       for stage in stages(plan) { <PayColumn scale={@scale} plan={plan} stage={stage}/> }
+      <WorkedColumn scale={@scale} plan={plan}/>
     </Lane>
   </div>
 }
@@ -131,5 +133,25 @@ view PayColumn(scale: Axis, plan: Plan, stage: Stage) {
       ></div>
     }
     <span class.unpaid={stage.daily_pay == 0}>"{share}%"</span>
+  </div>
+}
+
+// Left empty, the days at work before a late birth would look like unpaid leave.
+view WorkedColumn(scale: Axis, plan: Plan) {
+  worked = days_worked_before_birth(plan)
+  (some(first), some(last)) = (worked.first(), worked.last()) else return
+  span = plan.ledger.answers.workweek.absence(first, last)
+  description = "{words.date_range(first, last, plan.ledger.answers)}: at work, on normal pay"
+
+  <div
+    class="column worked kind-other"
+    role="img"
+    aria-label={description}
+    data-tip={description}
+    style.left="{scale.position(span.from)}%"
+    style.width="{scale.width(span)}%"
+  >
+    <div class="share" style.height="100%"></div>
+    <span>"Work"</span>
   </div>
 }

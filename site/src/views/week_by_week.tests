@@ -35,6 +35,10 @@ test "the longest plan has all its weeks listed" {
   tab.type("Days from the due date", "21")
   tab.click("Week by week")
   expect tab.count(css(".days")) == 5 + 8 + 8 + 60
+
+  // The earliest start adds the two weeks at work after prenatal leave has run out.
+  tab.type("When would you like to stop work?", "4 weeks before the due date")
+  expect tab.count(css(".days")) == 5 + 2 + 8 + 8 + 60
 }
 
 test "days before the job begins aren't counted as worked" {
