@@ -63,7 +63,7 @@ The ticket left these open, so they were decided here.
 ### When to stop work
 
 - Prenatal leave starts on the first working day from the chosen day, under all five choices. The example stops 2 weeks before the due date.
-- If its 5 weeks run out before the birth, the working days in between are worked, at normal pay. They aren't time off or pay given up, and no vacation is spent on them. The page names them under the timeline, in "Sequence" and under "Eligibility", and "Early or late" marks the births that have any. The return in the headline, the deadlines and the calendar file is still the one after the birth.
+- If its 5 weeks run out before the birth, the working days in between are worked, at normal pay. They aren't time off or pay given up, and no vacation is spent on them. The page shows them in the timeline and "Week by week", and names them under the timeline, in "Sequence" and under "Eligibility". "Early or late" marks the births that have any. The return is still the one after the birth, which the headline then calls "back for good". The days at work get no notice and no calendar event.
 - If prenatal leave is refused, and a later start would give some for the birth date on show, the page says so above the tabs and under "Eligibility". It names the earliest such start and its paid days, and leaves the answer as it is. If no start would help, it adds nothing.
 
 ## The rules that it keeps
@@ -75,10 +75,12 @@ These are **proved**, for any answers and any birth date, of every plan that the
 - A day's combined pay never exceeds normal pay. Each kind adds its full benefit until normal pay is reached.
 - Leave is only charged for working days on which the person is employed and qualifies for it. A refusal's reason is true of the day that it names.
 - Eligibility goes by the plan's own birth date. Someone who qualifies on a leave's first working day gets exactly the working days below, and anyone else gets none. A return date or a budget stops bonding leave, the vacation that reaches it and family leave at the return.
-  - Prenatal leave runs from the chosen day until the birth, for at most 5 weeks.
+  - Prenatal leave runs from the chosen day until the birth, for at most 5 weeks, at full pay.
   - Recovery runs for all of its 6 or 8 weeks, and disability pay for all but the first of them.
   - Bonding leave runs for all of its weeks, in one block, from the birth or the end of recovery. That includes someone who only qualifies during recovery. Someone who qualifies later still gets it from that day if the vacation that they don't keep covers every working day in between, and the plan then takes those days as vacation.
   - Family leave runs from the birth until the return to work, for at most 20 weeks. Under "Time" it's all 20, and under "Pay" or "A bit of both" it adds no day of its own.
+- Once prenatal leave has begun, each working day until the birth is either under it or in the list of days at work, and never both. Up to 3 weeks late, that list only has days for someone who stops 3 or 4 weeks before, and none in their first 5 weeks.
+- For a plan that has refused prenatal leave, the advice is the earliest of the later starts that would give some, and there's none only if none would. Following it gives exactly the days that it promised, under all five choices. That the refusal is recorded whenever it should be is only tested.
 - Two parents who work here never have more than 12 weeks of bonding leave between them, or more than 8 each, going by what the answers say of the partner. Your allowance is only short of 8 weeks if the two come to 12.
 - No vacation is used before the birth. Under "Pay", "A bit of both" and "Time", an employee uses all that isn't kept.
 - A return date's plan is back on the first working day from that date, or on the earliest or the latest return if it's outside them.
@@ -112,7 +114,7 @@ The limits on answers are **checked at run time**, both as they're typed and as 
 
 ## The code
 
-- site/src/rules/ has no vars or views. Start with policy.stet, then ledger.stet, which has the rules for any booking, and planner.stet. returning.stet stops a plan at a date or a budget, and stopping.stet and topping_up.stet have its proofs. promises.stet says what's proved of a whole plan, and model.tests has the plain model.
+- site/src/rules/ has no vars or views. Start with policy.stet, then ledger.stet, which has the rules for any booking, and planner.stet. returning.stet stops a plan at a date or a budget, and stopping.stet and topping_up.stet have its proofs. prenatal.stet has the days at work before a late birth, and the advice to stop later. promises.stet says what's proved of a whole plan, and model.tests has the plain model.
 - site/src/state.stet has all that the page stores, and site/src/views/ has each part of the screen with its styles and tests.
 - test/dimming.mjs reads the built site's dimming from Chromium, which a page test can't do.
 - proofs/ has the proofs that took a long search, and saved/ has the layout of what's stored.
