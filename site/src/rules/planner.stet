@@ -241,6 +241,9 @@ fn Plan.bridge_to_bonding_leave(edit self) {
   prove every day: Day {
     @ledger.has(day, :vacation) == (is_due and earliest <= day < qualifies and week.includes(day))
   }
+
+  // The bridge comes after all other leave, so it tops nothing up.
+  prove every kind: Kind { kind == :vacation or @ledger.is_clear_from(earliest, kind) }
 }
 
 spec fn Plan.bridge_end(self) -> Day {
