@@ -68,37 +68,38 @@ The ticket left these open, so they were decided here.
 
 ## The rules that it keeps
 
-These are **proved**, for any answers and any birth date, of every plan that the planner returns.
+These are **proved** of every plan that the planner returns, for any answers and birth date that can be entered. An "employee" here is someone whose job has begun by the first working day from the birth. Anyone else gets no leave.
 
 - No allowance is overdrawn, and kept vacation is never spent.
 - A day under two kinds of leave uses a day of each, and no day is charged twice to one allowance. For someone who has family leave, every day off in the 20 weeks from the birth uses a day of it, whatever else covers that day.
 - A day's combined pay never exceeds normal pay. Each kind adds its full benefit until normal pay is reached.
 - Leave is only charged for working days on which the person is employed and qualifies for it. A refusal's reason is true of the day that it names.
-- Eligibility goes by the plan's own birth date. Someone who qualifies on a leave's first working day gets exactly the working days below, and anyone else gets none. A return date or a budget stops bonding leave, the vacation that reaches it and family leave at the return.
+- Eligibility goes by the plan's own birth date. Someone who qualifies on a leave's first working day gets exactly the working days below, and anyone else gets none. With a return date or a budget, bonding leave, family leave and vacation all stop at the return.
   - Prenatal leave runs from the chosen day until the birth, for at most 5 weeks, at full pay.
   - Recovery runs for all of its 6 or 8 weeks, and disability pay for all but the first of them.
-  - Bonding leave runs for all of its weeks, in one block, from the birth or the end of recovery. That includes someone who only qualifies during recovery. Someone who qualifies later still gets it from that day if the vacation that they don't keep covers every working day in between, and the plan then takes those days as vacation.
+  - Bonding leave runs for all of its weeks, in one block, from the birth or the end of recovery. That includes someone who only qualifies during recovery. An employee who qualifies later gets it from that day, if they have enough vacation to spend on every working day in between. The plan then spends it.
   - Family leave runs from the birth until the return to work, for at most 20 weeks. Under "Time" it's all 20, and under "Pay" or "A bit of both" it adds no day of its own.
-- Once prenatal leave has begun, each working day until the birth is either under it or in the list of days at work, and never both. Up to 3 weeks late, that list only has days for someone who stops 3 or 4 weeks before, and none in their first 5 weeks.
-- For a plan that has refused prenatal leave, the advice is the earliest of the later starts that would give some, and there's none only if none would. Following it gives exactly the days that it promised, under all five choices. That the refusal is recorded whenever it should be is only tested.
+- Once prenatal leave has begun, each working day until the birth is either leave or listed as a day at work, and never both. Only someone who stops 3 or 4 weeks before can have such days at work, and only after their first 5 weeks.
+- Following the advice to stop work later gives exactly the paid days that it promised, under all five choices. The advice should also appear whenever a later start would help, and name the earliest one. That part is only tested, since its proof relies on the code's own test of which starts are later.
 - Two parents who work here never have more than 12 weeks of bonding leave between them, or more than 8 each, going by what the answers say of the partner. Your allowance is only short of 8 weeks if the two come to 12.
 - No vacation is used before the birth. Under "Pay", "A bit of both" and "Time", an employee uses all that isn't kept.
 - A return date's plan is back on the first working day from that date, or on the earliest or the latest return if it's outside them.
 - A budget's plan fits it, to the dollar, unless it has the earliest return. No later return fits, however the vacation is used. If any return date's plan would fit, the budget's plan fits too, and is back no sooner.
-- Under those two, no other use of the vacation that isn't kept gives up less pay, for the same return and the same days of other leave. It tops up the worst-paid days, earliest first among equals, and none that's already paid in full. They refuse just the leave that "Time" does.
-- A plan counts as missing its date or budget exactly when it does.
+- With a return date or a budget, no other use of the vacation that isn't kept gives up less pay, for the same return and the same days of other leave. Vacation tops up the worst-paid days, earliest first among equals, and none that's already paid in full. These plans refuse just the leave that "Time" does.
+- A plan is flagged if it misses its return date or its budget, and only then.
 - The day given for the return to work is never before the job begins. From the birth until that day, an employee has every working day off, and there's no leave after it.
 - An employee who gives birth has every working day of the next six weeks off.
 - The allowances, the pay rates, normal pay, the start of prenatal leave, the service that each kind needs and a couple's share of bonding leave are those in the policy above. The claims write those numbers out again, so a change of policy has to be made in both places. Working days fall on the calendar's own weekdays.
-- Each deadline is for exactly the days of its leave, or the day of the return, and one before the birth takes them from the due date's plan. A notice that's ticked is never done for any other days, and ticking it changes no other notice.
+- A ticked notice is only "Done" for the days that it was ticked for: every day of its leave, or the day of the return. If its deadline is before the birth, those are the days in the due date's plan, so it stays "Done" even when the birth moves the real ones. Ticking one notice changes no other.
 - Nobody is told to confirm their first day back by a day that comes after it.
 
 Where the proofs stop:
 
+- They start from the answers and the birth date that the planner is given. That those are what you typed is only tested, and REVIEWS.md has two cases where the birth date isn't.
 - They cover calls that return. The planner is proved to end, but that it never panics is only tested, and `stet prove` assumes that four calls return: adding up a day's pay, adding up the pay that's given up, finding the first day back, and making the plan of "Time" to compare with.
 - The pay that's given up is proved to be what the days from the birth fall short of normal pay. That it agrees with the weeks and the other totals is only tested.
-- They reach the list of days off that the page's figures are made from. It has each booked day once, with just the kinds that were booked, and each day's pay is the ledger's. No claim covers its order, what's done with it, or what's drawn.
-- The rule that settles a deadline keeps one that was planned for before the birth, and otherwise gives the new date or a week after the birth, whichever is later. Counting back to those dates is only tested, and so is that every notice which is needed gets listed.
+- They end at the list of days off that the page's figures are made from. It's proved to have each day off once, with the right kinds of leave and the right pay. Its order, the figures and what's drawn are only tested.
+- A deadline's date is only partly proved. The proved part is that one which fell before the birth stays put, and that any other goes by the birth date and is at least a week after it. Counting the days of notice is only tested, and so is that every notice which is needed gets listed.
 
 These are **only tested**.
 
