@@ -1,5 +1,5 @@
 import test_tabs { BrowserTab, css, open_tab, role }
-import ./reading { headline, is_marked }
+import ./reading { budget_field, headline, is_marked, outcome, set_budget }
 
 with test_tabs
 
@@ -135,4 +135,53 @@ test "a mistake undoes no choice that was made while its field kept the focus" {
   expect chosen != before and tab.is_focused(field)
   tab.type(field, "")
   expect is_marked(tab) and headline(tab) == chosen
+}
+
+test "a birth date that's typed while the pay is blank is the one that's planned for" {
+  (due, birth, expected, loss) = each(
+    ("2027-06-14", "2027-05-28", "Sep 21 | $6,900", "You lose family leave."),
+    ("2027-07-12", "2027-07-05", "Dec 8 | $15,900", ""),
+  )
+  tab = open_tab("/")
+  tab.type("Yearly pay ($)", "")
+  tab.type("Due date", due)
+  tab.type("Birth date", birth)
+  expect tab.texts(css(".problem")) == ["Enter whole dollars, from $1 to $10,000,000."]
+  tab.type("Yearly pay ($)", "78000")
+  if each(false, true) { tab.reload() }
+  expect tab.value("Birth date") == birth and tab.count(css(".problem, .out-of-date")) == 0
+  expect outcome(tab) == "{expected} | 0 vacation days"
+  expect tab.texts(css(".changes strong")).join("") == loss
+}
+
+test "so is one that's typed while the budget is blank" {
+  tab = open_tab("/")
+  set_budget(tab, "")
+  tab.type("Due date", "2027-07-12")
+  tab.type("Birth date", "2027-07-05")
+  tab.type(budget_field, "9000")
+  expect tab.count(css(".problem, .out-of-date")) == 0 and tab.is_enabled("Add to calendar")
+  expect tab.texts(css("output")) == ["1 week early"] and outcome(tab).starts_with("Nov 5 |")
+}
+
+test "a typed birth date stays when the due date is corrected, and one from the slider moves" {
+  lost_family_leave = "Sep 21 | $6,900 | 0 vacation days"
+  tab = open_tab("/")
+  tab.type("Birth date", "2027-05-28")
+  tab.type("Due date", "2027-06-10")
+  expect tab.value("Birth date") == "2027-05-28" and outcome(tab) == lost_family_leave
+
+  tab.type("Due date", "2027-12-06")
+  if each(false, true) { tab.reload() }
+  for it in [tab, open_tab("/")] {
+    expect it.value("Birth date") == "2027-05-28"
+    expect it.texts(css(".problem")) == ["Enter a birth date from Jul 19, 2027 to Dec 27, 2027."]
+    expect is_marked(it) and outcome(it) == lost_family_leave
+  }
+
+  tab.type("Due date", "2027-06-07")
+  expect not is_marked(tab) and outcome(tab) == lost_family_leave
+  tab.type("Days from the due date", "-9")
+  tab.type("Due date", "2027-06-10")
+  expect tab.value("Birth date") == "2027-06-01"
 }
