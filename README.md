@@ -37,11 +37,12 @@ The brief leaves the policy open, so all of this was decided here, and the owner
 - A deadline before the birth goes by the due date. Any other goes by the birth, and is at least 7 days after it. "Confirm your first day back" is left out if it would be due after the return. Other notices stay, since HR still needs them.
 - A tick holds only for the days that it was given for: every day of that leave, or the day of the return. For a deadline before the birth, those are the days in the due date's plan. While they differ, the notice is unticked, says that its dates have changed, counts toward the next deadline and is in the calendar file. If the days come back, so does the tick, and ticking again replaces it. That holds after a reload, and in every tab.
 - A tick in an older save counts as given for the plan saved with it, and for no days if that plan doesn't need the notice. If the save has no answers, its plan is the example as it stands when the save is first opened. The example moves on every Monday, and its ticks then lapse.
-- The birth can be from 20 weeks early to 3 weeks late. It keeps its distance from the due date if that's corrected, even when it was typed as a date.
+- The birth can be from 20 weeks before the due date in the form to 3 weeks after it. While the form has no due date, only a blank birth date is marked.
+- A typed birth date stays that date until you set another or start over. If it's out of range, it's marked and the plan is dimmed, but it's never replaced. A birth that's set by the slider or a button keeps its distance from the due date, as does one in an older save.
 - A new calendar file doesn't cancel an older one's events. It only outranks those with the same id, so events that have gone are left behind, and all of them are if the due date or the hire date has changed.
 - A date that's shown without its year is in the due date's.
 - While an answer or the birth date is missing or wrong, the last complete plan stays, dimmed and marked, and can't be downloaded. That's the plan from when the focus entered the field, so the 7 that's typed on the way to a refused 70 isn't kept.
-- The form is saved as it's typed, with any mistakes and hidden fields, and is the same in every tab. An unfinished date comes back blank, and a refused birth date isn't saved.
+- The form and the birth date are saved as they're typed, with any mistakes and hidden fields, and are the same in every tab. An unfinished date comes back blank.
 
 ### A return date, a budget and kept vacation
 
@@ -93,9 +94,15 @@ These are **proved** of every plan that the planner returns, for any answers and
 - A ticked notice is only "Done" for the days that it was ticked for: every day of its leave, or the day of the return. If its deadline is before the birth, those are the days in the due date's plan, so it stays "Done" even when the birth moves the real ones. Ticking one notice changes no other.
 - Nobody is told to confirm their first day back by a day that comes after it.
 
+These are **proved** of whatever has been entered, including mistakes.
+
+- The plan counts as out of date just while some field has a problem. A typed birth date has one just if it's blank, or out of range of the due date in the form.
+- While no field has a problem, the planner is given the answers that are read from the form, the selected choice, and the birth date that was typed or the distance that was set.
+- A birth date that's refused leaves the birth where it was in the last complete plan, even if the due date has changed.
+
 Where the proofs stop:
 
-- They start from the answers and the birth date that the planner is given. That those are what you typed is only tested, and REVIEWS.md has two cases where the birth date isn't.
+- They start from what the page has saved. That this is what its fields show, that each answer is read rightly from its field, and that a problem is drawn beside its field are only tested.
 - They cover calls that return. The planner is proved to end, but that it never panics is only tested, and `stet prove` assumes that four calls return: adding up a day's pay, adding up the pay that's given up, finding the first day back, and making the plan of "Time" to compare with.
 - The pay that's given up is proved to be what the days from the birth fall short of normal pay. That it agrees with the weeks and the other totals is only tested.
 - They end at the list of days off that the page's figures are made from. It's proved to have each day off once, with the right kinds of leave and the right pay. Its order, the figures and what's drawn are only tested.
@@ -109,13 +116,13 @@ These are **only tested**.
 - That leave which is refused or lost is always explained, that a refusal names the day on which the leave would have started, and the birth dates that lose some.
 - The stages, weeks and totals, the partner's weeks, and the calendar file, which hasn't been tried in a calendar app.
 - That a tick comes back with its days, keeps them through a reload and in other tabs, and gets its own plan's days if it's from an older save.
-- All that the page shows and saves, including that it makes a new plan whenever the birth date moves, and marks and dims one that's out of date.
+- All that the page shows and saves, including that it makes a new plan whenever the birth date moves, and marks and dims one that's out of date. That includes that a typed birth date outlasts other changes, a reload and other tabs.
 
 The limits on answers are **checked at run time**, both as they're typed and as they're read back from the browser.
 
 ## The code
 
-- site/src/rules/ has no vars or views. Start with policy.stet, then ledger.stet, which has the rules for any booking, and planner.stet. returning.stet stops a plan at a date or a budget, and stopping.stet and topping_up.stet have its proofs. prenatal.stet has the days at work before a late birth, and the advice to stop later. promises.stet says what's proved of a whole plan, and model.tests has the plain model.
+- site/src/rules/ has no vars or views. Start with policy.stet, then ledger.stet, which has the rules for any booking, and planner.stet. returning.stet stops a plan at a date or a budget, and stopping.stet and topping_up.stet have its proofs. prenatal.stet has the days at work before a late birth, and the advice to stop later. promises.stet says what's proved of a whole plan, and model.tests has the plain model. inputs.stet turns what's been entered into what the planner is given.
 - site/src/state.stet has all that the page stores, and site/src/views/ has each part of the screen with its styles and tests.
 - test/dimming.mjs reads the built site's dimming from Chromium, which a page test can't do.
 - proofs/ has the proofs that took a long search, and saved/ has the layout of what's stored.

@@ -8,6 +8,7 @@ import ./rules/choices { Choice, Choices }
 import ./rules/days { Day }
 import ./rules/early_birth
 import ./rules/entries { Entries }
+import ./rules/inputs { Birth, Entered, Inputs }
 import ./rules/notices { Deadline, Notice }
 import ./rules/planner { Plan }
 import ./rules/schedule
@@ -20,10 +21,29 @@ data Saved is Json {
   form: Entries? = none,
   // So are the choices. The answers have the last one that was complete.
   choices: Choices? = none,
+  // So is the birth. If it's none, as in an older save, it goes by `shift`.
+  birth: Birth? = none,
+  // The days from the due date to the birth, in the last complete plan.
   shift: Shift = 0,
   ticks: Ticks = Ticks(),
   // An older save has its ticks here, without their days.
   notices_given: List<Notice> = [],
+}
+
+fn Saved.is_example(self) -> Bool { @answers is none and @form is none and @choices is none }
+
+fn Saved.entered(self, first_answers: Answers) -> Entered {
+  answers = @answers else first_answers
+  Entered {
+    form: @form else Entries(answers),
+    choices: @choices else Choices(answers.priority),
+    birth: @birth else :from_due(@shift),
+  }
+}
+
+// The example moves on each week and a typed birth doesn't, so `shift` alone may be out of date.
+fn Saved.inputs(self, first_answers: Answers) -> Inputs {
+  @entered(first_answers).inputs(Inputs { answers: @answers else first_answers, shift: @shift })
 }
 
 // An older save's ticks count as given for the plan that was saved with them.
@@ -41,29 +61,25 @@ pub var today = read_today()
 // This is fixed as the page opens, so that it doesn't move away from the form at midnight.
 var first_answers = example(read_today())
 
-// The form is filled from `saved_form` again whenever this changes.
+// The form is filled from `entered` again whenever this changes.
 pub var form_version = 0
-pub live saved_form = @saved.value.form else Entries(@given)
-pub live saved_choices = @saved.value.choices else Choices(@given.priority)
-live chosen = @saved_choices.priority(@saved_choices.selected)
+pub live entered = @saved.value.entered(@first_answers)
 
 // While any field has a problem, the plan doesn't match what's been typed.
-pub live is_form_refused = @saved_form.answers(@given.priority) is none
-pub live is_choice_refused = @chosen is none
-pub var is_birth_refused = false
-pub live is_out_of_date = @is_form_refused or @is_choice_refused or @is_birth_refused
+pub live is_form_refused = @entered.is_form_refused()
+pub live is_choice_refused = @entered.is_choice_refused()
+pub live is_birth_refused = @entered.is_birth_refused()
+pub live is_out_of_date = @entered.needs_fixing()
 
 // What the plan was made from when the focus entered a field. Each key is acted on at once, so a
 // refused 70 has already been taken as 7, and this is what's put back.
-data Inputs { answers: Answers, shift: Shift }
-
 var before_edit: Inputs? = none
 
-// The last complete answers. The plan stays on these while a field has a problem.
-pub live given = @saved.value.answers else @first_answers
-pub live is_example = @saved.value.answers is none
-
-pub live shift = @saved.value.shift
+// The last complete answers and birth. The plan stays on these while a field has a problem.
+live planned_for = @saved.value.inputs(@first_answers)
+pub live given = @planned_for.answers
+pub live shift = @planned_for.shift
+pub live is_example = @saved.value.is_example()
 
 // The plan for the due date, and the one for the birth date that's been chosen.
 pub live expected = Plan(@given, @given.due)
@@ -99,7 +115,7 @@ task follow_clock {
   }
 }
 
-pub fn begin_edit() { @before_edit = Inputs { answers: @given, shift: @shift } }
+pub fn begin_edit() { @before_edit = @planned_for }
 
 pub fn end_edit() { @before_edit = none }
 
@@ -108,17 +124,19 @@ fn keep_choice() {
   if @before_edit is not none { begin_edit() }
 }
 
-pub fn enter(form: Entries) {
-  typed = if @chosen is some(priority) { form.answers(priority) } else { none }
-  complete = typed else @before_edit?.answers else @given
-
-  // A new due date moves the birth, which replaces a birth date that was refused.
-  if complete.due != @given.due { @is_birth_refused = false }
+// Saves a change to what's been entered, and what to plan for if a later one is a mistake.
+fn save_entry(make_change: pure fn(edit Saved)) {
+  (first, before) = (copy @first_answers, copy @before_edit)
   save(it => {
-    it.answers = copy complete
-    it.form = copy form
+    last = before else it.inputs(first)
+    make_change(edit it)
+    next = it.entered(first).inputs(last)
+    if not it.is_example() { it.answers = copy next.answers }
+    it.shift = next.shift
   })
 }
+
+pub fn enter(form: Entries) { save_entry(it => it.form = copy form) }
 
 pub fn choose(choice: Choice) {
   shown = schedule.totals(@plan)
@@ -131,31 +149,18 @@ pub fn enter_return_date(date: time.Date?) { change_choices(it => it.return_date
 pub fn enter_budget(text: Str) { change_choices(it => it.budget = text) }
 
 fn change_choices(make_change: pure fn(edit Choices)) {
-  (shown, before) = (copy @given, @before_edit?.answers)
-  save(it => {
-    last = it.answers else shown
-    var changed = it.choices else Choices(last.priority)
+  first = @first_answers
+  save_entry(it => {
+    var changed = it.entered(first).choices
     make_change(edit changed)
-    it.answers = if changed.priority(changed.selected) is some(priority) {
-      // The form may have changed while a wrong date or budget held up the plan.
-      (it.form else Entries(last)).answers(priority) else Answers { ..last, priority }
-    } else {
-      before else last
-    }
-
     it.choices = changed
   })
 }
 
-// `days` is none for a birth date that's missing, or too far from the due date.
-pub fn enter_birth(days: Shift?) {
-  kept = days else @before_edit?.shift else @shift
-  save(it => it.shift = kept)
-  @is_birth_refused = days is none
-}
+pub fn enter_birth(date: time.Date?) { save_entry(it => it.birth = :typed(date)) }
 
 pub fn move_birth(days: Shift) {
-  enter_birth(days)
+  save_entry(it => it.birth = :from_due(days))
   keep_choice()
 }
 
@@ -171,7 +176,6 @@ pub fn start_over() {
 fn refill_form() {
   @form_version += 1
   @before_edit = none
-  @is_birth_refused = false
 }
 
 fn read_today() -> Day {

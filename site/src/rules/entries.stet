@@ -96,6 +96,8 @@ pub fn Entries.problem(self, field: Field) -> Text? {
   }
 }
 
+pub fn Entries.due_day(self) -> LikelyDay? { read_day(@due) }
+
 fn Entries.is_hired_too_late(self) -> Bool {
   read_day(@due) is some(due) and read_day(@hired) is some(hired) and hired > due
 }

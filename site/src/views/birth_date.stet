@@ -1,7 +1,7 @@
 // Moves the birth away from the due date, and says what that changes.
 import time
 import ../rules/answers { Shift, earliest_shift, latest_shift }
-import ../rules/days { date_of }
+import ../rules/days { Day }
 import ../rules/early_birth { losses }
 import ../rules/keeping { most_to_keep_for_bonding }
 import ../rules/planner { Plan }
@@ -14,54 +14,54 @@ import ../words
 const earliest_on_slider = -56
 
 pub view BirthControl() {
-  var typed: time.Date? = date_of(state.plan.birth)
-  live typed_shift = if @typed is some(date) {
-    Shift.of(date.day_number() - state.given.due)
-  } else {
-    none
-  }
+  live date = state.entered.birth_date(state.given.due)
+  var typed: time.Date? = @date
 
-  task follow_plan {
-    run while not state.is_birth_refused
-    restart on state.plan.birth
+  // The plan may be held up on a different due date from the form's.
+  live shift = state.entered.shift() else state.shift
 
-    @typed = date_of(state.plan.birth)
+  task follow_birth {
+    restart on @date
+
+    @typed = @date
   }
 
   <div class="birth-control">
     <div>
       <h3>"If the baby arrives…"</h3>
-      <output>{words.shift(state.shift)}</output>
+      <output>{words.shift(@shift)}</output>
     </div>
     <input
       type="range"
       id="birth-slider"
       aria-label="Days from the due date"
-      aria-valuetext={words.shift(state.shift)}
+      aria-valuetext={words.shift(@shift)}
       min={earliest_on_slider}
       max={latest_shift}
-      value={state.shift}
+      value={@shift}
       on.input={state.move_birth(value)}
     />
     <input
       type="date"
       aria-label="Birth date"
-      aria-invalid={@typed_shift is none}
+      aria-invalid={state.is_birth_refused}
       value={edit @typed}
       on.focusin={state.begin_edit()}
       on.focusout={state.end_edit()}
-      on.input={state.enter_birth(@typed_shift)}
+      on.input={state.enter_birth(@typed)}
     />
-    <button class="ghost" disabled={@typed_shift == 0} on.click={state.move_birth(0)}>
+    <button class="ghost" disabled={state.entered.shift() == 0} on.click={state.move_birth(0)}>
       "Use due date"
     </button>
   </div>
-  if @typed_shift is none {
-    (earliest, latest) = (state.given.due + earliest_shift, state.given.due + latest_shift)
-    <small class="problem danger" role="alert">
-      "Enter a birth date from {words.date(earliest)} to {words.date(latest)}."
-    </small>
+  if state.is_birth_refused {
+    <small class="problem danger" role="alert">{ask_for_birth(state.entered.form.due_day())}</small>
   }
+}
+
+fn ask_for_birth(due_day: Day?) -> Text {
+  due = due_day else return "Enter a birth date."
+  "Enter a birth date from {words.date(due + earliest_shift)} to {words.date(due + latest_shift)}."
 }
 
 pub view WhatChanges(expected: Plan, plan: Plan) {

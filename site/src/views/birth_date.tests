@@ -1,4 +1,4 @@
-import test_tabs { BrowserTab, css, open_tab, role }
+import test_tabs { BrowserTab, css, open_tab, role, wait }
 import ./reading { budget_field, headline, is_marked, outcome, set_budget }
 
 with test_tabs
@@ -39,13 +39,42 @@ test "an impossible birth date is explained, and can be cleared" {
   expect tab.count(css(".problem")) == 0 and tab.value("Birth date") == "2027-06-07"
 }
 
-test "the birth keeps its distance from a new due date, and outlasts a reload" {
+test "a birth from a button or an older save keeps its distance from a new due date" {
   tab = open_tab("/")
-  tab.type("Birth date", "2027-03-29")
+  if each(true, false) {
+    tab.type("Birth date", "2027-03-29")
+    tab.click("Early or late")
+    tab.click("8 weeks early")
+  } else {
+    tab.store(:local, "leave-plan", `{"shift":-56}`)
+  }
+
   tab.type("Due date", "2027-06-08")
-  expect tab.value("Birth date") == "2027-03-30"
+  expect tab.value("Birth date") == "2027-04-13"
   tab.reload()
-  expect tab.is_visible("10 weeks early")
+  expect tab.texts(css("output")) == ["8 weeks early"]
+}
+
+test "a typed birth date stays while the example moves on, until it's out of range" {
+  tab = open_tab("/")
+  tab.type("Birth date", "2027-01-25")
+  wait(24h * 7)
+  tab.reload()
+  expect tab.value("Due date") == "2027-06-14" and tab.count(css(".example-note")) == 1
+  expect tab.texts(css("output, .birth")) == ["20 weeks early", "Birth, Jan 25"]
+  wait(24h * 7)
+  tab.reload()
+  expect tab.value("Birth date") == "2027-01-25" and is_marked(tab)
+  expect tab.texts(css(".problem")) == ["Enter a birth date from Feb 1, 2027 to Jul 12, 2027."]
+}
+
+test "without a due date, a birth date is only refused if it's blank" {
+  tab = open_tab("/")
+  tab.type("Due date", "")
+  tab.type("Birth date", "2028-06-07")
+  expect tab.texts(css(".problem")) == ["Enter a due date between 1950 and 2099."]
+  tab.type("Birth date", "")
+  expect tab.texts(css(".birth-sheet .problem")) == ["Enter a birth date."]
 }
 
 test "a birth before the job begins has no leave" {
@@ -63,7 +92,7 @@ test "a refused birth date marks the plan, and stops its download" {
   expect tab.count(css(".problem")) == 1 and is_marked(tab) and tab.is_disabled("Add to calendar")
 }
 
-test "each way of choosing a birth date replaces one that was refused" {
+test "a refused birth date is mended by choosing another in any way, or by a due date that fits it" {
   tab = open_tab("/")
   tab.type("Birth date", "2027-06-29")
   tab.click("Early or late")
@@ -98,7 +127,8 @@ test "a refused birth date leaves the plan on the last whole one" {
   expect tab.value("Birth date") == "2027-06-29" and is_marked(tab)
   expect headline(tab) == "23 weeks, 2 days off | $19,200 | $15,900"
   tab.reload()
-  expect tab.value("Birth date") == "2027-05-31" and not is_marked(tab)
+  expect tab.value("Birth date") == "2027-06-29" and is_marked(tab)
+  expect headline(tab) == "23 weeks, 2 days off | $19,200 | $15,900"
 }
 
 fn swipe_slider_left(tab: BrowserTab) {

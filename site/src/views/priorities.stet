@@ -15,17 +15,17 @@ table wording(choice: Choice) -> (Str, Str) {
 }
 
 pub view Priorities() {
-  var return_date = state.saved_choices.return_date
+  var return_date = state.entered.choices.return_date
 
   fn choose(choice: Choice) {
     state.choose(choice)
-    @return_date = state.saved_choices.return_date
+    @return_date = state.entered.choices.return_date
   }
 
   <fieldset class="priorities">
     <legend>"What matters more?"</legend>
     for choice in Choice.all {
-      problem = state.saved_choices.problem(choice)
+      problem = state.entered.choices.problem(choice)
       <div class="choice">
         <Option choice={choice} on.choose={choose(choice)}/>
         match choice {
@@ -42,7 +42,7 @@ pub view Priorities() {
             <input
               inputmode="numeric"
               aria-invalid={problem is not none}
-              value={state.saved_choices.budget}
+              value={state.entered.choices.budget}
               on.input={state.enter_budget(value)}
             />
           </Field>
@@ -56,7 +56,7 @@ pub view Priorities() {
 }
 
 view Option(choice: Choice, on.choose) {
-  live priority = state.saved_choices.priority(choice)
+  live priority = state.entered.choices.priority(choice)
 
   (title, summary) = wording(choice)
 
@@ -66,7 +66,7 @@ view Option(choice: Choice, on.choose) {
       name="priority"
       aria-label={title}
       aria-describedby="outcome-{choice.name}"
-      checked={state.saved_choices.selected == choice}
+      checked={state.entered.choices.selected == choice}
       on.change={on.choose()}
     />
     <strong>{title}</strong>

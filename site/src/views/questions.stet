@@ -8,7 +8,7 @@ import ../state
 import ../words
 
 pub view Questions() {
-  var typed = state.saved_form
+  var typed = state.entered.form
 
   <form
     class="questions sheet"
