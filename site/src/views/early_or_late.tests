@@ -1,5 +1,5 @@
 import test_tabs { css, open_tab }
-import ./reading { headline, rows, set_budget, set_return }
+import ./reading { headline, outcome, rows, set_budget, set_return }
 
 with test_tabs
 
@@ -74,4 +74,27 @@ test "so are those that can't meet the budget" {
   tab.click("Early or late")
   expect rows(tab, "tr:has(.missed) :is(button, .missed, td:nth-child(4))", 3)
     == [8, 6, 4].map(weeks => "{weeks} weeks early | Misses your budget | $5,400")
+}
+
+// On the due date, both limits have this parent back before bonding leave would start.
+test "a return date or a budget doesn't hide that an early birth loses bonding leave" {
+  cutoff = "A birth on or before Jun 1 (6 days early) would lose you bonding leave."
+  tab = open_tab("/")
+  tab.type("Hire date", "2027-01-15")
+  tab.type("Vacation days saved", "0")
+  if each(true, false) { set_return(tab, "2027-07-19") } else { set_budget(tab, "4,500") }
+  tab.click("Early or late")
+  expect tab.texts(css(".changes span")) == [cutoff]
+  expect tab.texts(css("td:last-child"))[..5].all(cell => cell.contains("Loses bonding leave"))
+  expect tab.texts(css("td:last-child"))[5..] == ["No change", "No change", "No change"]
+  expect tab.texts(css(".cutoffs li"))
+    == [cutoff, "A birth on or before Apr 7 (8 weeks, 5 days early) would lose you disability pay."]
+
+  tab.type("Birth date", "2027-06-01")
+  expect tab.texts(css(".changes .alert")) == [
+    "You lose bonding leave. It would start on Jul 13, when you have 179 of the 180 days of service that it needs.",
+  ]
+  expect outcome(tab).starts_with("Jul 13 |")
+  tab.type("Birth date", "2027-06-02")
+  expect tab.count(css(".changes .alert")) == 0
 }
