@@ -1,6 +1,6 @@
 // What a different birth date does to a plan.
 import fields
-import ./answers { Cents, Shift, earliest_shift }
+import ./answers { Answers, Birthday, Cents, Shift, earliest_shift }
 import ./days { Day }
 import ./misses { miss_of }
 import ./planner { Plan, Refusal }
@@ -12,6 +12,13 @@ import ./schedule
 pub fn losses(before: Plan, after: Plan) -> List<Refusal> {
   taken = Kind.all.filter(kind => before.ledger.days_used(kind) > 0)
   taken.filter_map(kind => after.refusal(kind))
+}
+
+// A return date or a budget hides no loss or gain that "Time" would show, and adds none.
+pub proof fn return_changes_no_loss(answers: Answers, birth: Birthday, other: Birthday) {
+  require answers.priority.sets_return()
+  claim losses(Plan(answers, birth), Plan(answers, other))
+    == losses(Plan.longest(answers, birth), Plan.longest(answers, other))
 }
 
 // A kind of leave is lost if the baby is this early, or any earlier.
