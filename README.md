@@ -48,6 +48,7 @@ The brief leaves the policy open, so all of this was decided here, and the owner
 
 - Under "A return date", the return is the first working day on or after the date, which stays put when the birth or the due date moves. The earliest return is the first working day after recovery leave, or without that the first from the birth or a later hire date. The latest is that of "Time". Outside those, the plan is for the nearer one, and says by the headline why, and by how many working days.
 - That plan is the plan of "Time", stopped at the return. So vacation first covers the days that nothing else does. The rest tops up the worst-paid days, earliest first among equals, and a day that would add nothing stays saved. The page says how many days of bonding leave are given up.
+- The losses, gains and cutoffs of another birth date are the same as under "Time", even for leave that the return cuts out of the due date's plan.
 - Leave that's only cut out by the return isn't called refused or lost, and needs no notice. If the date or the budget leaves no days off, the page says that it's why.
 - "A budget" is whole dollars from 0 to 10,000,000. Its plan is that of the latest return whose cost, to the dollar as shown, is within it. If even the earliest costs more, that's shown, with how much it's over.
 - "Vacation days to keep" is from 0 to the days saved. Blank is 0, as in older saves. All five choices plan as if that many fewer were saved, and every plan shows the days left on return. If keeping them is what loses bonding leave, the page gives the most that could be kept.
@@ -87,6 +88,7 @@ These are **proved** of every plan that the planner returns, for any answers and
 - A return date's plan is back on the first working day from that date, or on the earliest or the latest return if it's outside them.
 - A budget's plan fits it, to the dollar, unless it has the earliest return. No later return fits, however the vacation is used. If any return date's plan would fit, the budget's plan fits too, and is back no sooner.
 - With a return date or a budget, no other use of the vacation that isn't kept gives up less pay, for the same return and the same days of other leave. Vacation tops up the worst-paid days, earliest first among equals, and none that's already paid in full. These plans refuse just the leave that "Time" does.
+- With a return date or a budget, another birth date is said to lose or gain just the leave that it would under "Time". That the cutoffs are the same too is only tested.
 - A plan is flagged if it misses its return date or its budget, and only then.
 - The day given for the return to work is never before the job begins. From the birth until that day, an employee has every working day off, and there's no leave after it.
 - An employee who gives birth has every working day of the next six weeks off.

@@ -8,17 +8,35 @@ import ./policy { Kind }
 import ./prenatal { days_worked_before_birth }
 import ./schedule
 
-// The refusals in `after` of leave that `before` takes.
+// The refusals in `after` of leave that `before` takes, or that only its return cuts out.
 pub fn losses(before: Plan, after: Plan) -> List<Refusal> {
-  taken = Kind.all.filter(kind => before.ledger.days_used(kind) > 0)
+  answers = before.ledger.answers
+  uncut = if answers.priority.sets_return() { Plan.longest(answers, before.birth) } else { before }
+  taken = Kind.all.filter(kind => uncut.ledger.days_used(kind) > 0)
   taken.filter_map(kind => after.refusal(kind))
 }
 
 // A return date or a budget hides no loss or gain that "Time" would show, and adds none.
 pub proof fn return_changes_no_loss(answers: Answers, birth: Birthday, other: Birthday) {
   require answers.priority.sets_return()
-  claim losses(Plan(answers, birth), Plan(answers, other))
-    == losses(Plan.longest(answers, birth), Plan.longest(answers, other))
+  claim if Plan(answers, birth) returns before
+      and Plan(answers, other) returns after
+      and after.back_at_work() returns _
+      and Plan.longest(answers, birth) returns longest_before
+      and Plan.longest(answers, other) returns longest_after {
+    losses(before, after) == losses(longest_before, longest_after)
+  }
+
+  if Plan(answers, birth) returns before and Plan(answers, other) returns after {
+    cutting_hides_no_loss(before, after)
+  }
+}
+
+proof fn cutting_hides_no_loss(before: Plan, after: Plan) {
+  require before.ledger.answers.priority.sets_return()
+  claim if Plan.longest(before.ledger.answers, before.birth) returns longest {
+    losses(before, after) == losses(longest, after)
+  }
 }
 
 // A kind of leave is lost if the baby is this early, or any earlier.
