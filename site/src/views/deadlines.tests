@@ -71,6 +71,7 @@ test "a deadline becomes overdue while the tab is open" {
 }
 
 const vacation = "Book your vacation days"
+const going_back = "Confirm your first day back"
 const changed = "Its dates have changed since you ticked it."
 
 // A notice's warning if it has one, its deadline and its badge.
@@ -230,7 +231,6 @@ test "a save from before there were five choices has the same plan and ticks, an
 }
 
 test "the return's tick holds while its date is met, and lapses when a birth moves it" {
-  going_back = "Confirm your first day back"
   tab = open_deadlines(`{}`)
   set_return(tab, "2027-10-04")
   tab.click(going_back)
@@ -253,4 +253,36 @@ test "leave that the return cuts out needs no notice" {
   expect tab.is_visible(bonding) and deadlines_in_file(tab).has(bonding)
   set_return(tab, "2027-07-01")
   expect not tab.is_visible(bonding) and not deadlines_in_file(tab).has(bonding)
+}
+
+test "the return's tick lapses when a late birth moves the return" {
+  // The first deadline is put back until a week after the birth, and the second is before it.
+  (days, first_deadline, back) =
+    each(("12", "Mon, Jun 14", "Jun 30"), ("5", "Mon, May 31", "Jun 21"))
+  tab = open_deadlines(`{}`)
+  tab.type("Who is giving birth?", "Someone else is")
+  tab.type("Hire date", "2027-03-01")
+  tab.type("Vacation days saved", days)
+  tab.click(going_back)
+  expect status(tab, going_back) == "{first_deadline}, 2027 | Done"
+
+  tab.type("Birth date", "2027-06-14")
+  expect outcome(tab).starts_with("{back} |") and not tab.is_checked(going_back)
+  expect status(tab, going_back) == "{changed} | Mon, Jun 21, 2027 | In 112 days"
+  tab.click("Use due date")
+  expect status(tab, going_back) == "{first_deadline}, 2027 | Done"
+}
+
+test "a tick that has lapsed doesn't come back for a birth that's later still" {
+  (family, bonding) = ("Apply to HR for family leave", "Ask your manager for bonding leave")
+  tab = open_deadlines(`{}`)
+  for title in [family, bonding] { tab.click(title) }
+  for (birth, deadline) in [
+    ("2027-06-21", "Mon, Jul 5, 2027 | In 126 days"),
+    ("2027-06-22", "Tue, Jul 6, 2027 | In 127 days"),
+  ] {
+    tab.type("Birth date", birth)
+    expect status(tab, bonding) == "{changed} | {deadline}" and not tab.is_checked(bonding)
+    expect status(tab, family) == "Sat, May 8, 2027 | Done"
+  }
 }
