@@ -33,6 +33,14 @@ pub fn deadlines(expected: Plan, plan: Plan) -> List<Deadline> {
     deadline.notice.is_for(deadline.covers, if deadline.day < plan.birth { expected } else { plan })
   }
 
+  // The return is only ever confirmed for the plan's own day, and a notice that can wait until the
+  // due date is only given for the days that are really taken.
+  claim every deadline in result {
+    if deadline.notice == :going_back or deadline.day >= plan.ledger.answers.due {
+      deadline.notice.is_for(deadline.covers, plan)
+    }
+  }
+
   // Nobody is told to confirm their first day back once it has passed.
   claim every deadline in result {
     if deadline.notice == :going_back { deadline.day <= plan.back_at_work() }

@@ -21,11 +21,13 @@ fn expect_handbook_days(answers: Answers, shift: Shift) {
   (expected, plan) = (Plan(answers, answers.due), Plan(answers, answers.due + shift))
   found = deadlines(expected, plan)
   for notice in Notice.all {
+    is_return_moved = notice == :going_back and plan.back_at_work() != expected.back_at_work()
     due: List<Day> = match (counted_back(notice, expected), counted_back(notice, plan)) {
       (_, none) => []
-      (some(planned), _) if max(planned, answers.hired) < plan.birth => [
-        max(planned, answers.hired),
-      ]
+      (some(planned), _)
+        if max(planned, answers.hired) < min(answers.due, plan.birth) and not is_return_moved => [
+          max(planned, answers.hired),
+        ]
       (_, some(actual)) => [max(actual, plan.birth + 7)]
     }
 
@@ -44,7 +46,7 @@ test "each leave that's taken has one deadline, on the handbook's day" (
 test "that holds for a leave of a few days, whatever day the baby comes" {
   for vacation_days in 0..=7 {
     newcomer = Answers { ..ada(), role: :other_parent, hired: ada().due - 98, vacation_days }
-    for shift in -21..=7 { expect_handbook_days(newcomer, shift) }
+    for shift in -21..=21 { expect_handbook_days(newcomer, shift) }
   }
 }
 
