@@ -34,8 +34,8 @@ The brief leaves the policy open, so all of this was decided here, and the owner
 - Two parents who both work here share 12 weeks of bonding leave, at most 8 each. Only the partner's bonding weeks count against the 12, and they're counted first. They're a whole number from 0 to 8, and no more than the partner's weeks in all. Left blank, as in older saves, all those weeks count, up to 8. For any other partner the field is hidden and has no effect.
 - A partner's dates and the start of childcare go by all their weeks. Their own eligibility and allowances aren't checked.
 - Normal pay is yearly pay spread over 52 weeks of working days, rounded down to the cent and shown to the dollar. Tax and public holidays are left out.
-- A deadline before the birth goes by the due date. Any other goes by the birth, and is at least 7 days after it. "Confirm your first day back" is left out if it would be due after the return. Other notices stay, since HR still needs them.
-- A tick holds only for the days that it was given for: every day of that leave, or the day of the return. For a deadline before the birth, those are the days in the due date's plan. While they differ, the notice is unticked, says that its dates have changed, counts toward the next deadline and is in the calendar file. If the days come back, so does the tick, and ticking again replaces it. That holds after a reload, and in every tab.
+- A deadline goes by the due date if it's before both the due date and the birth. For "Confirm your first day back", the return must also be that of the due date's plan. Any other goes by the birth, and is at least 7 days after it. "Confirm your first day back" is left out if it would be due after the return. Other notices stay, since HR still needs them.
+- A tick holds only for the days that it was given for: every day of that leave, or the day of the return. For a deadline that goes by the due date, those are the days in the due date's plan. While they differ, the notice is unticked, says that its dates have changed, counts toward the next deadline and is in the calendar file. If the days come back, so does the tick, and ticking again replaces it. That holds after a reload, and in every tab.
 - A tick in an older save counts as given for the plan saved with it, and for no days if that plan doesn't need the notice. If the save has no answers, its plan is the example as it stands when the save is first opened. The example moves on every Monday, and its ticks then lapse.
 - The birth can be from 20 weeks before the due date in the form to 3 weeks after it. While the form has no due date, only a blank birth date is marked.
 - A typed birth date stays that date until you set another or start over. If it's out of range, it's marked and the plan is dimmed, but it's never replaced. A birth that's set by the slider or a button keeps its distance from the due date, as does one in an older save.
@@ -93,7 +93,8 @@ These are **proved** of every plan that the planner returns, for any answers and
 - The day given for the return to work is never before the job begins. From the birth until that day, an employee has every working day off, and there's no leave after it.
 - An employee who gives birth has every working day of the next six weeks off.
 - The allowances, the pay rates, normal pay, the start of prenatal leave, the service that each kind needs and a couple's share of bonding leave are those in the policy above. The claims write those numbers out again, so a change of policy has to be made in both places. Working days fall on the calendar's own weekdays.
-- A ticked notice is only "Done" for the days that it was ticked for: every day of its leave, or the day of the return. If its deadline is before the birth, those are the days in the due date's plan, so it stays "Done" even when the birth moves the real ones. Ticking one notice changes no other.
+- A ticked notice is only "Done" for the days that it was ticked for: every day of its leave, or the day of the return. If its deadline is before both the due date and the birth, those are the days in the due date's plan, so a notice of leave then stays "Done" even when the birth moves the real ones. Ticking one notice changes no other.
+- "Confirm your first day back" is only "Done" for the plan's own return.
 - Nobody is told to confirm their first day back by a day that comes after it.
 
 These are **proved** of whatever has been entered, including mistakes.
@@ -105,10 +106,10 @@ These are **proved** of whatever has been entered, including mistakes.
 Where the proofs stop:
 
 - They start from what the page has saved. That this is what its fields show, that each answer is read rightly from its field, and that a problem is drawn beside its field are only tested.
-- They cover calls that return. The planner is proved to end, but that it never panics is only tested, and `stet prove` assumes that four calls return: adding up a day's pay, adding up the pay that's given up, finding the first day back, and making the plan of "Time" to compare with.
+- They cover calls that return. The planner is proved to end, but that it never panics is only tested, and `stet prove` assumes that six calls return: adding up a day's pay, adding up the pay that's given up, finding the first day back, making a plan and that of "Time" to compare it with, and listing the leave that's lost.
 - The pay that's given up is proved to be what the days from the birth fall short of normal pay. That it agrees with the weeks and the other totals is only tested.
 - They end at the list of days off that the page's figures are made from. It's proved to have each day off once, with the right kinds of leave and the right pay. Its order, the figures and what's drawn are only tested.
-- A deadline's date is only partly proved. The proved part is that one which fell before the birth stays put, and that any other goes by the birth date and is at least a week after it. Counting the days of notice is only tested, and so is that every notice which is needed gets listed.
+- A deadline's date is only partly proved. The proved part is that one which fell before both the due date and the birth stays put, unless it's for a return that has moved, and that any other goes by the birth date and is at least a week after it. Counting the days of notice is only tested, and so is that every notice which is needed gets listed.
 
 These are **only tested**.
 

@@ -46,6 +46,7 @@ pub fn deadlines(expected: Plan, plan: Plan) -> List<Deadline> {
     if deadline.notice == :going_back { deadline.day <= plan.back_at_work() }
   }
 
+  (due, hired) = (plan.ledger.answers.due, plan.ledger.answers.hired)
   var found = List<Deadline>()
   for notice in Notice.all {
     invariant every it in found {
@@ -53,7 +54,11 @@ pub fn deadlines(expected: Plan, plan: Plan) -> List<Deadline> {
     }
 
     actual = notice.day_in(plan) else continue
-    (day, basis) = settle(notice.day_in(expected), actual, plan.birth, plan.ledger.answers.hired)
+
+    // A return that the birth has moved has to be confirmed afresh.
+    is_return_moved = notice == :going_back and plan.back_at_work() != expected.back_at_work()
+    planned = if is_return_moved { none } else { notice.day_in(expected) }
+    (day, basis) = settle(planned, actual, due, plan.birth, hired)
 
     // It's too late to confirm a return that has happened, but HR still needs the other notices.
     if notice == :going_back and day > plan.back_at_work() { continue }
@@ -92,21 +97,22 @@ fn Notice.covers_in(self, plan: Plan) -> List<Day> {
   plan.ledger.bookings.filter(it => it.kind == kind).map(it => it.day).sorted()
 }
 
-// Nobody knows the birth date beforehand, so a deadline that comes before it goes by the due date.
-fn settle(planned: Day?, actual: Day, birth: Day, hired: Day) -> (Day, Basis) {
+// Nobody knows the birth date beforehand, so a deadline that comes before both it and the due date
+// goes by the due date.
+fn settle(planned: Day?, actual: Day, due: Day, birth: Day, hired: Day) -> (Day, Basis) {
   // A birth never makes anyone late. A deadline is either one that they already had, or it's at
   // least a week away.
   claim result.0 >= birth + 7 or (planned is some(day) and result.0 == max(day, hired))
 
   // Nor is a deadline put off for longer than that needs.
   claim result.0
-    == if planned is some(day) and day < birth and hired < birth {
+    == if planned is some(day) and day < birth and day < due and hired < birth and hired < due {
       max(day, hired)
     } else {
       max(actual, birth + 7)
     }
 
-  if planned is some(day) and max(day, hired) < birth {
+  if planned is some(day) and max(day, hired) < min(due, birth) {
     return if day < hired { (hired, :hire_date) } else { (day, :due_date) }
   }
 

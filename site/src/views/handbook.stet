@@ -29,7 +29,7 @@ pub view Handbook() {
       "If your partner works here, their recovery and other leave don't use up your shared bonding leave. Unless you say how many of their weeks are bonding leave, they all count, up to {policy.bonding_weeks_each}. This page doesn't check their own eligibility or allowances."
     </li>
     <li>
-      "Deadlines before the birth go by the due date. The rest go by the birth, and are never less than {grace_days} days after it. Confirm your return {words.notice_period(:going_back)}, unless that deadline is put back until after your return."
+      "Deadlines before both the due date and the birth go by the due date. The rest go by the birth, and are never less than {grace_days} days after it. Confirm your return {words.notice_period(:going_back)}, unless that deadline is put back until after your return. If the birth moves your return, that deadline goes by the birth too."
     </li>
   </ul>
 }

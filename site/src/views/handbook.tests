@@ -38,3 +38,13 @@ test "the handbook gives the starts of prenatal leave, and its limit" with test_
     "1, 2, 3 or 4 weeks before the due date and ends at the birth, or after 5 weeks if that comes first.",
   )
 }
+
+test "the handbook says which deadlines go by the due date" with test_tabs {
+  tab = open_tab("/")
+  tab.click("Handbook")
+  expect tab.has_text(
+    css(".principles"),
+    "before both the due date and the birth go by the due date.",
+  )
+  expect tab.has_text(css(".principles"), "If the birth moves your return, that deadline goes by")
+}
