@@ -8,7 +8,7 @@ It's written in Stet, whose pages are experimental, and it has only been tried i
 
     stet run --watch    # serves the page
     stet prove          # proves the claims
-    stet test           # runs the tests, and with --scripts the one in test/ too
+    stet test           # runs the tests, and with --scripts those in test/ too
     stet release        # writes the site to site/dist
 
 ## An open question for the owner
@@ -120,6 +120,7 @@ These are **only tested**.
 - The stages, weeks and totals, the partner's weeks, and the calendar file, which hasn't been tried in a calendar app.
 - That a tick comes back with its days, keeps them through a reload and in other tabs, and gets its own plan's days if it's from an older save.
 - All that the page shows and saves, including that it makes a new plan whenever the birth date moves, and marks and dims one that's out of date. That includes that a typed birth date outlasts other changes, a reload and other tabs.
+- That in high contrast, the working days, the timeline's bars and pay columns, each week's days off and the gauges are filled with the system's highlight color. That's only been emulated in Chromium.
 
 The limits on answers are **checked at run time**, both as they're typed and as they're read back from the browser.
 
@@ -127,7 +128,7 @@ The limits on answers are **checked at run time**, both as they're typed and as 
 
 - site/src/rules/ has no vars or views. Start with policy.stet, then ledger.stet, which has the rules for any booking, and planner.stet. returning.stet stops a plan at a date or a budget, and stopping.stet and topping_up.stet have its proofs. prenatal.stet has the days at work before a late birth, and the advice to stop later. promises.stet says what's proved of a whole plan, and model.tests has the plain model. inputs.stet turns what's been entered into what the planner is given.
 - site/src/state.stet has all that the page stores, and site/src/views/ has each part of the screen with its styles and tests.
-- test/dimming.mjs reads the built site's dimming from Chromium, which a page test can't do.
+- The scripts in test/ ask Chromium about the built site's dimming, and what shows with forced colors, which a page test can't do.
 - proofs/ has the proofs that took a long search, and saved/ has the layout of what's stored.
 
 The page uses Stet's look, icons, tabs, dialog, tooltips and extra/data_table. The timeline is drawn by hand and the .ics file is written by hand, since this copy of Stet has no part for either. The sequence and the deadlines are lists and not data tables, since they're read in one order. Toasts are left out because each change shows in place.

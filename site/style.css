@@ -78,3 +78,7 @@ h1, h2, h3 { font-family: var(--font-heading); letter-spacing: -0.01em }
 .details th { background: var(--card) }
 .details tr { --row-background: var(--card) }
 .details tr:has(.chosen) { --row-background: var(--selected) }
+
+@media (forced-colors: active) {
+  .details tr:has(.chosen) { outline: 2px solid Highlight; outline-offset: -2px }
+}

@@ -91,6 +91,9 @@ await withExample(async (tab) => {
     await expectFilled(".lane .bar", Array(8).fill(true));
     await expectFilled(".column .share", Array(4).fill(true));
     await expectFilled("tbody tr:nth-child(4) .day", withoutWednesday);
+
+    // A patch of the page's color behind one of these would hide its text.
+    await expectFilled(".kind-family .bar span, .column:last-child span", [true, true]);
   }
 
   // This plan also has days at work before the birth, and vacation on top of other pay.

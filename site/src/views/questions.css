@@ -37,6 +37,11 @@ input, select { width: 100%; min-width: 0 }
   .to-plan { display: none }
 }
 
+@media (forced-colors: active) {
+  .weekdays label:has(:checked) { forced-color-adjust: none; border-color: Highlight; background: Highlight; color: HighlightText }
+  .weekdays label:has(:focus-visible) { outline-color: CanvasText }
+}
+
 @media print {
   .questions { display: none }
 }

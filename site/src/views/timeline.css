@@ -44,3 +44,11 @@
 @media (max-width: 40rem) {
   .timeline { --titles: 3.9rem; font-size: 0.7rem }
 }
+
+/* High contrast keeps only the system's colors, and puts a patch behind any text that it adjusts. */
+@media (forced-colors: active) {
+  .bar, .share { background: Highlight }
+  .share + .share { border-bottom: 1px solid Canvas }
+  .bar, .column span:not(.unpaid) { forced-color-adjust: none; color: HighlightText }
+  .bar:focus-visible { outline-color: CanvasText }
+}

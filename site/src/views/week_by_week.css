@@ -7,3 +7,9 @@
 
 .pay { white-space: nowrap }
 .pay small { display: inline-block; width: 2.5rem; color: var(--muted-foreground) }
+
+@media (forced-colors: active) {
+  .day.at-work { border: 1px solid }
+  .day i { background: Highlight }
+  .day:has(i) b { forced-color-adjust: none; color: HighlightText }
+}
