@@ -60,3 +60,14 @@ pub fn bars(tab: BrowserTab, kind: Str) -> List<Text> {
     List.filled_by(tab.count(css(bar)), i => tab.name_of(css("{bar}:nth-last-child({i + 1})")))
   names.reversed().map(name => Text(name.cut(':').0))
 }
+
+// The text of every tooltip on the page, which is also its picture's label.
+pub fn tips(tab: BrowserTab) -> List<Text> {
+  found = tab.screen()
+    .split('(')
+    .list()[1..]
+    .map(label => Text(label.cut(')').0))
+    .filter(label => label.contains(": "))
+  expect found.size == tab.count(css("[data-tip]"))
+  found
+}

@@ -1,4 +1,5 @@
-import test_tabs { BrowserTab, css, open_blank_tab }
+import test_tabs { BrowserTab, css, open_blank_tab, role }
+import ./reading { dates_in, tips }
 
 with test_tabs
 
@@ -32,4 +33,24 @@ test "nothing is said of a partner who takes no leave" {
   }
 
   expect not tab.has_text(css("[role=tabpanel]"), "partner")
+}
+
+// A finger can't open a tooltip, so no date may be left to one.
+test "every date in the timeline's tooltips is written out in the sequence" {
+  set_time_limit(120s)
+  tab = open_on_phone()
+  tab.click(role(:radio, each("Pay", "A bit of both", "Time")))
+
+  // These add days at work, a partner who's home until after your return, and no leave of your own.
+  for (field, answer) in [
+    ("When would you like to stop work?", "4 weeks before the due date"),
+    ("Days from the due date", "14"),
+    ("Weeks off at birth", "30"),
+    ("Hire date", "2027-06-01"),
+    ("Days from the due date", "-14"),
+  ] {
+    tab.type(field, answer)
+    written = dates_in(tab.texts(role(:tabpanel)).join(" ").replace("(", "").replace(")", ""), 2027)
+    expect tips(tab).filter(tip => not dates_in(tip, 2027).all(day => written.has(day))) == []
+  }
 }

@@ -1,4 +1,5 @@
 import test_tabs { BrowserTab, css, open_tab, role, wait }
+import ./reading { tips }
 
 with test_tabs
 
@@ -98,11 +99,5 @@ test "each of the timeline's tooltips is reached by keyboard, or repeats a stage
   tab = open_tab("/")
   tab.click(role(:radio, each("Pay", "A bit of both", "Time")))
   (reached, stages) = (tips_by_keyboard(tab), tab.texts(css(".stage .when strong")))
-  tips = tab.screen()
-    .split('(')
-    .list()[1..]
-    .map(label => Text(label.cut(')').0))
-    .filter(label => label.contains(": "))
-  expect tips.size == tab.count(css("[data-tip]"))
-  for tip in tips { expect reached.has(tip) or stages.has(tip.cut(':').0) }
+  for tip in tips(tab) { expect reached.has(tip) or stages.has(tip.cut(':').0) }
 }
