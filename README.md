@@ -32,7 +32,7 @@ The brief leaves the policy open, so all of this was decided here, and the owner
 - Family leave is lost outright if it would start before 365 days of service. A job that begins after recovery leave would have started gives none.
 - Vacation can top up a partly paid day, which costs a whole vacation day. "Pay" tops up the worst-paid days first, "A bit of both" only the unpaid ones, and "Time" keeps vacation until family leave has run out. All three take all the disability pay and bonding leave that they can.
 - Two parents who both work here share 12 weeks of bonding leave, at most 8 each. Only the partner's bonding weeks count against the 12, and they're counted first. They're a whole number from 0 to 8, and no more than the partner's weeks in all. Left blank, as in older saves, all those weeks count, up to 8. For any other partner the field is hidden and has no effect.
-- A partner's dates and the start of childcare go by all their weeks. Their own eligibility and allowances aren't checked.
+- A partner's dates and the start of childcare go by all their weeks. "Sequence" gives each of their stretches in words, below your own stages. Their own eligibility and allowances aren't checked.
 - Normal pay is yearly pay spread over 52 weeks of working days, rounded down to the cent and shown to the dollar. Tax and public holidays are left out.
 - A deadline goes by the due date if it's before both the due date and the birth. For "Confirm your first day back", the return must also be that of the due date's plan. Any other goes by the birth, and is at least 7 days after it. "Confirm your first day back" is left out if it would be due after the return. Other notices stay, since HR still needs them.
 - A tick holds only for the days that it was given for: every day of that leave, or the day of the return. For a deadline that goes by the due date, those are the days in the due date's plan. While they differ, the notice is unticked, says that its dates have changed, counts toward the next deadline and is in the calendar file. If the days come back, so does the tick, and ticking again replaces it. That holds after a reload, and in every tab.

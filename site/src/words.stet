@@ -1,7 +1,7 @@
 // How dates, lengths of time, money and the handbook's decisions are written.
 import locale
 import ./rules/answers { Answers, Cents, StopWork, whole_dollars }
-import ./rules/days { Day, Workweek, date_of }
+import ./rules/days { Day, Span, Workweek, date_of }
 import ./rules/early_birth { Cutoff }
 import ./rules/misses { Miss }
 import ./rules/notices { Notice }
@@ -24,6 +24,12 @@ pub fn full_date(day: Day) -> Text { "{locale.date(date_of(day), :short_weekday)
 pub fn date_range(first: Day, last: Day, answers: Answers) -> Text {
   if first == last { return short_date(first, answers) }
   "{short_date(first, answers)} – {short_date(last, answers)}"
+}
+
+// from Jun 7 to Jun 20, for 2 weeks
+pub fn stretch(span: Span, answers: Answers) -> Text {
+  (first, last) = (short_date(span.from, answers), short_date(span.until - 1, answers))
+  "from {first} to {last}, for {calendar_length(span.until - span.from)}"
 }
 
 // A number of working days, in this person's own weeks.

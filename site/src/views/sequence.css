@@ -24,6 +24,10 @@
 small { color: var(--muted-foreground) }
 .pay { text-align: end }
 
+.partner-leave { margin-top: 0.5rem; padding: 0.9rem; border: 1px solid var(--border); border-radius: 12px }
+h3 { margin: 0 0 0.25rem; font-size: 1.05rem }
+.partner-leave p { margin: 0 }
+
 @media (max-width: 40rem) {
   .stage { grid-template-columns: 1.75rem 1fr auto; column-gap: 0.75rem }
   .what { grid-area: 2 / 2 / auto / -1 }

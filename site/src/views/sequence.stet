@@ -1,4 +1,5 @@
-// The recommended order of the leave, with the reason for each stage.
+// The recommended order of the leave, with the reason for each stage, and then a partner's dates.
+import ../rules/household
 import ../rules/planner { Plan }
 import ../rules/schedule { Stage, stages }
 import ../words
@@ -32,6 +33,18 @@ pub view Sequence(plan: Plan) {
       </li>
     }
   </ol>
+  <PartnerLeave plan={plan}/>
+}
+
+view PartnerLeave(plan: Plan) {
+  stretches = household.partner_leave(plan).map(span => words.stretch(span, plan.ledger.answers))
+
+  if stretches.is_empty() { return }
+
+  <section class="partner-leave">
+    <h3>"Your partner's leave"</h3>
+    <p>"Your partner is home {stretches.join(", and ")}."</p>
+  </section>
 }
 
 fn explain(stage: Stage, plan: Plan) -> Text {
