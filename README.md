@@ -11,10 +11,6 @@ It's written in Stet, whose pages are experimental, and it has only been tried i
     stet test           # runs the tests, and with --scripts those in test/ too
     stet release        # writes the site to site/dist
 
-## An open question for the owner
-
-**Should prenatal leave be longer than 5 weeks?** The ticket for the earlier starts says that it keeps a parent home until the baby comes, but doesn't mention that allowance, and no allowance may be overdrawn. The two clash if someone stops 4 weeks before and the baby is over a week late, or 3 weeks before and it's over 2 weeks late. There the allowance was kept, so the leave runs out, and the page says which days they'd be back at work. It would take 7 weeks to cover every birth that can be entered.
-
 ## The policy
 
 The brief leaves the policy open, so all of this was decided here, and the owner has let it stand.
@@ -65,8 +61,13 @@ The ticket left these open, so they were decided here.
 ### When to stop work
 
 - Prenatal leave starts on the first working day from the chosen day, under all five choices. The example stops 2 weeks before the due date.
-- If its 5 weeks run out before the birth, the working days in between are worked, at normal pay. They aren't time off or pay given up, and no vacation is spent on them. The page shows them in the timeline and "Week by week", and names them under the timeline, in "Sequence" and under "Eligibility". "Early or late" marks the births that have any. The return is still the one after the birth, which the headline then calls "back for good". The days at work get no notice and no calendar event.
+- Its 5 weeks run out if someone stops 4 weeks before and the baby is over a week late, or 3 weeks before and it's over 2 weeks late. The working days until the birth are then worked, at normal pay. They aren't time off or pay given up, and no vacation is spent on them. The page shows them in the timeline and "Week by week", and names them under the timeline, in "Sequence" and under "Eligibility". "Early or late" marks the births that have any. The return is still the one after the birth, which the headline then calls "back for good". The days at work get no notice and no calendar event.
 - If prenatal leave is refused, and a later start would give some for the birth date on show, the page says so above the tabs and under "Eligibility". It names the earliest such start and its paid days, and leaves the answer as it is. If no start would help, it adds nothing.
+
+## Limits
+
+- On a touch screen, a swipe that starts on the slider can move the birth, even if it was meant to scroll the page. That replaces a typed date.
+- With a return date or a budget, "You qualify" under "Eligibility" may count on vacation that a later return would spend to reach bonding leave.
 
 ## The rules that it keeps
 

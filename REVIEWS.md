@@ -1,5 +1,7 @@
 # Reviews
 
+The five bugs below have since been fixed, and the owner has settled the other points. README.md says what holds today.
+
 ## January 8, 2027
 
 Two bugs were found, both with the birth date's field. No fault was found in the plans themselves.
