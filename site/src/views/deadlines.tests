@@ -1,4 +1,5 @@
 import test_tabs { BrowserTab, css, in_row, open_blank_tab, open_tab, role, wait }
+import ./downloading { deadlines_in_file, download, has_event }
 import ./reading { outcome, rows, set_return }
 
 with test_tabs
@@ -77,12 +78,6 @@ const changed = "Its dates have changed since you ticked it."
 // A notice's warning if it has one, its deadline and its badge.
 fn status(tab: BrowserTab, title: Str) -> Text {
   tab.texts(in_row(title, css(".changed, strong, .badge"))).join(" | ")
-}
-
-fn deadlines_in_file(tab: BrowserTab) -> List<Text> {
-  tab.click("Add to calendar")
-  file = (tab.downloads().last() else panic("a file was downloaded")).text()
-  file.lines().filter_map(line => Text(try line.strip_prefix("SUMMARY:Deadline: ")))
 }
 
 test "someone who's back within days isn't told to confirm it afterward" {
@@ -238,7 +233,7 @@ test "the return's tick holds while its date is met, and lapses when a birth mov
   expect outcome(tab) == "Oct 4 | $9,300 | 0 vacation days"
   expect status(tab, going_back) == "Mon, Sep 20, 2027 | Done"
   expect not deadlines_in_file(tab).has(going_back)
-  expect tab.downloads()[0].text().contains("20271004\r\nDTEND;VALUE=DATE:20271005\r\nSUMMARY:Back")
+  expect has_event(download(tab), "Back at work", "20271004", "20271005")
 
   tab.type("Birth date", "2027-05-28")
   expect outcome(tab) == "Sep 21 | $6,900 | 0 vacation days"

@@ -1,5 +1,6 @@
 // Stopping work three or four weeks before the due date.
 import test_tabs { BrowserTab, css, open_tab, role }
+import ./downloading { download, has_event }
 import ./reading { bars, headline, outcome, rows, set_budget, set_return }
 
 with test_tabs
@@ -20,12 +21,6 @@ fn open_stopping(weeks: Int) -> BrowserTab {
 fn first_notice(tab: BrowserTab) -> Text {
   tab.click("Deadlines")
   tab.texts(css(".deadline:first-child :is(label, .changed, strong, .success)")).join(" | ")
-}
-
-fn calendar_has(tab: BrowserTab, title: Str, from: Str, until: Str) -> Bool {
-  tab.click("Add to calendar")
-  file = (tab.downloads().last() else panic("a file was downloaded")).text()
-  file.contains("DATE:{from}\r\nDTEND;VALUE=DATE:{until}\r\nSUMMARY:{title}\r\n")
 }
 
 test "the starts are offered in order, and the example stops two weeks before" {
@@ -51,7 +46,7 @@ test "four weeks before, the whole page follows, and is the same after a reload"
   expect tab.texts(css(".stage"))[0]
     == "May 10 – Jun 4 4 weeks Prenatal leave Time to rest. It ends when the baby arrives. 100% pay $300 a day"
   expect first_notice(tab) == "{ask_manager} | Sat, Apr 10, 2027"
-  expect calendar_has(tab, "Prenatal leave", "20270510", "20270605")
+  expect has_event(download(tab), "Prenatal leave", "20270510", "20270605")
   tab.click("Week by week")
   expect rows(tab, "tbody td:not(:has(.days))", 4)[0] == "May 10 | Prenatal leave | 5 | $1,500 100%"
   tab.click("Eligibility")
@@ -115,7 +110,7 @@ test "the notice's tick lapses with another start, and comes back with its own" 
   expect not tab.is_checked(ask_manager)
   expect first_notice(tab)
     == "{ask_manager} | Its dates have changed since you ticked it. | Sat, Apr 10, 2027"
-  expect calendar_has(tab, "Deadline: {ask_manager}", "20270410", "20270411")
+  expect has_event(download(tab), "Deadline: {ask_manager}", "20270410", "20270411")
   stop(tab, 2)
   expect first_notice(tab) == "{ask_manager} | Sat, Apr 24, 2027 | Done"
 }
@@ -141,7 +136,7 @@ test "if it runs out before a late birth, the page names the days at work" {
   expect bars(tab, "prenatal") == ["May 10 – Jun 11"]
   expect tab.name_of(css(".column.worked")) == "Jun 14 – Jun 18: at work, on normal pay"
   expect tab.texts(css(".stage:first-child .what small")) == [warning]
-  expect calendar_has(tab, "Prenatal leave", "20270510", "20270612")
+  expect has_event(download(tab), "Prenatal leave", "20270510", "20270612")
   tab.click("Eligibility")
   expect tab.texts(css(".running-out")) == [warning, warning]
   tab.click("Week by week")

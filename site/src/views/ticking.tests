@@ -7,6 +7,7 @@ import ../rules/days { Day }
 import ../rules/notices { Notice, deadlines }
 import ../rules/planner { Plan }
 import ../rules/samples { ada }
+import ./downloading { deadlines_in_file }
 import ./reading { dates_in }
 
 type Parent { answers: Answers, shift: Shift = 0, told: Map<Notice, List<Day>> = Map() }
@@ -88,11 +89,7 @@ fn Parent.expect_shown(self, tab: BrowserTab) {
 
   next = tab.texts(css(".figures > div"))[3]
   expect dates_in(next, 2027).first() == open.first()?.due
-
-  tab.click("Add to calendar")
-  file = (tab.downloads().last() else panic("a file was downloaded")).text()
-  expect file.lines().filter_map(line => line.strip_prefix("SUMMARY:Deadline: "))
-    == open.map(it => it.notice.title)
+  expect deadlines_in_file(tab) == open.map(it => Text(it.notice.title))
 }
 
 test "a notice is done just while its days are those that it was ticked for" with test_tabs {

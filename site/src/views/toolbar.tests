@@ -1,4 +1,5 @@
 import test_tabs { css, open_tab, wait }
+import ./downloading { download, has_event, values }
 import ./reading { headline }
 
 with test_tabs
@@ -7,15 +8,14 @@ test "the calendar file has the stages, the return and the deadlines that are st
   tab = open_tab("/")
   tab.click("Deadlines")
   tab.click("Book your vacation days")
-  tab.click("Add to calendar")
-  file = tab.downloads()[0].text()
+  file = download(tab)
   expect file.lines().count(line => line == "BEGIN:VEVENT") == 6 + 1 + 6
   for (from, until, title) in [
     ("20270719", "20270911", "Bonding leave + Family leave"),
     ("20270508", "20270509", "Deadline: Apply to HR for family leave"),
     ("20271110", "20271111", "Back at work"),
   ] {
-    expect file.contains("DATE:{from}\r\nDTEND;VALUE=DATE:{until}\r\nSUMMARY:{title}\r\n")
+    expect has_event(file, title, from, until)
   }
 }
 
@@ -43,28 +43,22 @@ test "starting over asks first, and then clears everything, even a half-filled f
 test "the calendar file is for the birth date that's shown" {
   tab = open_tab("/")
   tab.type("Days from the due date", "-14")
-  tab.click("Add to calendar")
-  expect tab.downloads()[0].text().contains("20270915\r\nDTEND;VALUE=DATE:20270916\r\nSUMMARY:Back")
+  expect has_event(download(tab), "Back at work", "20270915", "20270916")
 }
 
 test "a calendar file is stamped with the time of its download" {
   tab = open_tab("/")
   wait(90m)
-  tab.click("Add to calendar")
-  expect tab.downloads()[0].text().contains("DTSTAMP:20270301T1030")
-}
-
-fn property(event: Str, name: Str) -> Text? {
-  Text(try event.lines().filter_map(line => line.strip_prefix("{name}:")).first())
+  expect download(tab).contains("DTSTAMP:20270301T1030")
 }
 
 // What a calendar compares, by each event's id, to tell which of two copies is the newer.
 fn revisions(file: Str) -> Map<Text, (Int, Text)> {
   var found = Map<Text, (Int, Text)>()
   for event in file.split_text("BEGIN:VEVENT") {
-    id = property(event, "UID") else continue
-    sequence = (property(event, "SEQUENCE") else "0").to_int() else panic("not a number")
-    found[id] = (sequence, property(event, "DTSTAMP") else panic("no stamp"))
+    id = values(event, "UID:").first() else continue
+    sequence = (values(event, "SEQUENCE:").first() else "0").to_int() else panic("not a number")
+    found[id] = (sequence, values(event, "DTSTAMP:").first() else panic("no stamp"))
   }
 
   found
@@ -72,13 +66,11 @@ fn revisions(file: Str) -> Map<Text, (Int, Text)> {
 
 test "each event that's downloaded again outranks its earlier copy" {
   tab = open_tab("/")
-  tab.click("Add to calendar")
+  first = revisions(download(tab))
   wait(each(2s, 1h, 24h))
   (field, answer) = each(("Days from the due date", "-14"), ("Vacation days saved", "5"))
   tab.type(field, answer)
-  tab.click("Add to calendar")
-  [first, second] = tab.downloads().map(file => revisions(file.text())) else panic("two files")
-  for id, (sequence, stamp) in second {
+  for id, (sequence, stamp) in revisions(download(tab)) {
     earlier = first.get(id) else panic("these changes add no event")
     expect earlier.0 < sequence <= i32.max_value() and earlier.1 < stamp
   }
