@@ -2,7 +2,8 @@
 import test_tabs { BrowserTab, css, open_tab, role }
 import ./rules/days { Day, date_of }
 import ./rules/samples { ada }
-import ./views/reading { dates_in, set_budget, set_return }
+import ./views/filling { set_budget, set_return }
+import ./views/reading { dates_in }
 
 with test_tabs
 

@@ -1,5 +1,6 @@
 import test_tabs { BrowserTab, css, open_tab, role, wait }
-import ./reading { budget_field, headline, is_marked, outcome, set_budget }
+import ./filling { budget_field, set_budget }
+import ./reading { headline, is_marked, outcome }
 
 with test_tabs
 

@@ -1,6 +1,7 @@
 import test_tabs { BrowserTab, css, in_row, open_blank_tab, open_tab, role, wait }
 import ./downloading { deadlines_in_file, download, has_event }
-import ./reading { outcome, rows, set_return }
+import ./filling { set_return }
+import ./reading { next_deadline, outcome, rows }
 
 with test_tabs
 
@@ -53,11 +54,11 @@ test "ticking a notice moves the next deadline on, until it's unticked" {
   tab.click("Deadlines")
   tab.click("Ask your manager for prenatal leave")
   tab.reload()
-  expect tab.texts(css(".figures > div"))[3] == "Next deadline May 8"
+  expect next_deadline(tab) == "Next deadline May 8"
   tab.click("Deadlines")
   expect tab.texts(css(".deadline .badge"))[0] == "Done"
   tab.click("Ask your manager for prenatal leave")
-  expect tab.texts(css(".figures > div"))[3] == "Next deadline Apr 24"
+  expect next_deadline(tab) == "Next deadline Apr 24"
 }
 
 test "a deadline becomes overdue while the tab is open" {
@@ -65,10 +66,10 @@ test "a deadline becomes overdue while the tab is open" {
   tab.type("Due date", "2027-04-14")
   tab.click("Deadlines")
   expect tab.texts(css(".deadline .badge"))[0] == "Today"
-  expect tab.texts(css(".figures > div"))[3] == "Next deadline Mar 1"
+  expect next_deadline(tab) == "Next deadline Mar 1"
   wait(24h)
   expect tab.texts(css(".deadline .badge"))[0] == "Overdue"
-  expect tab.texts(css(".figures > div"))[3] == "Notice overdue Mar 1"
+  expect next_deadline(tab) == "Notice overdue Mar 1"
 }
 
 const vacation = "Book your vacation days"
@@ -91,7 +92,7 @@ test "someone who's back within days isn't told to confirm it afterward" {
   expect rows(tab, ".deadline :is(label, strong)", 2) == ["{vacation} | Mon, May 31, 2027"]
   expect deadlines_in_file(tab) == [vacation]
   tab.click(vacation)
-  expect tab.texts(css(".figures > div"))[3] == "Next deadline All done"
+  expect next_deadline(tab) == "Next deadline All done"
 
   // It stays if it's due on the day itself.
   tab.type("Vacation days saved", "5")
@@ -153,7 +154,7 @@ test "an early birth leaves the ticks of the deadlines that came before it" {
     "Book your vacation days | Fri, Oct 8, 2027 | In 221 days",
     "Confirm your first day back | Tue, Oct 26, 2027 | In 239 days",
   ]
-  expect tab.texts(css(".figures > div"))[3] == "Next deadline Jun 18"
+  expect next_deadline(tab) == "Next deadline Jun 18"
 
   tab.type("Birth date", "2027-06-07")
   tab.type("Yearly pay ($)", "80000")

@@ -1,5 +1,6 @@
 import test_tabs { css, open_tab }
-import ./reading { headline, outcome, rows, set_budget, set_return }
+import ./filling { set_budget, set_return }
+import ./reading { headline, outcome, rows }
 
 with test_tabs
 

@@ -1,5 +1,5 @@
 import test_tabs { css, open_tab }
-import ./reading { set_return }
+import ./filling { set_return }
 
 with test_tabs
 

@@ -7,7 +7,8 @@ import ../rules/days { Day, date_of }
 import ../rules/planner { Plan }
 import ../rules/samples { ada }
 import ../words
-import ./reading { budget_field, dates_in, is_marked, outcome }
+import ./filling { budget_field }
+import ./reading { dates_in, is_marked, outcome }
 
 // A value of none is a blank field.
 type Step =

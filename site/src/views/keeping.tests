@@ -1,6 +1,7 @@
 // Keeping some vacation for after the return.
 import test_tabs { css, open_tab, role }
-import ./reading { bars, budget_field, headline, is_marked, outcome }
+import ./filling { budget_field }
+import ./reading { bars, headline, is_marked, outcome }
 
 with test_tabs
 

@@ -1,5 +1,6 @@
 import test_tabs { BrowserTab, css, open_tab }
-import ./reading { bars, headline, outcome, set_budget, set_return }
+import ./filling { set_budget, set_return }
+import ./reading { bars, headline, next_deadline, outcome }
 
 with test_tabs
 
@@ -67,7 +68,7 @@ test "a budget that leaves no days off is given as the reason" {
   expect tab.texts(css(".overview hgroup > *"))
     == ["No days off", "Your budget leaves you no days off, so you're at work on Mon, Jun 7, 2027."]
   expect outcome(tab) == "Jun 7 | $0 | 12 vacation days"
-  expect tab.count(css(".deadline")) == 0 and tab.texts(css(".figures dd"))[3] == "None"
+  expect tab.count(css(".deadline")) == 0 and next_deadline(tab) == "Next deadline None"
 }
 
 test "so is a date that the birth has passed, and no leave is called lost" {

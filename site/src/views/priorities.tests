@@ -1,5 +1,6 @@
 import test_tabs { css, open_tab, role }
-import ./reading { bars, budget_field, headline, is_marked, outcome, set_budget, set_return }
+import ./filling { budget_field, set_budget, set_return }
+import ./reading { bars, childcare, headline, is_marked, outcome }
 
 with test_tabs
 
@@ -54,7 +55,7 @@ test "a return date starts as the plan on show, and the plan then follows it" {
   tab.type("Return date", "2027-10-02")
   expect tab.is_visible("19 weeks off") and outcome(tab) == "Oct 4 | $7,800 | 0 vacation days"
   expect tab.texts(css(".outcome"))[3..] == ["19 weeks costs $7,800"]
-  expect tab.texts(css(".figures > div"))[2] == "Childcare from Nov 1"
+  expect childcare(tab) == "Childcare from Nov 1"
   expect bars(tab, "other") == ["Jun 7 – Jun 20", "Oct 4 – Oct 31"]
   expect bars(tab, "family") == ["Jun 7 – Oct 1"]
   expect bars(tab, "vacation") == ["Jun 7 – Jun 11", "Sep 13 – Sep 21"]

@@ -1,6 +1,6 @@
-// Fills the page in and reads it back, for its tests. A test's clock starts on March 1, 2027, so
-// the page's example is Ada from rules/samples.tests.
-import test_tabs { BrowserTab, css, role }
+// Reads the page back, for its tests. A test's clock starts on March 1, 2027, so the page's example
+// is Ada from rules/samples.tests.
+import test_tabs { BrowserTab, css }
 import time
 import ../rules/days { Day }
 
@@ -8,6 +8,10 @@ import ../rules/days { Day }
 pub fn headline(tab: BrowserTab) -> Text {
   tab.texts(css(".overview h2, .figures > :nth-child(-n + 2) dd")).join(" | ")
 }
+
+// These two have the figure's label and then its value, as in "Next deadline May 8".
+pub fn childcare(tab: BrowserTab) -> Text { tab.texts(css(".figures > div"))[2] }
+pub fn next_deadline(tab: BrowserTab) -> Text { tab.texts(css(".figures > div"))[3] }
 
 // Each row's cells, with bars between them.
 pub fn rows(tab: BrowserTab, cells: Str, per_row: Int) -> List<Text> {
@@ -39,18 +43,6 @@ pub fn outcome(tab: BrowserTab) -> Text {
   back = tab.texts(css(".overview hgroup strong:last-child")).map(day => Text(day[5..]))
   figures = tab.texts(css(".figures > :nth-child(2) dd, .vacation-left strong"))
   (back + figures).join(" | ").replace(", 2027", "")
-}
-
-pub const budget_field = "Most pay to give up ($)"
-
-pub fn set_return(tab: BrowserTab, date: Str) {
-  tab.click(role(:radio, "A return date"))
-  tab.type("Return date", date)
-}
-
-pub fn set_budget(tab: BrowserTab, dollars: Str) {
-  tab.click(role(:radio, "A budget"))
-  tab.type(budget_field, dollars)
 }
 
 // The dates of each bar in a lane of the timeline.

@@ -1,7 +1,8 @@
 // Stopping work three or four weeks before the due date.
 import test_tabs { BrowserTab, css, open_tab, role }
 import ./downloading { download, has_event }
-import ./reading { bars, headline, outcome, rows, set_budget, set_return }
+import ./filling { set_budget, set_return }
+import ./reading { bars, headline, outcome, rows }
 
 with test_tabs
 

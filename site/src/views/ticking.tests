@@ -8,7 +8,7 @@ import ../rules/notices { Notice, deadlines }
 import ../rules/planner { Plan }
 import ../rules/samples { ada }
 import ./downloading { deadlines_in_file }
-import ./reading { dates_in }
+import ./reading { dates_in, next_deadline }
 
 type Parent { answers: Answers, shift: Shift = 0, told: Map<Notice, List<Day>> = Map() }
 data Needed { notice: Notice, due: Day, days: List<Day> }
@@ -87,8 +87,7 @@ fn Parent.expect_shown(self, tab: BrowserTab) {
     expect tab.texts(css(".deadline:has({mark}) label")) == marked.map(it => Text(it.notice.title))
   }
 
-  next = tab.texts(css(".figures > div"))[3]
-  expect dates_in(next, 2027).first() == open.first()?.due
+  expect dates_in(next_deadline(tab), 2027).first() == open.first()?.due
   expect deadlines_in_file(tab) == open.map(it => Text(it.notice.title))
 }
 

@@ -1,5 +1,5 @@
 import test_tabs { BrowserTab, css, open_tab, role, wait }
-import ./reading { tips }
+import ./reading { childcare, tips }
 
 with test_tabs
 
@@ -69,13 +69,13 @@ test "childcare starts when both parents are back" {
   )
   tab = open_tab("/")
   tab.type(field, answer)
-  expect tab.texts(css(".figures > div"))[2] == "Childcare from {start}"
+  expect childcare(tab) == "Childcare from {start}"
 }
 
 test "childcare that starts in another year says which" {
   tab = open_tab("/")
   tab.type("Weeks after yours", "52")
-  expect tab.texts(css(".figures > div"))[2] == "Childcare from Nov 8, 2028"
+  expect childcare(tab) == "Childcare from Nov 8, 2028"
 }
 
 // The tooltips that show on the way from the birth date to the tabs below the timeline.

@@ -1,5 +1,6 @@
 import test_tabs { css, open_tab, role }
-import ./reading { rows, set_budget }
+import ./filling { set_budget }
+import ./reading { rows }
 
 with test_tabs
 
