@@ -4,6 +4,7 @@ import ./rules/days { Day, date_of }
 import ./rules/samples { ada }
 import ./views/filling { set_budget, set_return }
 import ./views/reading { dates_in }
+import ./views/saves { open_save }
 
 with test_tabs
 
@@ -105,13 +106,7 @@ test "saved answers that can't be planned for give way to the example" {
 }
 
 test "answers that were saved without their form fill it in" {
-  tab = open_tab("/")
-  answers =
-    `"due":20976,"role":"gives_birth","stop_work":"two_weeks_before","hired":20604,"salary":78000,`
-      + `"workweek":{"is_worked":[true,true,true,true,true,false,false]},"vacation_days":5,`
-      + `"partner":"nobody","partner_weeks_at_birth":0,"partner_weeks_after":0,"priority":"time"`
-  tab.store(:local, "leave-plan", `{"answers":{` + answers + `}}`)
-  tab.reload()
+  tab = open_save(saves.answers_alone)
   expect tab.value("Vacation days saved") == "5" and tab.is_visible("23 weeks off")
 }
 

@@ -1,6 +1,7 @@
 import test_tabs { BrowserTab, css, open_tab, role, wait }
 import ./filling { budget_field, set_budget }
 import ./reading { headline, is_marked, outcome }
+import ./saves
 
 with test_tabs
 
@@ -47,7 +48,7 @@ test "a birth from a button or an older save keeps its distance from a new due d
     tab.click("Early or late")
     tab.click("8 weeks early")
   } else {
-    tab.store(:local, "leave-plan", `{"shift":-56}`)
+    tab.store(:local, "leave-plan", saves.example_with_shift)
   }
 
   tab.type("Due date", "2027-06-08")

@@ -1,7 +1,8 @@
-import test_tabs { BrowserTab, css, in_row, open_blank_tab, open_tab, role, wait }
+import test_tabs { BrowserTab, css, in_row, open_tab, role, wait }
 import ./downloading { deadlines_in_file, download, has_event }
 import ./filling { set_return }
 import ./reading { next_deadline, outcome, rows }
+import ./saves { open_save }
 
 with test_tabs
 
@@ -101,19 +102,14 @@ test "someone who's back within days isn't told to confirm it afterward" {
 }
 
 fn open_deadlines(saved: Str) -> BrowserTab {
-  tab = open_blank_tab()
-  tab.store(:local, "leave-plan", saved)
-  tab.visit("/")
+  tab = open_save(saved)
   tab.click("Deadlines")
   tab
 }
 
-// The example with its vacation ticked, from before a tick had days.
-const older_save = `{"shift":0,"notices_given":["vacation"]}`
-
 test "a tick lapses when its leave moves, and comes back with it" {
   is_older = each(false, true)
-  tab = open_deadlines(if is_older { older_save } else { `{}` })
+  tab = open_deadlines(if is_older { saves.example_with_undated_tick } else { `{}` })
   if not is_older { tab.click(vacation) }
   expect status(tab, vacation) == "Mon, Oct 11, 2027 | Done"
   tab.click(role(:radio, "Pay"))
@@ -162,13 +158,7 @@ test "an early birth leaves the ticks of the deadlines that came before it" {
 }
 
 test "an older save's ticks are for its own answers and birth date" {
-  answers =
-    `"due":20976,"role":"gives_birth","stop_work":"two_weeks_before","hired":20604,"salary":78000,`
-      + `"workweek":{"is_worked":[true,true,true,true,true,false,false]},"vacation_days":5,`
-      + `"partner":"nobody","partner_weeks_at_birth":0,"partner_weeks_after":0,"priority":"time"`
-  tab = open_deadlines(
-    `{"answers":{` + answers + `},"shift":-14,"notices_given":["vacation","family"]}`
-  )
+  tab = open_deadlines(saves.answers_with_undated_ticks)
   expect status(tab, vacation) == "Mon, Aug 16, 2027 | Done"
 
   // The saved plan had lost family leave, so that tick is for none of its days.
@@ -179,14 +169,14 @@ test "an older save's ticks are for its own answers and birth date" {
 
 test "an older save's tick doesn't follow a change from a tab that hadn't seen it" {
   tab = open_deadlines(`{}`)
-  tab.store(:local, "leave-plan", older_save, is_heard: false)
+  tab.store(:local, "leave-plan", saves.example_with_undated_tick, is_heard: false)
   tab.click(role(:radio, "Pay"))
   expect status(tab, vacation) == "{changed} | Mon, May 24, 2027 | In 84 days"
 }
 
 test "a tick doesn't follow the example into another week" {
   is_older = each(false, true)
-  tab = open_deadlines(if is_older { older_save } else { `{}` })
+  tab = open_deadlines(if is_older { saves.example_with_undated_tick } else { `{}` })
   if not is_older { tab.click(vacation) }
   wait(24h * 7)
   tab.reload()
@@ -195,7 +185,7 @@ test "a tick doesn't follow the example into another week" {
 }
 
 test "starting over erases the ticks" {
-  tab = open_deadlines(older_save)
+  tab = open_deadlines(saves.example_with_undated_tick)
   tab.click("Confirm your first day back")
   expect tab.count(css(".deadline :checked")) == 2
   tab.click("Start over")
@@ -205,21 +195,7 @@ test "starting over erases the ticks" {
 }
 
 test "a save from before there were five choices has the same plan and ticks, and keeps no days" {
-  both = `"role":"gives_birth","stop_work":"two_weeks_before","partner":"works_elsewhere",`
-  week = `"is_worked":[true,true,true,true,true,false,false]`
-  answers = both
-    + `"due":20976,"hired":20604,"salary":78000,"vacation_days":5,"priority":"pay",`
-    + `"partner_weeks_at_birth":2,"partner_weeks_after":4,"workweek":{`
-    + week
-    + `}`
-  form = both
-    + `"due":"2027-06-07","hired":"2026-05-31","salary":"78,000","vacation_days":"5",`
-    + `"partner_weeks_at_birth":"2","partner_weeks_after":"4","partner_bonding_weeks":"",`
-    + week
-  ticks = `"days_told":[["vacation",[20976,20977,20978,20979,20980]],["going_back",[21074]]]`
-  tab = open_deadlines(
-    `{"answers":{` + answers + `},"form":{` + form + `},"ticks":{` + ticks + `}}`
-  )
+  tab = open_deadlines(saves.before_five_choices)
   expect tab.is_checked(role(:radio, "Pay")) and outcome(tab) == "Sep 13 | $5,400 | 0 vacation days"
   expect tab.texts(css(".deadline:has(:checked) label"))
     == [vacation, "Confirm your first day back"]

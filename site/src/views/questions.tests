@@ -1,6 +1,7 @@
 import random
 import test_tabs { BrowserTab, css, open_tab, role }
 import ./reading { headline, is_marked }
+import ./saves { open_save }
 
 with test_tabs
 
@@ -78,20 +79,7 @@ test "only a colleague's bonding weeks are shared, and a blank counts all their 
 }
 
 test "an older save has the bonding weeks blank" {
-  both = `"role":"other_parent","stop_work":"two_weeks_before","partner":"colleague",`
-  week = `"is_worked":[true,true,true,true,true,false,false]`
-  answers = both
-    + `"due":20976,"hired":20604,"salary":78000,"vacation_days":12,"priority":"balance",`
-    + `"partner_weeks_at_birth":10,"partner_weeks_after":0,"workweek":{`
-    + week
-    + `}`
-  form = both
-    + `"due":"2027-06-07","hired":"2026-05-31","salary":"78,000","vacation_days":"12",`
-    + `"partner_weeks_at_birth":"10","partner_weeks_after":"0",`
-    + week
-  tab = open_tab("/")
-  tab.store(:local, "leave-plan", `{"answers":{` + answers + `},"form":{` + form + `}}`)
-  tab.reload()
+  tab = open_save(saves.before_bonding_weeks)
   expect tab.value(bonding_field) == "" and share(tab) == four_weeks and not is_marked(tab)
   expect tab.is_visible(
     "Left blank, all your partner's weeks count, up to 8. Their own eligibility and allowances aren't checked."
