@@ -52,7 +52,7 @@ test "the slider stays put while it's moved" {
   expect_steady_slider(tab)
 }
 
-test "it stays put while a date or a budget comes in and out of reach" {
+test "the slider stays put while a date or a budget comes in and out of reach" {
   set_time_limit(120s)
   tab = open_tab("/")
   match each(0..4) {
@@ -75,7 +75,7 @@ test "it stays put while a date or a budget comes in and out of reach" {
   }
 }
 
-test "it stays put while prenatal leave runs out" {
+test "the slider stays put while prenatal leave runs out" {
   set_time_limit(120s)
   tab = open_tab("/")
   tab.type("When would you like to stop work?", "4 weeks before the due date")

@@ -5,7 +5,7 @@ fn bonds(answers: Answers, vacation_kept: VacationDays) -> Bool {
   Plan(Answers { ..answers, vacation_kept }, answers.due).ledger.days_used(:bonding) > 0
 }
 
-test "the most to keep is the most that leaves any bonding leave, under every choice" {
+test "the most vacation to keep is the most that leaves any bonding leave, under every choice" {
   priority =
     each(Priority.pay, :balance, :time, :return_date(day("2027-06-18")), :budget(0), :budget(60))
   for service in 155..=181 {

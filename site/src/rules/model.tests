@@ -180,11 +180,14 @@ test "a plan has the model's days, kinds and pay" (parent: AnyParent, shift: Shi
   expect_same_plan(parent.answers(), parent.answers().due + shift)
 }
 
-test "that holds for dates far in the past or the future" (answers: Answers, shift: Shift) {
+test "a plan matches the model for dates far in the past or the future" (
+  answers: Answers,
+  shift: Shift,
+) {
   expect_same_plan(answers, answers.due + shift)
 }
 
-test "that holds for each day of service, through every threshold" {
+test "a plan matches the model for each day of service, through every threshold" {
   set_time_limit(120s)
   parent = Answers {
     ..ada(),
@@ -199,7 +202,7 @@ test "that holds for each day of service, through every threshold" {
   }
 }
 
-test "that holds for each day to stop work, with each birth from before it until the latest" {
+test "a plan matches the model for each day to stop work, with each birth from before it on" {
   set_time_limit(120s)
   parent = Answers {
     ..ada(),
@@ -210,7 +213,7 @@ test "that holds for each day to stop work, with each birth from before it until
   for shift in -30..=21 { expect_same_plan(parent, parent.due + shift) }
 }
 
-test "that holds for each return date, from before the birth until leave has run out" {
+test "a plan matches the model for each return date, from before the birth until leave runs out" {
   set_time_limit(120s)
 
   // These have family leave, bonding leave alone, a gap to bridge, and neither.
@@ -221,7 +224,7 @@ test "that holds for each return date, from before the birth until leave has run
   }
 }
 
-test "that holds for a budget of just what each return costs, and of a dollar less" {
+test "a plan matches the model for a budget of just what each return costs, and of a dollar less" {
   set_time_limit(120s)
 
   // At $200 a year, several returns are shown as costing the same. At $1, a day pays nothing.

@@ -43,7 +43,7 @@ test "each leave that's taken has one deadline, on the handbook's day" (
   expect_handbook_days(parent.answers(), shift)
 }
 
-test "that holds for a leave of a few days, whatever day the baby comes" {
+test "a leave of a few days has the handbook's deadlines, whatever day the baby comes" {
   for vacation_days in 0..=7 {
     newcomer = Answers { ..ada(), role: :other_parent, hired: ada().due - 98, vacation_days }
     for shift in -21..=21 { expect_handbook_days(newcomer, shift) }

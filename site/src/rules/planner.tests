@@ -67,7 +67,7 @@ test "prenatal leave lasts until the birth, whether that's early or late" {
     == "none"
 }
 
-test "from an earlier start, its five weeks can run out before a late birth" {
+test "from an earlier start, prenatal leave's five weeks can run out before a late birth" {
   (three, four) = (
     Answers { ..ada(), stop_work: :three_weeks_before },
     Answers { ..ada(), stop_work: :four_weeks_before },

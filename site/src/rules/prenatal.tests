@@ -16,7 +16,7 @@ test "every day that's worked between stopping and the birth is named" (
   expect_every_worked_day(parent.answers(), shift)
 }
 
-test "that holds for each start and each late birth" {
+test "the days worked before the birth are named for each start and each late birth" {
   (stop_work, workweek) = (each(StopWork.all), each(weekdays, tuesday_and_thursday))
   for shift in 0..=21 {
     expect_every_worked_day(Answers { ..ada(), stop_work, workweek }, shift)
@@ -59,7 +59,7 @@ fn expect_right_advice(answers: Answers, shift: Shift) {
 type NewService = Int where 85 <= it <= 120
 type NearDue = Int where -30 <= it <= 21
 
-test "the advice names the earliest start that helps, and following it gives those paid days" (
+test "the advice to stop later names the earliest start that helps, and its paid days" (
   parent: AnyParent,
   service: NewService,
   shift: NearDue,
@@ -68,7 +68,7 @@ test "the advice names the earliest start that helps, and following it gives tho
   expect_right_advice(Answers { ..parent.answers(), hired: parent.answers().due - service }, shift)
 }
 
-test "that holds for each day of service, and a birth before, during or after each start's leave" {
+test "the advice to stop later is right for each day of service, with an early or a late birth" {
   set_time_limit(120s)
   parent = Answers {
     ..ada(),

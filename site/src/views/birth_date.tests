@@ -186,7 +186,7 @@ test "a birth date that's typed while the pay is blank is the one that's planned
   expect tab.texts(css(".changes strong")).join("") == loss
 }
 
-test "so is one that's typed while the budget is blank" {
+test "a birth date that's typed while the budget is blank is the one that's planned for" {
   tab = open_tab("/")
   set_budget(tab, "")
   tab.type("Due date", "2027-07-12")

@@ -67,7 +67,7 @@ test "the births that can't meet the return date are marked" {
   expect rows(tab, "tbody td", 5)[4] == "1 week early | Oct 4 | 19 weeks | $9,300 | No change"
 }
 
-test "so are those that can't meet the budget" {
+test "the births that can't meet the budget" {
   // A birth before May 23 has no disability pay, and then recovery alone costs $5,400.
   tab = open_tab("/")
   tab.type("Hire date", "2027-03-01")

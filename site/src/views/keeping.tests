@@ -7,7 +7,7 @@ with test_tabs
 
 const keep = "Vacation days to keep"
 
-test "each choice leaves the days that are kept" {
+test "each choice leaves the vacation days that are kept" {
   (choice, expected) = each(
     ("Time", "Nov 3 | $15,900"),
     ("A bit of both", "Sep 15 | $5,400"),
@@ -24,7 +24,7 @@ test "each choice leaves the days that are kept" {
   expect tab.value(keep) == "5" and outcome(tab) == "{expected} | 5 vacation days"
 }
 
-test "only whole days that are saved can be kept, and a blank keeps none" {
+test "only whole vacation days that are saved can be kept, and a blank keeps none" {
   tab = open_tab("/")
   tab.type(keep, each("13", "-1", "1.5", "some"))
   expect tab.texts(css(".problem")) == ["Enter whole days, from 0 to the days that you've saved."]
@@ -34,7 +34,7 @@ test "only whole days that are saved can be kept, and a blank keeps none" {
   expect not is_marked(tab) and outcome(tab) == "Nov 10 | $15,900 | 0 vacation days"
 }
 
-test "saving fewer days than are kept is refused" {
+test "saving fewer vacation days than are kept is refused" {
   tab = open_tab("/")
   tab.type(keep, "5")
   tab.type("Vacation days saved", each("4", "70"))
@@ -42,7 +42,7 @@ test "saving fewer days than are kept is refused" {
   expect outcome(tab) == "Nov 3 | $15,900 | 5 vacation days"
 }
 
-test "the eligibility tab accounts for the days that are kept" {
+test "the eligibility tab accounts for the vacation days that are kept" {
   tab = open_tab("/")
   tab.click("Eligibility")
   tab.type(keep, "5")
@@ -58,7 +58,7 @@ test "a plan with no leave still shows the vacation that's left" {
   expect headline(tab) == "No leave applies" and outcome(tab) == "12 vacation days"
 }
 
-test "keeping so much that bonding leave is out of reach is pointed out" {
+test "keeping so much vacation that bonding leave is out of reach is pointed out" {
   tab = open_tab("/")
   tab.type("Who is giving birth?", "Someone else is")
   tab.type("Hire date", "2026-12-23")

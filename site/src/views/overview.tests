@@ -9,7 +9,7 @@ fn fit(tab: BrowserTab) -> Text {
   "! ".repeat(tab.count(css(".overview .warning"))) + tab.texts(css(".overview .fit")).join("")
 }
 
-test "a date that's met has no warning, and says what bonding leave it gives up" {
+test "a return date that's met has no warning, and says what bonding leave it gives up" {
   tab = open_tab("/")
   expect fit(tab) == ""
   set_return(tab, "2027-10-02")
@@ -20,7 +20,7 @@ test "a date that's met has no warning, and says what bonding leave it gives up"
   expect outcome(tab) == "Aug 16 | $3,360 | 0 vacation days"
 }
 
-test "a date that can't be met says why, and by how many working days" {
+test "a return date that can't be met says why, and by how many working days" {
   tab = open_tab("/")
   set_return(tab, "2027-07-01")
   expect outcome(tab) == "Jul 19 | $2,160 | 0 vacation days"
@@ -71,7 +71,7 @@ test "a budget that leaves no days off is given as the reason" {
   expect tab.count(css(".deadline")) == 0 and next_deadline(tab) == "Next deadline None"
 }
 
-test "so is a date that the birth has passed, and no leave is called lost" {
+test "a return date that the birth has passed is blamed for no days off, and no leave is lost" {
   tab = open_as_other_parent()
   set_return(tab, "2027-06-14")
   tab.type("Days from the due date", "8")
@@ -83,7 +83,7 @@ test "so is a date that the birth has passed, and no leave is called lost" {
   expect tab.count(css(".changes .alert")) == 0
 }
 
-test "a date isn't blamed when no leave applies" {
+test "a return date isn't blamed when no leave applies" {
   tab = open_tab("/")
   set_return(tab, "2027-05-27")
   tab.type("Hire date", "2027-06-01")

@@ -134,7 +134,7 @@ test "selecting a wrong budget holds up the plan, and loses no answer that's giv
   expect not is_marked(tab) and headline(tab) == "24 weeks, 2 days off | $10,350 | $7,950"
 }
 
-test "both values reach another tab, and starting over clears them" {
+test "a return date and a budget reach another tab, and starting over clears them" {
   (tab, other) = (open_tab("/"), open_tab("/"))
   set_return(tab, "2027-10-04")
   set_budget(other, "10000")

@@ -24,7 +24,7 @@ fn first_notice(tab: BrowserTab) -> Text {
   tab.texts(css(".deadline:first-child :is(label, .changed, strong, .success)")).join(" | ")
 }
 
-test "the starts are offered in order, and the example stops two weeks before" {
+test "the days to stop work are offered in order, and the example stops two weeks before" {
   tab = open_tab("/")
   expect tab.texts(css("select:has([value=at_birth]) option")) == [
     "4 weeks before the due date",
@@ -36,7 +36,7 @@ test "the starts are offered in order, and the example stops two weeks before" {
   expect tab.value(question) == "two_weeks_before"
 }
 
-test "four weeks before, the whole page follows, and is the same after a reload" {
+test "the whole page follows stopping work four weeks before, and is the same after a reload" {
   tab = open_stopping(4)
   if each(false, true) { tab.reload() }
   expect tab.value(question) == "four_weeks_before"
@@ -57,7 +57,7 @@ test "four weeks before, the whole page follows, and is the same after a reload"
   ]
 }
 
-test "that works with all five choices" {
+test "stopping work four weeks before gives the same prenatal leave under all five choices" {
   tab = open_stopping(4)
   set_return(tab, "2027-10-04")
   expect headline(tab) == "21 weeks off | $23,700 | $7,800"
@@ -70,7 +70,7 @@ test "that works with all five choices" {
   }
 }
 
-test "three weeks before, it lasts until a birth that's a little late" {
+test "prenatal leave from three weeks before lasts until a birth that's a little late" {
   tab = open_stopping(3)
   expect bars(tab, "prenatal") == ["May 17 – Jun 4"]
   expect first_notice(tab) == "{ask_manager} | Sat, Apr 17, 2027"
@@ -80,7 +80,7 @@ test "three weeks before, it lasts until a birth that's a little late" {
   expect outcome(tab) == "Nov 15 | $15,900 | 0 vacation days"
 }
 
-test "an early birth cuts it short, and one before it starts doesn't lose it" {
+test "an early birth cuts prenatal leave short, and one before it starts doesn't lose it" {
   tab = open_stopping(4)
   tab.type("Birth date", "2027-05-28")
   expect bars(tab, "prenatal") == ["May 10 – May 27"]
@@ -94,7 +94,7 @@ test "an early birth cuts it short, and one before it starts doesn't lose it" {
   expect not tab.is_visible(ask_manager)
 }
 
-test "it starts on the first working day from the chosen one" {
+test "prenatal leave starts on the first working day from the chosen one" {
   tab = open_stopping(4)
   for weekday in ["Monday", "Friday"] { tab.click(weekday) }
   expect tab.texts(css(".stage:first-child :is(.when, .pay)"))
@@ -103,7 +103,7 @@ test "it starts on the first working day from the chosen one" {
   expect tab.texts(css(".verdict.kind-prenatal .usage")) == ["12 of 15 days used"]
 }
 
-test "the notice's tick lapses with another start, and comes back with its own" {
+test "the tick for prenatal leave lapses with another start, and comes back with its own" {
   tab = open_stopping(2)
   tab.click("Deadlines")
   tab.click(ask_manager)
@@ -116,7 +116,7 @@ test "the notice's tick lapses with another start, and comes back with its own" 
   expect first_notice(tab) == "{ask_manager} | Sat, Apr 24, 2027 | Done"
 }
 
-test "the answer has no effect once someone else is giving birth" {
+test "the day to stop work has no effect once someone else is giving birth" {
   tab = open_stopping(4)
   tab.type("Who is giving birth?", "Someone else is")
   expect tab.texts(css(".overview hgroup > *")) == [
@@ -127,7 +127,7 @@ test "the answer has no effect once someone else is giving birth" {
   expect not tab.screen().lower_ascii().contains("prenatal")
 }
 
-test "if it runs out before a late birth, the page names the days at work" {
+test "if prenatal leave runs out before a late birth, the page names the days at work" {
   warning = "Prenatal leave runs out after 5 weeks, so you're back at work for 5 working days before the birth (Jun 14 – Jun 18)."
   tab = open_stopping(4)
   tab.type("Birth date", "2027-06-21")
@@ -153,7 +153,7 @@ test "if it runs out before a late birth, the page names the days at work" {
   ]
 }
 
-test "it's only said to run out once there's a day to work" {
+test "prenatal leave is only said to run out once there's a day to work" {
   (weeks, last_covered) = each((4, 14), (3, 21))
   tab = open_stopping(weeks)
   tab.type("Birth date", "2027-06-{last_covered}")
@@ -196,7 +196,7 @@ test "a newer employee is told of a later start, which gives what was promised" 
   expect tab.texts(css(".verdict.kind-prenatal .usage")) == ["15 of 25 days used"]
 }
 
-test "the advice promises no more than the allowance, however late the birth" {
+test "the advice to stop later promises no more than the allowance, however late the birth" {
   tab = open_stopping(4)
   tab.type("Hire date", "2027-02-15")
   tab.type("Birth date", "2027-06-28")
@@ -205,7 +205,7 @@ test "the advice promises no more than the allowance, however late the birth" {
   expect tab.texts(css(".verdict.kind-prenatal .usage")) == ["25 of 25 days used"]
 }
 
-test "it skips the starts that are refused too, and goes by the birth date on show" {
+test "the advice to stop later skips refused starts, and goes by the birth date on show" {
   tab = open_stopping(each(2, 3, 4))
   tab.type("Hire date", "2027-03-01")
   expect advice(tab) == advised("1 week", "5 paid days")
@@ -215,7 +215,7 @@ test "it skips the starts that are refused too, and goes by the birth date on sh
   expect advice(tab).is_empty()
 }
 
-test "there's no advice if no start would help, or for someone who isn't giving birth" {
+test "there's no advice to stop later if no start would help, or for the other parent" {
   tab = open_stopping(each(2, 3, 4))
   tab.type("Hire date", "2027-03-15")
   expect advice(tab).is_empty() and tab.has_text(css(".verdict.kind-prenatal"), "Not eligible")

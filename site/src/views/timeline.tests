@@ -53,7 +53,7 @@ test "vacation that's taken in two stretches has two bars" {
   expect tab.name_of(css(".kind-vacation .bar:last-child")) == "Sep 13 – Sep 21: 1 week, 2 days"
 }
 
-test "an empty lane says why" {
+test "an empty lane of the timeline says why" {
   tab = open_tab("/")
   tab.type("Vacation days saved", "0")
   tab.type("Hire date", "2026-09-01")
