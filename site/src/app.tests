@@ -1,9 +1,9 @@
 // A test's clock starts on March 1, 2027, so the page's example is Ada from rules/samples.tests.
-import test_tabs { BrowserTab, css, open_tab, role }
+import test_tabs { BrowserTab, css, open_tab, role, wait }
 import ./rules/days { Day, date_of }
 import ./rules/samples { ada }
 import ./views/filling { set_budget, set_return }
-import ./views/reading { dates_in }
+import ./views/reading { bars, childcare, dates_in, headline, outcome }
 import ./views/saves { open_save }
 
 with test_tabs
@@ -27,6 +27,38 @@ test "the first screen shows the example's plan" {
       "Sep 13 – Oct 22 6 weeks | Family leave | Unpaid",
       "Oct 25 – Nov 9 2 weeks, 2 days | Vacation | 100% pay $300 a day",
     ]
+}
+
+test "a plan with a cesarean, a colleague, a budget and a late birth is right after a reload too" {
+  tab = open_tab("/")
+  tab.type("Who is giving birth?", "I am, by cesarean")
+  tab.type("When would you like to stop work?", "4 weeks before the due date")
+  tab.click("Wednesday")
+  tab.type("Vacation days to keep", "3")
+  tab.type("Where your partner works", "My partner works here too")
+  tab.type("Weeks that are bonding leave", "6")
+  set_budget(tab, "6000")
+  tab.type("Birth date", "2027-06-18")
+  if each(false, true) { tab.reload() }
+  expect tab.has_text(css(".running-out"), "3 working days before the birth (Jun 14 – Jun 17).")
+  expect bars(tab, "bonding") == ["Aug 13 – Sep 23"]
+  expect tab.has_text(css(".overview"), "you're back for good on Mon, Oct 4, 2027")
+  expect headline(tab) == "20 weeks, 1 day off | $24,375 | $6,000"
+  expect outcome(tab) == "Oct 4 | $6,000 | 3 vacation days"
+  expect bars(tab, "other") == ["Jun 18 – Jul 1", "Oct 4 – Oct 31"]
+  expect childcare(tab) == "Childcare from Nov 1"
+}
+
+test "a phone has a button that brings the headline into view, and a wide screen has none" {
+  tab = open_tab("/")
+  tab.resize(390, 800)
+  expect tab.bounding_box(css(".overview h2")).y > 800.0
+  tab.click("See my plan")
+  wait(1s)
+  heading = tab.bounding_box(css(".overview h2"))
+  expect 0.0 <= heading.y <= 800.0 - heading.height
+  tab.resize(1400, 800)
+  expect not tab.is_visible("See my plan")
 }
 
 test "every tab fits a phone" {

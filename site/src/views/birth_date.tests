@@ -88,6 +88,19 @@ test "a birth before the job begins has no leave" {
     == "You lose recovery leave. It would start on May 24, before your job does."
 }
 
+test "a plan with no leave has no notices, weeks or calendar file, but isn't dimmed" {
+  tab = open_tab("/")
+  tab.type("Hire date", "2027-06-01")
+  tab.type("Birth date", "2027-05-24")
+  expect tab.texts(css(".overview hgroup p"))
+    == ["Nothing in the handbook covers you for a birth on May 24, 2027."]
+  tab.click("Deadlines")
+  expect tab.is_visible("With no leave, there's no notice to give.")
+  tab.click("Week by week")
+  expect tab.is_visible("There are no weeks of leave.")
+  expect tab.count(css(".out-of-date")) == 0 and tab.is_disabled("Add to calendar")
+}
+
 test "a refused birth date marks the plan, and stops its download" {
   tab = open_tab("/")
   tab.type("Birth date", each("2027-06-29", "2027-01-17", ""))

@@ -47,7 +47,8 @@ test "no notice is due before the job begins" {
   tab = open_tab("/")
   tab.type("Hire date", "2027-06-01")
   tab.click("Deadlines")
-  expect tab.texts(css(".deadline strong"))[0] == "Tue, Jun 1, 2027"
+  expect rows(tab, cells, 4)[0]
+    == "Send HR a doctor's note for recovery leave | On the day you're hired, since it can't be any sooner. | Tue, Jun 1, 2027 | In 92 days"
 }
 
 test "ticking a notice moves the next deadline on, until it's unticked" {

@@ -1,7 +1,26 @@
-import test_tabs { BrowserTab, css, open_blank_tab, role }
-import ./reading { dates_in, tips }
+import test_tabs { BrowserTab, css, open_blank_tab, open_tab, role }
+import ./reading { dates_in, outcome, rows, tips }
 
 with test_tabs
+
+const stage_cells = ".stage :is(.when strong, .kind-tags, .what small, .pay strong)"
+
+test "the sequence explains recovery without disability pay, and vacation that goes last" {
+  tab = open_tab("/")
+  tab.type("Hire date", "2027-04-01")
+  expect rows(tab, stage_cells, 4) == [
+    "Jun 7 – Jul 16 | Recovery leave | This time is yours to recover in, though you don't qualify for disability pay. | Unpaid",
+    "Jul 19 – Aug 3 | Vacation | Vacation goes last, where each day of it is one more day at home. | 100% pay",
+  ]
+  expect outcome(tab) == "Aug 4 | $9,000 | 0 vacation days"
+}
+
+test "the sequence says when vacation uses family leave too" {
+  tab = open_tab("/")
+  tab.click(role(:radio, "A bit of both"))
+  expect rows(tab, stage_cells, 4).last()
+    == "Sep 13 – Sep 21 | Family leave Vacation | Vacation adds time at full pay, and uses family leave too. | 100% pay"
+}
 
 fn open_on_phone() -> BrowserTab {
   tab = open_blank_tab()

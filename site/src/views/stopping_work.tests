@@ -2,7 +2,7 @@
 import test_tabs { BrowserTab, css, open_tab, role }
 import ./downloading { download, has_event }
 import ./filling { set_budget, set_return }
-import ./reading { bars, headline, outcome, rows }
+import ./reading { bars, headline, next_deadline, outcome, rows }
 
 with test_tabs
 
@@ -34,6 +34,17 @@ test "the days to stop work are offered in order, and the example stops two week
     "When the baby arrives",
   ]
   expect tab.value(question) == "two_weeks_before"
+}
+
+test "working until the baby arrives uses no prenatal leave, and needs no notice of it" {
+  tab = open_tab("/")
+  tab.type(question, "When the baby arrives")
+  expect headline(tab) == "22 weeks, 2 days off | $17,700 | $15,900"
+  expect tab.has_text(css(".overview"), "Your leave starts on Mon, Jun 7, 2027")
+  expect next_deadline(tab) == "Next deadline May 8"
+  tab.click("Eligibility")
+  expect tab.texts(css(".verdict.kind-prenatal :is(.badge, p)"))
+    == ["Not used", "You've chosen to work until the baby arrives."]
 }
 
 test "the whole page follows stopping work four weeks before, and is the same after a reload" {

@@ -19,6 +19,16 @@ test "the calendar file has the stages, the return and the deadlines that are st
   }
 }
 
+test "the calendar file and each of its events begin and end as iCalendar has it" {
+  file = download(open_tab("/"))
+  expect file.starts_with("BEGIN:VCALENDAR\r\nVERSION:2.0\r\n")
+  expect file.ends_with("END:VEVENT\r\nEND:VCALENDAR\r\n")
+  events = file.strip_suffix("END:VCALENDAR\r\n") else panic("the file has no end")
+  expect events.split_text("BEGIN:VEVENT").list()[1..].map(it => it.ends_with("END:VEVENT\r\n"))
+    == List.filled(14, true)
+  expect values(file, "UID:").last() == "parental-leave-20260531-20270607-back"
+}
+
 test "a plan that doesn't match the form can't be downloaded" {
   tab = open_tab("/")
   tab.type("Yearly pay ($)", "")

@@ -58,3 +58,17 @@ test "the weeks end with the one in which a budget runs out" {
   tab.click("Week by week")
   expect rows(tab, "tbody td:not(:has(.days))", 4)[20..] == ["Oct 11 | Family leave | 2 | $900 60%"]
 }
+
+test "the weeks can be sorted by pay, either way" {
+  tab = open_tab("/")
+  tab.click("Week by week")
+  for (first_weeks, first_pay, last_pay) in [
+    ("Jun 7, Sep 13", "$0", "$1,500"),
+    ("May 24, May 31", "$1,500", "$0"),
+  ] {
+    tab.click(css("th button", showing: "Pay"))
+    (weeks, pay) = (tab.texts(css("tbody td:first-child")), tab.texts(css("td .pay strong")))
+    expect weeks.size == 25 and weeks[..2].join(", ") == first_weeks
+    expect pay.first() == first_pay and pay.last() == last_pay
+  }
+}
