@@ -4,54 +4,56 @@ import locale
 import storage
 import time
 import ./rules/answers { Answers, Shift, example }
-import ./rules/choices { Choice, Choices }
+import ./rules/choice_draft { Choice, ChoiceDraft }
 import ./rules/days { Day }
 import ./rules/early_birth
-import ./rules/entries { Entries }
-import ./rules/inputs { Birth, Entered, Inputs }
+import ./rules/form_draft { FormDraft }
+import ./rules/drafts { BirthDraft, Draft, Accepted }
 import ./rules/notices { Deadline, Notice }
 import ./rules/planner { Plan }
 import ./rules/schedule
 import ./rules/ticks { Ticks }
 
-data Saved is Json {
+data Saved {
   // The last complete answers, or none until someone changes the example.
   answers: Answers? = none,
   // The form as it was left, with any mistakes and hidden fields.
-  form: Entries? = none,
+  form: FormDraft? = none,
   // So are the choices. The answers have the last one that was complete.
-  choices: Choices? = none,
+  choices: ChoiceDraft? = none,
   // So is the birth. If it's none, as in an older save, it goes by `shift`.
-  birth: Birth? = none,
+  birth: BirthDraft? = none,
   // The days from the due date to the birth, in the last complete plan.
   shift: Shift = 0,
   ticks: Ticks = Ticks(),
   // An older save has its ticks here, without their days.
-  notices_given: List<Notice> = [],
+  undated_ticks: List<Notice> = [],
 }
+
+Saved is Json { undated_ticks as "notices_given" }
 
 fn Saved.is_example(self) -> Bool { @answers is none and @form is none and @choices is none }
 
-fn Saved.entered(self, first_answers: Answers) -> Entered {
+fn Saved.draft(self, first_answers: Answers) -> Draft {
   answers = @answers else first_answers
-  Entered {
-    form: @form else Entries(answers),
-    choices: @choices else Choices(answers.priority),
+  Draft {
+    form: @form else FormDraft(answers),
+    choice: @choices else ChoiceDraft(answers.priority),
     birth: @birth else :from_due(@shift),
   }
 }
 
 // The example moves on each week and a typed birth doesn't, so `shift` alone may be out of date.
-fn Saved.inputs(self, first_answers: Answers) -> Inputs {
-  @entered(first_answers).inputs(Inputs { answers: @answers else first_answers, shift: @shift })
+fn Saved.accepted(self, first_answers: Answers) -> Accepted {
+  @draft(first_answers).accepted(Accepted { answers: @answers else first_answers, shift: @shift })
 }
 
 // An older save's ticks count as given for the plan that was saved with them.
 fn Saved.dated_ticks(self, first_answers: Answers) -> Ticks {
-  if @notices_given.is_empty() { return @ticks }
+  if @undated_ticks.is_empty() { return @ticks }
   answers = @answers else first_answers
   (planned, actual) = (Plan(answers, answers.due), Plan(answers, answers.due + @shift))
-  Ticks.given_for(@notices_given, notices.deadlines(planned, actual))
+  Ticks.given_for(@undated_ticks, notices.deadlines(planned, actual))
 }
 
 live saved = storage.slot("leave-plan", Saved {}, on.outside_change: refill_form())
@@ -61,29 +63,29 @@ pub var today = read_today()
 // This is fixed as the page opens, so that it doesn't move away from the form at midnight.
 var first_answers = example(read_today())
 
-// The form is filled from `entered` again whenever this changes.
+// The form is filled from `draft` again whenever this changes.
 pub var form_version = 0
-pub live entered = @saved.value.entered(@first_answers)
+pub live draft = @saved.value.draft(@first_answers)
 
 // While any field has a problem, the plan doesn't match what's been typed.
-pub live is_form_refused = @entered.is_form_refused()
-pub live is_choice_refused = @entered.is_choice_refused()
-pub live is_birth_refused = @entered.is_birth_refused()
-pub live is_out_of_date = @entered.needs_fixing()
+pub live is_form_refused = @draft.form.is_refused()
+pub live is_choice_refused = @draft.choice.is_refused()
+pub live is_birth_refused = @draft.is_birth_refused()
+pub live is_out_of_date = @draft.needs_fixing()
 
 // What the plan was made from when the focus entered a field. Each key is acted on at once, so a
 // refused 70 has already been taken as 7, and this is what's put back.
-var before_edit: Inputs? = none
+var before_edit: Accepted? = none
 
 // The last complete answers and birth. The plan stays on these while a field has a problem.
-live planned_for = @saved.value.inputs(@first_answers)
-pub live given = @planned_for.answers
-pub live shift = @planned_for.shift
+live accepted = @saved.value.accepted(@first_answers)
+pub live accepted_answers = @accepted.answers
+pub live accepted_shift = @accepted.shift
 pub live is_example = @saved.value.is_example()
 
 // The plan for the due date, and the one for the birth date that's been chosen.
-pub live expected = Plan(@given, @given.due)
-pub live plan = Plan(@given, @given.due + @shift)
+pub live expected = Plan(@accepted_answers, @accepted_answers.due)
+pub live plan = Plan(@accepted_answers, @accepted_answers.due + @accepted_shift)
 pub live cutoffs = early_birth.cutoffs(@expected)
 
 pub live deadlines = notices.deadlines(@expected, @plan)
@@ -92,17 +94,17 @@ pub live open_deadlines = @deadlines.filter(it => @ticked.standing(it) != :done)
 
 // Every change goes through this, so that older ticks get their days before the plan moves.
 fn save(make_change: pure fn(edit Saved)) {
-  shown = @first_answers
+  example_answers = @first_answers
   @saved.change(it => {
-    it.ticks = it.dated_ticks(shown)
-    it.notices_given = []
+    it.ticks = it.dated_ticks(example_answers)
+    it.undated_ticks = []
     make_change(edit it)
   })
 }
 
 // The example moves from one week to the next by itself, so its ticks can't wait for a change.
 task date_older_ticks {
-  run while not @saved.value.notices_given.is_empty()
+  run while not @saved.value.undated_ticks.is_empty()
 
   save(_ => {})
 }
@@ -115,7 +117,7 @@ task follow_clock {
   }
 }
 
-pub fn begin_edit() { @before_edit = @planned_for }
+pub fn begin_edit() { @before_edit = @accepted }
 
 pub fn end_edit() { @before_edit = none }
 
@@ -128,19 +130,19 @@ fn keep_choice() {
 fn save_entry(make_change: pure fn(edit Saved)) {
   (first, before) = (copy @first_answers, copy @before_edit)
   save(it => {
-    last = before else it.inputs(first)
+    last = before else it.accepted(first)
     make_change(edit it)
-    next = it.entered(first).inputs(last)
+    next = it.draft(first).accepted(last)
     if not it.is_example() { it.answers = copy next.answers }
     it.shift = next.shift
   })
 }
 
-pub fn enter(form: Entries) { save_entry(it => it.form = copy form) }
+pub fn enter_form(form: FormDraft) { save_entry(it => it.form = copy form) }
 
 pub fn choose(choice: Choice) {
-  shown = schedule.totals(@plan)
-  change_choices(it => it.select(choice, shown))
+  totals = schedule.totals(@plan)
+  change_choices(it => it.select(choice, totals))
   keep_choice()
 }
 
@@ -148,10 +150,10 @@ pub fn enter_return_date(date: time.Date?) { change_choices(it => it.return_date
 
 pub fn enter_budget(text: Str) { change_choices(it => it.budget = text) }
 
-fn change_choices(make_change: pure fn(edit Choices)) {
+fn change_choices(make_change: pure fn(edit ChoiceDraft)) {
   first = @first_answers
   save_entry(it => {
-    var changed = it.entered(first).choices
+    var changed = it.draft(first).choice
     make_change(edit changed)
     it.choices = changed
   })
@@ -164,8 +166,8 @@ pub fn move_birth(days: Shift) {
   keep_choice()
 }
 
-pub fn mark_notice(deadline: Deadline, is_given: Bool) {
-  save(it => it.ticks.mark(deadline, is_given))
+pub fn mark_notice(deadline: Deadline, is_ticked: Bool) {
+  save(it => it.ticks.mark(deadline, is_ticked))
 }
 
 pub fn start_over() {

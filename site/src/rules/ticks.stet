@@ -37,13 +37,13 @@ pub fn Ticks.standing(self, deadline: Deadline) -> Standing {
   if days == deadline.covers { :done } else { :dates_changed }
 }
 
-pub fn Ticks.mark(edit self, deadline: Deadline, is_given: Bool) {
+pub fn Ticks.mark(edit self, deadline: Deadline, is_ticked: Bool) {
   // In any later plan, the notice is done for just these days, whatever it was ticked for before.
   claim every later: Deadline {
     @standing(later)
       == if later.notice != deadline.notice {
         (old self).standing(later)
-      } else if not is_given {
+      } else if not is_ticked {
         Standing.not_ticked
       } else if later.covers == deadline.covers {
         Standing.done
@@ -52,7 +52,7 @@ pub fn Ticks.mark(edit self, deadline: Deadline, is_given: Bool) {
       }
   }
 
-  if is_given {
+  if is_ticked {
     @days_told[deadline.notice] = deadline.covers
   } else {
     _ = @days_told.swap_remove(deadline.notice)

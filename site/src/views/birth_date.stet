@@ -14,11 +14,11 @@ import ../words
 const earliest_on_slider = -56
 
 pub view BirthControl() {
-  live date = state.entered.birth_date(state.given.due)
+  live date = state.draft.birth_date(state.accepted_answers.due)
   var typed: time.Date? = @date
 
   // The plan may be held up on a different due date from the form's.
-  live shift = state.entered.shift() else state.shift
+  live shift = state.draft.usable_shift() else state.accepted_shift
 
   task follow_birth {
     restart on @date
@@ -50,12 +50,12 @@ pub view BirthControl() {
       on.focusout={state.end_edit()}
       on.input={state.enter_birth(@typed)}
     />
-    <button class="ghost" disabled={state.entered.shift() == 0} on.click={state.move_birth(0)}>
+    <button class="ghost" disabled={state.draft.usable_shift() == 0} on.click={state.move_birth(0)}>
       "Use due date"
     </button>
   </div>
   if state.is_birth_refused {
-    <small class="problem danger" role="alert">{ask_for_birth(state.entered.form.due_day())}</small>
+    <small class="problem danger" role="alert">{ask_for_birth(state.draft.form.due_day())}</small>
   }
 }
 
@@ -70,7 +70,7 @@ pub view WhatChanges(expected: Plan, plan: Plan) {
       <p>{compare(expected, plan)}</p>
     } else if state.cutoffs.first() is some(nearest) {
       <p class="alert warning">
-        <span>{words.cutoff(nearest, state.given)}</span>
+        <span>{words.cutoff(nearest, state.accepted_answers)}</span>
         <button class="link" on.click={show_cutoff(nearest.shift)}>"Show me"</button>
       </p>
     }

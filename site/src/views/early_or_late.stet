@@ -25,7 +25,7 @@ pub view EarlyOrLate() {
     view cell(row, field) { <ScenarioCell row={row} field={field}/> }
   </data_table.Table>
   <ul class="cutoffs">
-    for cutoff in state.cutoffs { <li>{words.cutoff(cutoff, state.given)}</li> }
+    for cutoff in state.cutoffs { <li>{words.cutoff(cutoff, state.accepted_answers)}</li> }
   </ul>
 }
 
@@ -34,18 +34,20 @@ view ScenarioCell(row: Scenario, field: Str) {
     "shift" => <div class="born">
       <button
         class="link"
-        class.chosen={row.shift == state.shift}
-        aria-current={row.shift == state.shift}
+        class.chosen={row.shift == state.accepted_shift}
+        aria-current={row.shift == state.accepted_shift}
         on.click={show(row.shift)}
       >
         {words.shift(row.shift)}
       </button>
       if row.is_missed {
-        <span class="badge warning missed">"Misses your {words.limit(state.given)}"</span>
+        <span class="badge warning missed">
+          "Misses your {words.limit(state.accepted_answers)}"
+        </span>
       }
     </div>
-    "back_at_work" => "{words.short_date(row.back_at_work, state.given)}"
-    "days_off" => "{words.length(row.days_off, state.given.workweek)}"
+    "back_at_work" => "{words.short_date(row.back_at_work, state.accepted_answers)}"
+    "days_off" => "{words.length(row.days_off, state.accepted_answers.workweek)}"
     "pay_lost" => "{words.dollars(row.pay_lost)}"
     else => <div class="kind-tags">
       for kind in row.lost { <span class="badge danger">"Loses {words.kind(kind)}"</span> }

@@ -1,6 +1,6 @@
 // Time, pay, a return date or a budget: the five plans side by side, to choose from.
 import ../rules/answers { Answers, Priority }
-import ../rules/choices { Choice }
+import ../rules/choice_draft { Choice }
 import ../rules/planner { Plan }
 import ../rules/schedule
 import ../state
@@ -15,17 +15,17 @@ table wording(choice: Choice) -> (Str, Str) {
 }
 
 pub view Priorities() {
-  var return_date = state.entered.choices.return_date
+  var return_date = state.draft.choice.return_date
 
   fn choose(choice: Choice) {
     state.choose(choice)
-    @return_date = state.entered.choices.return_date
+    @return_date = state.draft.choice.return_date
   }
 
   <fieldset class="priorities">
     <legend>"What matters more?"</legend>
     for choice in Choice.all {
-      problem = state.entered.choices.problem(choice)
+      problem = state.draft.choice.problem(choice)
       <div class="choice">
         <Option choice={choice} on.choose={choose(choice)}/>
         match choice {
@@ -42,7 +42,7 @@ pub view Priorities() {
             <input
               inputmode="numeric"
               aria-invalid={problem is not none}
-              value={state.entered.choices.budget}
+              value={state.draft.choice.budget}
               on.input={state.enter_budget(value)}
             />
           </Field>
@@ -56,7 +56,7 @@ pub view Priorities() {
 }
 
 view Option(choice: Choice, on.choose) {
-  live priority = state.entered.choices.priority(choice)
+  live priority = state.draft.choice.priority(choice)
 
   (title, summary) = wording(choice)
 
@@ -66,7 +66,7 @@ view Option(choice: Choice, on.choose) {
       name="priority"
       aria-label={title}
       aria-describedby="outcome-{choice.name}"
-      checked={state.entered.choices.selected == choice}
+      checked={state.draft.choice.selected == choice}
       on.change={on.choose()}
     />
     <strong>{title}</strong>
@@ -78,14 +78,14 @@ view Option(choice: Choice, on.choose) {
 }
 
 view Outcome(priority: Priority) {
-  live totals = if priority == state.given.priority {
+  live totals = if priority == state.accepted_answers.priority {
     schedule.totals(state.plan)
   } else {
-    schedule.totals(Plan(Answers { ..state.given, priority }, state.plan.birth))
+    schedule.totals(Plan(Answers { ..state.accepted_answers, priority }, state.plan.birth))
   }
 
   <span class="outcome">
-    <span>{words.length(@totals.days_off, state.given.workweek)}</span>
+    <span>{words.length(@totals.days_off, state.accepted_answers.workweek)}</span>
     <span>"costs {words.dollars(@totals.pay_lost)}"</span>
   </span>
 }

@@ -2,21 +2,21 @@
 import locale
 import time
 import ../rules/answers { StopWork }
-import ../rules/entries { Entries }
+import ../rules/form_draft { FormDraft }
 import ../rules/policy { bonding_weeks_each, bonding_weeks_per_couple }
 import ../state
 import ../words
 
 pub view Questions() {
-  var typed = state.entered.form
+  var typed = state.draft.form
 
   <form
     class="questions sheet"
     aria-label="Your answers"
     on.focusin={state.begin_edit()}
     on.focusout={state.end_edit()}
-    on.input={state.enter(@typed)}
-    on.change={state.enter(@typed)}
+    on.input={state.enter_form(@typed)}
+    on.change={state.enter_form(@typed)}
   >
     if state.is_example {
       <p class="example-note">
@@ -32,7 +32,7 @@ pub view Questions() {
   </form>
 }
 
-view BabyQuestions(edit typed: Entries) {
+view BabyQuestions(edit typed: FormDraft) {
   <fieldset>
     <legend>"Your baby"</legend>
     <DateField label="Due date" date={edit @typed.due} problem={@typed.problem(:due)}/>
@@ -57,7 +57,7 @@ view BabyQuestions(edit typed: Entries) {
   </fieldset>
 }
 
-view JobQuestions(edit typed: Entries) {
+view JobQuestions(edit typed: FormDraft) {
   <fieldset>
     <legend>"Your job"</legend>
     <DateField label="Hire date" date={edit @typed.hired} problem={@typed.problem(:hired)}/>
@@ -97,7 +97,7 @@ view JobQuestions(edit typed: Entries) {
   </fieldset>
 }
 
-view PartnerQuestions(edit typed: Entries) {
+view PartnerQuestions(edit typed: FormDraft) {
   <fieldset>
     <legend>"Your partner"</legend>
     <div class="field whole-row">
@@ -126,7 +126,7 @@ view PartnerQuestions(edit typed: Entries) {
   </fieldset>
 }
 
-view BondingQuestion(edit typed: Entries) {
+view BondingQuestion(edit typed: FormDraft) {
   <div class="field whole-row">
     <NumberField
       label="Weeks that are bonding leave"

@@ -8,7 +8,7 @@ import ./answers {
 import ./days { Workweek, date_of }
 import ./policy { bonding_weeks_each }
 
-pub data Entries is Json {
+pub data FormDraft is Json {
   due: time.Date?,
   role: Role,
   stop_work: StopWork,
@@ -23,7 +23,7 @@ pub data Entries is Json {
   partner_bonding_weeks: Text = "",
 }
 
-pub type Field =
+pub type FormField =
   | due
   | hired
   | workweek
@@ -34,8 +34,8 @@ pub type Field =
   | partner_weeks_after
   | partner_bonding_weeks
 
-pub fn Entries.new(answers: Answers) -> Entries {
-  Entries {
+pub fn FormDraft.new(answers: Answers) -> FormDraft {
+  FormDraft {
     due: date_of(answers.due),
     role: answers.role,
     stop_work: answers.stop_work,
@@ -52,7 +52,7 @@ pub fn Entries.new(answers: Answers) -> Entries {
 }
 
 // Returns none while any field has a problem.
-pub fn Entries.answers(self, priority: Priority) -> Answers? {
+pub fn FormDraft.answers(self, priority: Priority) -> Answers? {
   (due, hired) = (try read_day(@due), try read_day(@hired))
   if hired > due or not @is_worked.has(true) { return none }
   if @problem(:partner_bonding_weeks) is not none { return none }
@@ -73,7 +73,16 @@ pub fn Entries.answers(self, priority: Priority) -> Answers? {
   }
 }
 
-pub fn Entries.problem(self, field: Field) -> Text? {
+// The priority is only copied into the answers, so any one will do to ask whether there are some.
+pub fn FormDraft.is_refused(self) -> Bool {
+  claim every priority: Priority {
+    if @answers(priority) returns answers { result == (answers is none) }
+  }
+
+  @answers(:time) is none
+}
+
+pub fn FormDraft.problem(self, field: FormField) -> Text? {
   weeks_hint = "Enter whole weeks, from 0 to {max_partner_weeks}."
   match field {
     :due if read_day(@due) is none => "Enter a due date between 1950 and 2099."
@@ -96,15 +105,15 @@ pub fn Entries.problem(self, field: Field) -> Text? {
   }
 }
 
-pub fn Entries.due_day(self) -> LikelyDay? { read_day(@due) }
+pub fn FormDraft.due_day(self) -> LikelyDay? { read_day(@due) }
 
-fn Entries.is_hired_too_late(self) -> Bool {
+fn FormDraft.is_hired_too_late(self) -> Bool {
   read_day(@due) is some(due) and read_day(@hired) is some(hired) and hired > due
 }
 
 fn read_day(date: time.Date?) -> LikelyDay? { LikelyDay.of((try date).day_number()) }
 
-fn Entries.read_salary(self) -> Salary? { Salary.of(try read_dollars(@salary)) }
+fn FormDraft.read_salary(self) -> Salary? { Salary.of(try read_dollars(@salary)) }
 
 // A comma has to come before three digits, so that "78000,50" isn't taken for millions.
 pub fn read_dollars(text: Str) -> Int? {
@@ -114,34 +123,34 @@ pub fn read_dollars(text: Str) -> Int? {
   groups.join("").to_int()
 }
 
-fn Entries.read_vacation_days(self) -> VacationDays? {
+fn FormDraft.read_vacation_days(self) -> VacationDays? {
   VacationDays.of(try read_count(@vacation_days))
 }
 
 // A mistake in the days saved isn't held against this field too.
-fn Entries.read_vacation_kept(self) -> VacationDays? {
+fn FormDraft.read_vacation_kept(self) -> VacationDays? {
   kept = try read_count(@vacation_kept)
   if @read_vacation_days() is some(saved) and kept > saved { return none }
   VacationDays.of(kept)
 }
 
 // Without a partner these fields are hidden, so what's left in them mustn't hold up the plan.
-fn Entries.read_partner_weeks(self, typed: Str) -> PartnerWeeks? {
+fn FormDraft.read_partner_weeks(self, typed: Str) -> PartnerWeeks? {
   if @partner == :nobody { return 0 }
   PartnerWeeks.of(try read_count(typed))
 }
 
 // This field is hidden for any partner but a colleague, and may be left blank.
-fn Entries.has_bonding_weeks(self) -> Bool {
+fn FormDraft.has_bonding_weeks(self) -> Bool {
   @partner == :colleague and not @partner_bonding_weeks.is_blank()
 }
 
-fn Entries.read_bonding_weeks(self) -> BondingWeeks? {
+fn FormDraft.read_bonding_weeks(self) -> BondingWeeks? {
   if not @has_bonding_weeks() { return none }
   BondingWeeks.of(try read_count(@partner_bonding_weeks))
 }
 
-fn Entries.is_bonding_too_long(self) -> Bool {
+fn FormDraft.is_bonding_too_long(self) -> Bool {
   @read_bonding_weeks() is some(bonding)
     and @read_partner_weeks(@partner_weeks_at_birth) is some(at_birth)
     and @read_partner_weeks(@partner_weeks_after) is some(afterward)

@@ -4,16 +4,18 @@ import ./planner { Plan }
 import ./samples { ada, day, weekdays }
 
 test "a priority comes back from the choices as it went in" (priority: Priority) {
-  choices = Choices(priority)
+  choices = ChoiceDraft(priority)
   expect choices.priority(choices.selected) == priority
 }
 
-// Choices that couldn't be read back would take the saved answers with them.
-test "any choices can be saved and read back" (choices: Choices) {
-  expect json.try_decode<Choices>(json.encode(choices)) == choices
+// A choice that couldn't be read back would take the saved answers with them.
+test "any choices can be saved and read back" (choices: ChoiceDraft) {
+  expect json.try_decode<ChoiceDraft>(json.encode(choices)) == choices
 }
 
-fn budget_from(budget: Str) -> Priority? { Choices { selected: :budget, budget }.priority(:budget) }
+fn budget_from(budget: Str) -> Priority? {
+  ChoiceDraft { selected: :budget, budget }.priority(:budget)
+}
 
 expect budget_from("0") == Priority.budget(0)
 expect budget_from(each("10000000", " $10,000,000 ")) == Priority.budget(10_000_000)
@@ -31,7 +33,7 @@ test "even the latest and dearest plans fill a field with a value that's accepte
     vacation_days: max_vacation_days,
   }
 
-  var choices = Choices(:time)
+  var choices = ChoiceDraft(:time)
   choices.select(each(Choice.all), schedule.totals(Plan(parent, due + latest_shift)))
   expect choices.problem(choices.selected) is none
 }

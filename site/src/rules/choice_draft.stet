@@ -3,26 +3,26 @@ import json { Json }
 import time
 import ./answers { Budget, Priority, ReturnDay, max_budget, whole_dollars }
 import ./days { date_of }
-import ./entries { read_dollars }
+import ./form_draft { read_dollars }
 import ./schedule { Totals }
 
 pub type Choice = pay | balance | time | return_date | budget
 pub Choice is Json
 
-pub data Choices is Json { selected: Choice, return_date: time.Date? = none, budget: Text = "" }
+pub data ChoiceDraft is Json { selected: Choice, return_date: time.Date? = none, budget: Text = "" }
 
-pub fn Choices.new(priority: Priority) -> Choices {
+pub fn ChoiceDraft.new(priority: Priority) -> ChoiceDraft {
   match priority {
-    :pay => Choices { selected: :pay }
-    :balance => Choices { selected: :balance }
-    :time => Choices { selected: :time }
-    :return_date(day) => Choices { selected: :return_date, return_date: date_of(day) }
-    :budget(dollars) => Choices { selected: :budget, budget: dollars.with_commas() }
+    :pay => ChoiceDraft { selected: :pay }
+    :balance => ChoiceDraft { selected: :balance }
+    :time => ChoiceDraft { selected: :time }
+    :return_date(day) => ChoiceDraft { selected: :return_date, return_date: date_of(day) }
+    :budget(dollars) => ChoiceDraft { selected: :budget, budget: dollars.with_commas() }
   }
 }
 
 // Returns none while that choice's field is empty or wrong.
-pub fn Choices.priority(self, choice: Choice) -> Priority? {
+pub fn ChoiceDraft.priority(self, choice: Choice) -> Priority? {
   match choice {
     :pay => Priority.pay
     :balance => Priority.balance
@@ -32,18 +32,23 @@ pub fn Choices.priority(self, choice: Choice) -> Priority? {
   }
 }
 
+pub fn ChoiceDraft.is_refused(self) -> Bool { @priority(@selected) is none }
+
 // A field only counts while its choice is selected.
-pub fn Choices.problem(self, choice: Choice) -> Text? {
+pub fn ChoiceDraft.problem(self, choice: Choice) -> Text? {
   if choice != @selected or @priority(choice) is not none { return none }
   if choice == :return_date { return "Enter a return date between 1950 and 2101." }
   "Enter whole dollars, from $0 to ${max_budget.with_commas()}."
 }
 
 // An empty field is filled from the plan on show.
-pub fn Choices.select(edit self, choice: Choice, shown: Totals) {
+pub fn ChoiceDraft.select(edit self, choice: Choice, on_show: Totals) {
   @selected = choice
-  if choice == :return_date and @return_date is none { @return_date = date_of(shown.back_at_work) }
+  if choice == :return_date and @return_date is none {
+    @return_date = date_of(on_show.back_at_work)
+  }
+
   if choice == :budget and @budget.is_blank() {
-    @budget = whole_dollars(shown.pay_lost).with_commas()
+    @budget = whole_dollars(on_show.pay_lost).with_commas()
   }
 }

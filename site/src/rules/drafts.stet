@@ -1,36 +1,34 @@
-// How the form, the choices and the birth date together become what a plan is made from.
+// How what's been entered becomes what a plan is made from. A type with "Draft" in its name may
+// hold mistakes, and `Answers` and `Accepted` never do.
 import json { Json }
 import time
 import ./answers { Answers, Priority, Shift }
-import ./choices { Choices }
+import ./choice_draft { ChoiceDraft }
 import ./days { Day, date_of }
-import ./entries { Entries, Field }
+import ./form_draft { FormDraft, FormField }
 
 // The slider and the buttons set a distance from the due date. A typed date may be blank or wrong.
-pub type Birth = from_due(Shift) | typed(time.Date?)
-pub Birth is Json
+pub type BirthDraft = from_due(Shift) | typed(time.Date?)
+pub BirthDraft is Json
 
 // Returns none for a date that's missing, or too far from the due date.
-fn Birth.shift_from(self, due: Day) -> Shift? {
+fn BirthDraft.shift_from(self, due: Day) -> Shift? {
   match self {
     :from_due(shift) => shift
     :typed(date) => Shift.of((try date).day_number() - due)
   }
 }
 
-pub data Inputs { answers: Answers, shift: Shift }
+// Complete answers and a birth that fits them, which is all that a plan needs.
+pub data Accepted { answers: Answers, shift: Shift }
 
 // All that has been entered, with any mistakes.
-pub data Entered { form: Entries, choices: Choices, birth: Birth }
+pub data Draft { form: FormDraft, choice: ChoiceDraft, birth: BirthDraft }
 
-fn Entered.priority(self) -> Priority? { @choices.priority(@choices.selected) }
-
-pub fn Entered.is_form_refused(self) -> Bool { @form.answers(:time) is none }
-
-pub fn Entered.is_choice_refused(self) -> Bool { @priority() is none }
+fn Draft.priority(self) -> Priority? { @choice.priority(@choice.selected) }
 
 // A mistake in the due date isn't held against the birth date too.
-pub fn Entered.is_birth_refused(self) -> Bool {
+pub fn Draft.is_birth_refused(self) -> Bool {
   claim result == match (@birth, @form.due_day()) {
     (:typed(none), _) => true
     (:typed(some(date)), some(due)) => not (due - 20 * 7 <= date.day_number() <= due + 3 * 7)
@@ -41,27 +39,27 @@ pub fn Entered.is_birth_refused(self) -> Bool {
   @birth.shift_from(due) is none
 }
 
-pub fn Entered.needs_fixing(self) -> Bool {
+pub fn Draft.needs_fixing(self) -> Bool {
   // A plan is dimmed just while some field is marked.
-  spec is_form_unmarked = every field: Field {
+  spec is_form_unmarked = every field: FormField {
     if @form.problem(field) returns problem { problem is none }
   }
 
-  claim if every field: Field { @form.problem(field) returns _ } {
+  claim if every field: FormField { @form.problem(field) returns _ } {
     result
       == (not is_form_unmarked
-        or @choices.problem(@choices.selected) is not none
+        or @choice.problem(@choice.selected) is not none
         or @is_birth_refused())
   }
 
-  @is_form_refused() or @is_choice_refused() or @is_birth_refused()
+  @form.is_refused() or @choice.is_refused() or @is_birth_refused()
 }
 
 // The days from the form's due date to the birth, if both dates can be used.
-pub fn Entered.shift(self) -> Shift? { @birth.shift_from(try @form.due_day()) }
+pub fn Draft.usable_shift(self) -> Shift? { @birth.shift_from(try @form.due_day()) }
 
 // What the birth date's field holds. `last_due` stands in while the form has no due date.
-pub fn Entered.birth_date(self, last_due: Day) -> time.Date? {
+pub fn Draft.birth_date(self, last_due: Day) -> time.Date? {
   match @birth {
     :from_due(shift) => date_of((@form.due_day() else last_due) + shift)
     :typed(date) => date
@@ -69,7 +67,7 @@ pub fn Entered.birth_date(self, last_due: Day) -> time.Date? {
 }
 
 // What to plan for. Whatever is missing or wrong stays as it was in `last`.
-pub fn Entered.inputs(self, last: Inputs) -> Inputs {
+pub fn Draft.accepted(self, last: Accepted) -> Accepted {
   // A plan that isn't dimmed is for the answers and the birth date on show, whatever came before.
   claim if not @needs_fixing() {
     @priority() == result.answers.priority
@@ -85,15 +83,19 @@ pub fn Entered.inputs(self, last: Inputs) -> Inputs {
     result.answers.due + result.shift == last.answers.due + last.shift
   }
 
-  complete = if @priority() is some(priority) {
-    @form.answers(priority) else Answers { ..last.answers, priority }
-  } else {
-    last.answers
+  answers = @answers_or(last.answers)
+  if not @is_birth_refused() and @birth.shift_from(answers.due) is some(shift) {
+    return Accepted { answers, shift }
   }
 
-  if not @is_birth_refused() and @birth.shift_from(complete.due) is some(shift) {
-    return Inputs { answers: complete, shift }
-  }
+  // With no birth to go by, the plan's stays on its last day. That's kept as a distance from the
+  // due date, so answers that have a new due date have to wait too.
+  if answers.due != last.answers.due { return last }
+  Accepted { answers, shift: last.shift }
+}
 
-  if complete.due == last.answers.due { Inputs { ..last, answers: complete } } else { last }
+// A choice that's refused holds up the form, but a form that's refused doesn't hold up the choice.
+fn Draft.answers_or(self, last: Answers) -> Answers {
+  priority = @priority() else return last
+  @form.answers(priority) else Answers { ..last, priority }
 }

@@ -1,4 +1,0 @@
-// A birth that couldn't be read back would take the saved answers with it.
-test "any birth can be saved and read back" (birth: Birth) {
-  expect json.try_decode<Birth>(json.encode(birth)) == birth
-}
