@@ -23,7 +23,25 @@ fn BirthDraft.shift_from(self, due: Day) -> Shift? {
 pub data Accepted { answers: Answers, shift: Shift }
 
 // All that has been entered, with any mistakes.
-pub data Draft { form: FormDraft, choice: ChoiceDraft, birth: BirthDraft }
+pub data Draft {
+  form: FormDraft,
+  choice: ChoiceDraft,
+  birth: BirthDraft,
+  // What the plan stays on, for whatever is missing or wrong.
+  fallback: Accepted,
+  // This is true until the form or the choice has been touched.
+  is_example: Bool,
+}
+
+pub fn Draft.set_form(edit self, form: FormDraft) {
+  @form = form
+  @is_example = false
+}
+
+pub fn Draft.change_choice(edit self, make_change: pure fn(edit ChoiceDraft)) {
+  make_change(edit @choice)
+  @is_example = false
+}
 
 fn Draft.priority(self) -> Priority? { @choice.priority(@choice.selected) }
 
@@ -58,16 +76,16 @@ pub fn Draft.needs_fixing(self) -> Bool {
 // The days from the form's due date to the birth, if both dates can be used.
 pub fn Draft.usable_shift(self) -> Shift? { @birth.shift_from(try @form.due_day()) }
 
-// What the birth date's field holds. `last_due` stands in while the form has no due date.
-pub fn Draft.birth_date(self, last_due: Day) -> time.Date? {
+// What the birth date's field holds.
+pub fn Draft.birth_date(self) -> time.Date? {
   match @birth {
-    :from_due(shift) => date_of((@form.due_day() else last_due) + shift)
+    :from_due(shift) => date_of((@form.due_day() else @fallback.answers.due) + shift)
     :typed(date) => date
   }
 }
 
-// What to plan for. Whatever is missing or wrong stays as it was in `last`.
-pub fn Draft.accepted(self, last: Accepted) -> Accepted {
+// What to plan for.
+pub fn Draft.accepted(self) -> Accepted {
   // A plan that isn't dimmed is for the answers and the birth date on show, whatever came before.
   claim if not @needs_fixing() {
     @priority() == result.answers.priority
@@ -80,22 +98,22 @@ pub fn Draft.accepted(self, last: Accepted) -> Accepted {
 
   // A birth date that's refused doesn't move the plan's, even if the due date changes.
   claim if @is_birth_refused() {
-    result.answers.due + result.shift == last.answers.due + last.shift
+    result.answers.due + result.shift == @fallback.answers.due + @fallback.shift
   }
 
-  answers = @answers_or(last.answers)
+  answers = @usable_answers()
   if not @is_birth_refused() and @birth.shift_from(answers.due) is some(shift) {
     return Accepted { answers, shift }
   }
 
   // With no birth to go by, the plan's stays on its last day. That's kept as a distance from the
   // due date, so answers that have a new due date have to wait too.
-  if answers.due != last.answers.due { return last }
-  Accepted { answers, shift: last.shift }
+  if answers.due != @fallback.answers.due { return @fallback }
+  Accepted { answers, shift: @fallback.shift }
 }
 
 // A choice that's refused holds up the form, but a form that's refused doesn't hold up the choice.
-fn Draft.answers_or(self, last: Answers) -> Answers {
-  priority = @priority() else return last
-  @form.answers(priority) else Answers { ..last, priority }
+fn Draft.usable_answers(self) -> Answers {
+  priority = @priority() else return @fallback.answers
+  @form.answers(priority) else Answers { ..@fallback.answers, priority }
 }

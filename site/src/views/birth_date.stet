@@ -1,5 +1,6 @@
 // Moves the birth away from the due date, and says what that changes.
 import time
+import ../editing
 import ../rules/answers { Shift, earliest_shift, latest_shift }
 import ../rules/days { Day }
 import ../rules/early_birth { losses }
@@ -14,7 +15,7 @@ import ../words
 const earliest_on_slider = -56
 
 pub view BirthControl() {
-  live date = state.draft.birth_date(state.accepted_answers.due)
+  live date = state.draft.birth_date()
   var typed: time.Date? = @date
 
   // The plan may be held up on a different due date from the form's.
@@ -46,8 +47,8 @@ pub view BirthControl() {
       aria-label="Birth date"
       aria-invalid={state.is_birth_refused}
       value={edit @typed}
-      on.focusin={state.begin_edit()}
-      on.focusout={state.end_edit()}
+      on.focusin={editing.begin(state.accepted)}
+      on.focusout={editing.end()}
       on.input={state.enter_birth(@typed)}
     />
     <button class="ghost" disabled={state.draft.usable_shift() == 0} on.click={state.move_birth(0)}>

@@ -1,4 +1,5 @@
 // Time, pay, a return date or a budget: the five plans side by side, to choose from.
+import ../editing
 import ../rules/answers { Answers, Priority }
 import ../rules/choice_draft { Choice }
 import ../rules/planner { Plan }
@@ -91,7 +92,7 @@ view Outcome(priority: Priority) {
 }
 
 view Field(label: Str, children: view()) {
-  <label class="limit" on.focusin={state.begin_edit()} on.focusout={state.end_edit()}>
+  <label class="limit" on.focusin={editing.begin(state.accepted)} on.focusout={editing.end()}>
     {label} children()
   </label>
 }

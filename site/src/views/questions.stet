@@ -1,6 +1,7 @@
 // The questions about the baby, the job and the partner. The plan follows each answer at once.
 import locale
 import time
+import ../editing
 import ../rules/answers { StopWork }
 import ../rules/form_draft { FormDraft }
 import ../rules/policy { bonding_weeks_each, bonding_weeks_per_couple }
@@ -13,8 +14,8 @@ pub view Questions() {
   <form
     class="questions sheet"
     aria-label="Your answers"
-    on.focusin={state.begin_edit()}
-    on.focusout={state.end_edit()}
+    on.focusin={editing.begin(state.accepted)}
+    on.focusout={editing.end()}
     on.input={state.enter_form(@typed)}
     on.change={state.enter_form(@typed)}
   >
