@@ -46,27 +46,67 @@ pub fn deadlines(expected: Plan, plan: Plan) -> List<Deadline> {
     if deadline.notice == :going_back { deadline.day <= plan.back_at_work() }
   }
 
-  (due, hired) = (plan.ledger.answers.due, plan.ledger.answers.hired)
-  var found = List<Deadline>()
-  for notice in Notice.all {
-    invariant every it in found {
-      it.notice.is_for(it.covers, if it.day < plan.birth { expected } else { plan })
-    }
+  Notice.all.filter_map(notice => notice.deadline(expected, plan)).sorted_by(it => it.day)
+}
 
-    actual = notice.day_in(plan) else continue
-
-    // A return that the birth has moved has to be confirmed afresh.
-    is_return_moved = notice == :going_back and plan.back_at_work() != expected.back_at_work()
-    planned = if is_return_moved { none } else { notice.day_in(expected) }
-    (day, basis) = settle(planned, actual, due, plan.birth, hired)
-
-    // It's too late to confirm a return that has happened, but HR still needs the other notices.
-    if notice == :going_back and day > plan.back_at_work() { continue }
-    covers = notice.covers_in(if day < plan.birth { expected } else { plan })
-    found.push(Deadline { notice, day, basis, covers })
+// Returns none if the plan doesn't need this notice.
+fn Notice.deadline(self, expected: Plan, plan: Plan) -> Deadline? {
+  // A birth never makes anyone late. A deadline is either one that they already had, or it's at
+  // least a week away, and it's put off for no longer than that needs.
+  spec answers = plan.ledger.answers
+  spec first_known = min(answers.due, plan.birth)
+  claim if result is some(deadline)
+      and @day_in(expected) returns planned
+      and @day_in(plan) returns real {
+    real is some(actual)
+      and deadline.day
+        == if planned is some(day)
+            and day < first_known
+            and answers.hired < first_known
+            and (self != :going_back or plan.back_at_work() == expected.back_at_work()) {
+              max(day, answers.hired)
+            } else {
+              max(actual, plan.birth + 7)
+            }
   }
 
-  found.sorted_by(deadline => deadline.day)
+  actual = try @day_in(plan)
+  if self == :going_back { return return_deadline(actual, expected, plan) }
+  @by_due_date(expected, plan) else @by_birth(actual, plan)
+}
+
+fn return_deadline(actual: Day, expected: Plan, plan: Plan) -> Deadline? {
+  // A return that the birth has moved has to be confirmed afresh.
+  back = plan.back_at_work()
+  if back == expected.back_at_work()
+      and Notice.going_back.by_due_date(expected, plan) is some(kept) {
+    return kept
+  }
+
+  // It's too late to confirm a return that has happened, though HR still needs any other notice.
+  deadline = Notice.going_back.by_birth(actual, plan)
+  if deadline.day > back { none } else { deadline }
+}
+
+// Nobody knows the birth date beforehand, so a deadline that comes before both it and the due date
+// goes by the due date's plan. Returns none for any other.
+fn Notice.by_due_date(self, expected: Plan, plan: Plan) -> Deadline? {
+  (planned, hired) = (try @day_in(expected), plan.ledger.answers.hired)
+  (day, basis) = if planned < hired { (hired, Basis.hire_date) } else { (planned, Basis.due_date) }
+  if day >= min(plan.ledger.answers.due, plan.birth) { return none }
+  Deadline { notice: self, day, basis, covers: @covers_in(expected) }
+}
+
+// `actual` is the handbook's day for this notice in `plan`.
+fn Notice.by_birth(self, actual: Day, plan: Plan) -> Deadline {
+  earliest = plan.birth + grace_days
+  (day, basis) = if actual < earliest {
+    (earliest, Basis.grace)
+  } else {
+    (actual, Basis.birth_date)
+  }
+
+  Deadline { notice: self, day, basis, covers: @covers_in(plan) }
 }
 
 // These are all the days of its leave in this plan, or the day of the return, and no others.
@@ -84,6 +124,7 @@ spec fn Notice.is_for(self, days: [Day], plan: Plan) -> Bool {
   }
 }
 
+// The day that the handbook gives for this notice, or none if the plan has no need of it.
 fn Notice.day_in(self, plan: Plan) -> Day? {
   if plan.ledger.bookings.is_empty() { return none }
   kind = @leave else return plan.back_at_work() - @days_before
@@ -95,26 +136,4 @@ fn Notice.covers_in(self, plan: Plan) -> List<Day> {
 
   kind = @leave else return [plan.back_at_work()]
   plan.ledger.bookings.filter(it => it.kind == kind).map(it => it.day).sorted()
-}
-
-// Nobody knows the birth date beforehand, so a deadline that comes before both it and the due date
-// goes by the due date.
-fn settle(planned: Day?, actual: Day, due: Day, birth: Day, hired: Day) -> (Day, Basis) {
-  // A birth never makes anyone late. A deadline is either one that they already had, or it's at
-  // least a week away.
-  claim result.0 >= birth + 7 or (planned is some(day) and result.0 == max(day, hired))
-
-  // Nor is a deadline put off for longer than that needs.
-  claim result.0
-    == if planned is some(day) and day < birth and day < due and hired < birth and hired < due {
-      max(day, hired)
-    } else {
-      max(actual, birth + 7)
-    }
-
-  if planned is some(day) and max(day, hired) < min(due, birth) {
-    return if day < hired { (hired, :hire_date) } else { (day, :due_date) }
-  }
-
-  if actual < birth + grace_days { (birth + grace_days, :grace) } else { (actual, :birth_date) }
 }
