@@ -14,6 +14,7 @@ import ./policy {
 }
 
 part promises
+part queries
 part returning
 part stopping
 
@@ -105,86 +106,6 @@ spec fn Plan.only_adds(self, kinds: [Kind], earlier: Plan) -> Bool {
   @birth == earlier.birth and @ledger.only_adds(kinds, earlier.ledger)
 }
 
-// The first day that's worked after the birth. If the job hasn't begun by then, that's its first.
-pub fn Plan.back_at_work(self) -> Day {
-  spec week = @ledger.answers.workweek
-  claim result >= @ledger.answers.hired
-  claim result >= @birth and week.includes(result)
-  claim every booking in @ledger.bookings { booking.day < result }
-  claim if @is_unbroken() {
-    every day in max(@birth, @ledger.answers.hired)..result {
-      if week.includes(day) { @ledger.is_off(day) }
-    }
-  }
-
-  claim every day: Day {
-    if @is_unbroken() and @is_back_on(day) { result == day }
-  }
-
-  claim @is_at_work_from(result)
-
-  @ledger.answers.workweek.first_from(max(@next_uncovered_day(), @ledger.answers.hired))
-}
-
-// The first working day after all the leave, or after the birth if there's none.
-fn Plan.next_uncovered_day(self) -> Day {
-  claim result >= @ledger.answers.workweek.first_from(@birth)
-    and @ledger.answers.workweek.includes(result)
-  claim every booking in @ledger.bookings { booking.day < result }
-  claim every kind: Kind { @ledger.is_clear_from(result, kind) }
-  claim if @is_unbroken() { @is_off_until(result) }
-  claim every end: Day {
-    if end >= @birth and @is_off_until(end) { @ledger.answers.workweek.is_free(end, result) }
-  }
-
-  earliest = @ledger.answers.workweek.first_from(@birth)
-  var free = earliest
-  for i, booking in @ledger.bookings {
-    invariant free >= earliest and every earlier in @ledger.bookings[..i] { earlier.day < free }
-    invariant free == earliest or @ledger.is_off(free - 1)
-
-    prove @ledger.has(booking.day, booking.kind)
-    free = max(free, booking.day + 1)
-  }
-
-  @ledger.answers.workweek.first_from(free)
-}
-
-// Prenatal leave is paid in full, so only the days from the birth give anything up.
-pub fn Plan.pay_lost(self) -> Cents {
-  claim every end: Day {
-    if @is_unbroken() and @is_at_work_from(end) { result == @ledger.lost_between(@birth, end) }
-  }
-
-  (answers, back) = (@ledger.answers, @next_uncovered_day())
-  days_off = answers.workweek.days_between(@birth, back)
-  paid = @ledger.bookings.sum(booking => if booking.day >= @birth { booking.pay } else { 0 })
-  prove if @is_unbroken() {
-    days_off.size * answers.daily_pay() - paid == @ledger.lost_between(@birth, back)
-  } by {
-    losses_add_up(@ledger, @birth, back)
-  }
-
-  prove every end: Day {
-    if @is_at_work_from(end) {
-      @ledger.lost_between(@birth, end) == @ledger.lost_between(@birth, back)
-    }
-  } by {
-    nothing_is_lost_at_work(@ledger, @birth, min(end, back), max(end, back))
-  }
-
-  days_off.size * answers.daily_pay() - paid
-}
-
-pub fn Plan.refusal(self, kind: Kind) -> Refusal? {
-  @refusals.first_where(refusal => refusal.kind == kind)
-}
-
-// The days of bonding leave that someone qualifies for, but is back too soon to take.
-pub fn Plan.bonding_given_up(self) -> Int {
-  if @refusal(:bonding) is none { @ledger.days_left(:bonding) } else { 0 }
-}
-
 spec fn Plan.medical_end(self) -> Day {
   if @service_from(@birth) < 0 { @birth } else { @recovery_end() }
 }
@@ -196,7 +117,7 @@ fn Plan.take_medical_leave(edit self) {
   claim @has_prenatal_leave_if_due()
   claim @has_recovery_leave_if_due()
   claim @has_disability_pay_if_due()
-  claim @is_off_until(@medical_end())
+  claim @is_off_exactly_until(@medical_end())
 
   answers = @ledger.answers
   if answers.role == :other_parent { return }
@@ -215,11 +136,11 @@ fn Plan.take_medical_leave(edit self) {
 // Someone who is a little too new for bonding leave takes vacation until they qualify, provided
 // that they have enough to get there.
 fn Plan.bridge_to_bonding_leave(edit self) {
-  proved require @ledger.has_none(:vacation) and @is_off_until(@medical_end())
+  proved require @ledger.has_none(:vacation) and @is_off_exactly_until(@medical_end())
   claim @only_adds([:vacation], old self)
   claim @has_vacation_until_bonding(none)
   claim @saves_vacation_for_the_baby()
-  claim @is_off_until(@bridge_end())
+  claim @is_off_exactly_until(@bridge_end())
   claim @tops_up_nothing()
   claim if @is_due_family_leave() { @ledger.is_clear_from(@birth, :vacation) }
 
@@ -251,7 +172,7 @@ spec fn Plan.bridge_end(self) -> Day {
 }
 
 fn Plan.take_bonding_leave(edit self) {
-  proved require @ledger.has_none(:bonding) and @is_off_until(@bridge_end())
+  proved require @ledger.has_none(:bonding) and @is_off_exactly_until(@bridge_end())
   claim @only_adds([:bonding], old self)
   claim @has_bonding_leave_if_due(none)
   claim @bonds_if_qualified_at_birth(none)
@@ -268,7 +189,7 @@ fn Plan.take_bonding_leave(edit self) {
   prove is_due == @is_due_bonding_leave()
   prove if is_due { @ledger.has(from, :bonding) }
   prove @has_bonding_leave_if_due(none)
-  prove @is_off_until(
+  prove @is_off_exactly_until(
     if is_due { @bonding_start() + 7 * bonding_weeks(@ledger.answers) } else { @medical_end() }
   )
 }

@@ -131,7 +131,8 @@ pub spec fn Plan.is_unbroken(self) -> Bool {
   }
 }
 
-pub spec fn Plan.is_off_until(self, end: Day) -> Bool {
+// From the birth, the days off are the working days before `end`, and no others.
+pub spec fn Plan.is_off_exactly_until(self, end: Day) -> Bool {
   every day: Day {
     if day >= @birth {
       @ledger.is_off(day) == (day < end and @ledger.answers.workweek.includes(day))
@@ -139,21 +140,24 @@ pub spec fn Plan.is_off_until(self, end: Day) -> Bool {
   }
 }
 
-pub spec fn Plan.is_away_until(self, back: Day) -> Bool {
+// From the birth or a later hire date, each working day before `back` is off. Later ones may be.
+pub spec fn Plan.works_no_day_before(self, back: Day) -> Bool {
   every day in max(@birth, @ledger.answers.hired)..back {
     if @ledger.answers.workweek.includes(day) { @ledger.is_off(day) }
   }
 }
 
-pub spec fn Plan.is_at_work_from(self, back: Day) -> Bool {
+// Any leave is before `back`, though it may end well before.
+pub spec fn Plan.has_no_leave_from(self, back: Day) -> Bool {
   every day: Day { day < back or not @ledger.is_off(day) }
 }
 
+// Both of those hold of this working day, so it's the first that's worked after the birth.
 pub spec fn Plan.is_back_on(self, back: Day) -> Bool {
   back >= max(@birth, @ledger.answers.hired)
     and @ledger.answers.workweek.includes(back)
-    and @is_away_until(back)
-    and @is_at_work_from(back)
+    and @works_no_day_before(back)
+    and @has_no_leave_from(back)
 }
 
 pub spec fn Plan.tops_up_nothing(self) -> Bool {
@@ -208,7 +212,8 @@ pub spec fn Plan.follows(self, longest: Plan, back: Day) -> Bool {
 pub spec fn Plan.costs_at_least(self, cost: Cents, first: Day) -> Bool {
   every other: Ledger {
     every back: Day {
-      is_return = back >= first and @ledger.answers.workweek.includes(back) and @is_away_until(back)
+      is_return =
+        back >= first and @ledger.answers.workweek.includes(back) and @works_no_day_before(back)
       if is_return and other.follows_until(back, @ledger) {
         other.lost_between(@birth, back) >= cost
       }

@@ -30,7 +30,7 @@ fn Plan.stopped_within(self, budget: Budget) -> Plan {
   prove not @ledger.is_off(too_late - 1)
   while back + 1 < too_late {
     decreases max(0, too_late - back)
-    invariant earliest <= back and @is_away_until(too_late - 1)
+    invariant earliest <= back and @works_no_day_before(too_late - 1)
     invariant best.is_made_from(self, :budget(budget))
     invariant best.is_stopped(self, back)
     invariant back == earliest or best.ledger.lost_between(@birth, back) < 100 * budget + 50
@@ -55,7 +55,7 @@ fn Plan.stopped_within(self, budget: Budget) -> Plan {
 fn Plan.earliest_return(self) -> Day {
   proved require @has_recovery_leave_if_due()
   claim result == @first_possible_return() and @ledger.answers.workweek.includes(result)
-  claim result >= max(@medical_end(), @ledger.answers.hired) and @is_away_until(result)
+  claim result >= max(@medical_end(), @ledger.answers.hired) and @works_no_day_before(result)
 
   answers = @ledger.answers
   week = answers.workweek
@@ -67,7 +67,7 @@ fn Plan.earliest_return(self) -> Day {
 // refusals carry over, and leave that's merely cut out gets none.
 fn Plan.stopped_at(self, back: CalendarDay, priority: Priority) -> Plan {
   proved require @is_longest() and priority.sets_return()
-  proved require @ledger.answers.workweek.includes(back) and @is_away_until(back)
+  proved require @ledger.answers.workweek.includes(back) and @works_no_day_before(back)
   proved require back >= max(@medical_end(), @ledger.answers.hired)
   claim result.is_made_from(self, priority)
   claim result.is_stopped(self, back)

@@ -28,7 +28,7 @@ pub proof fn no_date_beats_a_budget(
   prove by_date.follows(longest, asked) and by_budget.follows(longest, given)
   prove by_budget.is_latest_within(budget, longest, given)
   prove by_date.is_back_on(asked) and by_budget.is_back_on(given)
-  prove longest.is_away_until(asked) and longest.is_away_until(given)
+  prove longest.works_no_day_before(asked) and longest.works_no_day_before(given)
 }
 
 proof fn stopping_gives_up_least(plan: Plan, longest: Plan, back: CalendarDay) {
