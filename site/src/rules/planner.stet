@@ -13,6 +13,7 @@ import ./policy {
   recovery_weeks,
 }
 
+part harms
 part promises
 part queries
 part returning
@@ -34,13 +35,7 @@ pub type Plan {
 pub fn Plan.new(answers: Answers, birth: Birthday) -> Plan {
   claim terminates
   claim result.birth == birth and result.ledger.answers == answers
-  claim result.rests_for_six_weeks()
-  claim result.has_prenatal_leave_if_due()
-  claim result.has_recovery_leave_if_due()
-  claim result.has_disability_pay_if_due()
-  claim result.charges_family_leave_for_each_day_off()
-  claim result.saves_vacation_for_the_baby()
-  claim result.is_unbroken()
+  claim result.keeps_fixed_promises()
   claim if not answers.priority.sets_return() {
     result.keeps_promises_until(none)
       and result.adds_unpaid_days_only_for_time()
@@ -79,17 +74,7 @@ pub fn Plan.longest(answers: Answers, birth: Birthday) -> Plan {
 fn Plan.in_full(answers: Answers, birth: Birthday) -> Plan {
   proved require not answers.priority.sets_return()
   claim result.birth == birth and result.ledger.answers == answers
-  claim result.rests_for_six_weeks()
-  claim result.has_prenatal_leave_if_due()
-  claim result.has_recovery_leave_if_due()
-  claim result.has_disability_pay_if_due()
-  claim result.has_bonding_leave_if_due(none)
-  claim result.has_vacation_until_bonding(none)
-  claim result.bonds_if_qualified_at_birth(none)
-  claim result.has_family_leave_if_due(none)
-  claim result.charges_family_leave_for_each_day_off()
-  claim result.saves_vacation_for_the_baby()
-  claim result.is_unbroken()
+  claim result.keeps_fixed_promises() and result.keeps_promises_until(none)
   claim result.adds_unpaid_days_only_for_time() and result.spends_all_vacation()
   claim if answers.priority == :time { result.tops_up_nothing() }
 
@@ -113,7 +98,6 @@ spec fn Plan.medical_end(self) -> Day {
 fn Plan.take_medical_leave(edit self) {
   proved require @ledger.bookings.is_empty()
   claim @only_adds([:prenatal, :recovery, :disability], old self)
-  claim @rests_for_six_weeks()
   claim @has_prenatal_leave_if_due()
   claim @has_recovery_leave_if_due()
   claim @has_disability_pay_if_due()
@@ -175,7 +159,6 @@ fn Plan.take_bonding_leave(edit self) {
   proved require @ledger.has_none(:bonding) and @is_off_exactly_until(@bridge_end())
   claim @only_adds([:bonding], old self)
   claim @has_bonding_leave_if_due(none)
-  claim @bonds_if_qualified_at_birth(none)
   claim if (old self).tops_up_nothing() { @tops_up_nothing() }
   claim @is_unbroken()
 
@@ -282,7 +265,7 @@ fn Plan.is_worth_topping_up(self, pay: Cents) -> Bool {
 // Family leave runs alongside every day off from the birth. So the longest plan holds its vacation
 // back until family leave has run out, while the others end with their last paid day.
 fn Plan.take_remaining_leave(edit self) {
-  proved require @ledger.has_none(:family) and @bonds_if_qualified_at_birth(none) and @is_unbroken()
+  proved require @ledger.has_none(:family) and @has_bonding_leave_if_due(none) and @is_unbroken()
   proved require if @ledger.answers.priority == :time {
     @tops_up_nothing() and (not @is_due_family_leave() or @ledger.is_clear_from(@birth, :vacation))
   }
@@ -300,6 +283,7 @@ fn Plan.take_remaining_leave(edit self) {
     @take_family_leave(@birth + 7 * family_weeks)
     @take_remaining_vacation()
   } else {
+    proof bonding_follows(self, none)
     @take_remaining_vacation()
     back = @next_uncovered_day()
     prove if @is_due_family_leave() { back > @ledger.answers.workweek.first_from(@birth) }

@@ -3,14 +3,6 @@
 // the code. `back` is the day of the return, if a date or a budget has set it.
 part of planner
 
-// No employee is expected at work in the six weeks after giving birth.
-pub spec fn Plan.rests_for_six_weeks(self) -> Bool {
-  answers = @ledger.answers
-  answers.role == :other_parent or @birth < answers.hired or every day in @birth..@birth + 42 {
-    if answers.workweek.includes(day) { @ledger.has(day, :recovery) }
-  }
-}
-
 spec fn Plan.gives_birth(self) -> Bool { @ledger.answers.role != :other_parent }
 
 // The days of service that someone has when a leave from this day would start.
@@ -71,15 +63,6 @@ pub spec fn Plan.has_vacation_until_bonding(self, back: Day?) -> Bool {
   not @is_due_bonding_leave() or every day in @recovery_end()..stopped(@bonding_start(), back) {
     if @ledger.answers.workweek.includes(day) { @ledger.has(day, :vacation) }
   }
-}
-
-// Someone who already qualifies for bonding leave at the birth always gets it, unless they set a
-// return that leaves no day for it.
-pub spec fn Plan.bonds_if_qualified_at_birth(self, back: Day?) -> Bool {
-  if back is some(day) and day == @first_possible_return() { return true }
-  start = @ledger.answers.workweek.first_from(@birth)
-  start - @ledger.answers.hired < 180
-    or any day: Day { day >= start and @ledger.has(day, :bonding) }
 }
 
 spec fn Plan.is_due_family_leave(self) -> Bool {
@@ -165,9 +148,8 @@ pub spec fn Plan.tops_up_nothing(self) -> Bool {
 }
 
 // The promises that no return date or budget changes.
-spec fn Plan.keeps_fixed_promises(self) -> Bool {
-  @rests_for_six_weeks()
-    and @has_prenatal_leave_if_due()
+pub spec fn Plan.keeps_fixed_promises(self) -> Bool {
+  @has_prenatal_leave_if_due()
     and @has_recovery_leave_if_due()
     and @has_disability_pay_if_due()
     and @charges_family_leave_for_each_day_off()
@@ -179,7 +161,6 @@ spec fn Plan.keeps_fixed_promises(self) -> Bool {
 pub spec fn Plan.keeps_promises_until(self, back: Day?) -> Bool {
   @has_bonding_leave_if_due(back)
     and @has_vacation_until_bonding(back)
-    and @bonds_if_qualified_at_birth(back)
     and @has_family_leave_if_due(back)
 }
 

@@ -75,7 +75,6 @@ proof fn block_is_cut(
 proof fn stopping_keeps_medical_leave(plan: Plan, longest: Plan, back: CalendarDay) {
   require plan.birth == longest.birth and plan.ledger.follows_until(back, longest.ledger)
   require back >= longest.medical_end()
-  claim if longest.rests_for_six_weeks() { plan.rests_for_six_weeks() }
   claim if longest.has_prenatal_leave_if_due() { plan.has_prenatal_leave_if_due() }
   claim if longest.has_recovery_leave_if_due() { plan.has_recovery_leave_if_due() }
   claim if longest.has_disability_pay_if_due() { plan.has_disability_pay_if_due() }
@@ -93,21 +92,11 @@ proof fn stopping_cuts_bonding_leave(plan: Plan, longest: Plan, back: CalendarDa
   require longest.has_bonding_leave_if_due(none) and longest.has_vacation_until_bonding(none)
   claim plan.has_bonding_leave_if_due(back)
   claim plan.has_vacation_until_bonding(back)
-  claim plan.bonds_if_qualified_at_birth(back)
 
-  spec first = longest.ledger.answers.workweek.first_from(plan.birth)
-  spec recovered = longest.ledger.answers.workweek.first_from(longest.recovery_end())
-  prove first <= recovered
   spec start = longest.bonding_start()
   spec weeks = bonding_weeks(longest.ledger.answers)
   prove plan.bonding_start() == start and bonding_weeks(plan.ledger.answers) == weeks
   block_is_cut(plan, longest, back, start, start + 7 * weeks, :bonding)
-
-  if first >= longest.ledger.answers.hired + 180 {
-    prove start <= recovered <= back and recovered < start + 7
-    skip_free_days(longest.ledger.answers.workweek, longest.recovery_end(), start)
-    prove longest.is_due_bonding_leave() and longest.ledger.has(recovered, :bonding)
-  }
 }
 
 proof fn stopping_cuts_family_leave(plan: Plan, longest: Plan, back: CalendarDay) {
