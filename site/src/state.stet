@@ -7,8 +7,8 @@ import ./rules/answers { Shift }
 import ./rules/choice_draft { Choice }
 import ./rules/days { Day }
 import ./rules/drafts { Draft }
-import ./rules/early_birth
 import ./rules/form_draft { FormDraft }
+import ./rules/moved_birth
 import ./rules/notices { Deadline }
 import ./rules/older_saves
 import ./rules/planner { Plan }
@@ -43,7 +43,7 @@ pub live accepted_shift = @accepted.shift
 // The plan for the due date, and the one for the birth date that's been chosen.
 pub live expected = Plan(@accepted_answers, @accepted_answers.due)
 pub live plan = Plan(@accepted_answers, @accepted_answers.due + @accepted_shift)
-pub live cutoffs = early_birth.cutoffs(@expected)
+pub live cutoffs = moved_birth.cutoffs(@expected)
 
 pub live deadlines = notices.deadlines(@expected, @plan)
 pub live ticked = older_saves.dated_ticks(@slot.value, @draft.fallback)

@@ -2,8 +2,8 @@
 import locale
 import ./rules/answers { Answers, Cents, StopWork, whole_dollars }
 import ./rules/days { Day, Span, Workweek, date_of }
-import ./rules/early_birth { Cutoff }
 import ./rules/misses { Miss }
+import ./rules/moved_birth { Cutoff }
 import ./rules/notices { Notice }
 import ./rules/planner { Plan, Refusal }
 import ./rules/policy { Kind, prenatal_weeks }

@@ -114,24 +114,24 @@ pub proof fn weeks_run_out(week: Workweek, from: CalendarDay, weeks: Int) {
   require 0 <= weeks <= 60
 
   spec end = from + 7 * weeks
-  spec budget = weeks * week.days_a_week()
-  claim week.count_between(from, end) == budget
+  spec allowed = weeks * week.days_a_week()
+  claim week.count_between(from, end) == allowed
   claim every day: Day {
-    if day <= end { week.count_between(from, day) <= budget }
+    if day <= end { week.count_between(from, day) <= allowed }
   }
 
   claim every day: Day {
-    if day >= end { week.count_between(from, day) >= budget }
+    if day >= end { week.count_between(from, day) >= allowed }
   }
 
   claim every day in from..end {
-    if week.includes(day) { week.count_between(from, day) < budget }
+    if week.includes(day) { week.count_between(from, day) < allowed }
   }
 
   whole_weeks(week, from, weeks)
 
   prove every day in from..end {
-    if week.includes(day) { week.count_between(from, day) < budget }
+    if week.includes(day) { week.count_between(from, day) < allowed }
   } by {
     counts_add_up(week, from, day + 1, end)
   }

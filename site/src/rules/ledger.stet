@@ -4,6 +4,8 @@ import ./answers { Answers, Cents, Priority }
 import ./days { CalendarDay, Day }
 import ./policy { Kind, allowance, daily_benefit, reason_against }
 
+part charging
+part paying
 part topping_up
 
 // One day under one kind of leave. A day under two kinds has two bookings.
@@ -176,11 +178,10 @@ pub spec fn Ledger.is_clear_from(self, from: Day, kind: Kind) -> Bool {
 
 // Since `earlier`, this kind has gained the range's working days, as far as its allowance reached.
 pub spec fn Ledger.adds_range(self, from: Day, until: Day, kind: Kind, earlier: Ledger) -> Bool {
-  (week, budget) = (@answers.workweek, earlier.days_left(kind))
-  @days_used(kind) == earlier.days_used(kind) + min(budget, week.count_between(from, until))
+  (week, left) = (@answers.workweek, earlier.days_left(kind))
+  @days_used(kind) == earlier.days_used(kind) + min(left, week.count_between(from, until))
     and every day: Day {
-      is_added =
-        from <= day < until and week.includes(day) and week.count_between(from, day) < budget
+      is_added = from <= day < until and week.includes(day) and week.count_between(from, day) < left
       @has(day, kind) == (earlier.has(day, kind) or is_added)
     }
 }

@@ -17,7 +17,7 @@ part harms
 part promises
 part queries
 part returning
-part stopping
+part cutting
 
 // A kind of leave that couldn't start on the day when it was wanted.
 pub data Refusal { kind: Kind, day: Day, reason: Reason }
@@ -57,8 +57,8 @@ pub fn Plan.new(answers: Answers, birth: Birthday) -> Plan {
 
   match answers.priority {
     :pay | :balance | :time => Plan.in_full(answers, birth)
-    :return_date(date) => Plan.longest(answers, birth).stopped_near(date)
-    :budget(dollars) => Plan.longest(answers, birth).stopped_within(dollars)
+    :return_date(date) => Plan.longest(answers, birth).cut_near(date)
+    :budget(dollars) => Plan.longest(answers, birth).cut_within(dollars)
   }
 }
 
@@ -74,7 +74,8 @@ pub fn Plan.longest(answers: Answers, birth: Birthday) -> Plan {
 fn Plan.in_full(answers: Answers, birth: Birthday) -> Plan {
   proved require not answers.priority.sets_return()
   claim result.birth == birth and result.ledger.answers == answers
-  claim result.keeps_fixed_promises() and result.keeps_promises_until(none)
+  claim result.keeps_fixed_promises()
+  claim result.keeps_promises_until(none)
   claim result.adds_unpaid_days_only_for_time() and result.spends_all_vacation()
   claim if answers.priority == :time { result.tops_up_nothing() }
 

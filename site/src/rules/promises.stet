@@ -49,20 +49,25 @@ spec fn Plan.is_due_bonding_leave(self) -> Bool {
   @service_from(@birth) >= 0 and gap <= @vacation_to_spend()
 }
 
-spec fn stopped(end: Day, back: Day?) -> Day {
+spec fn until_return(end: Day, back: Day?) -> Day {
   if back is some(day) { min(end, day) } else { end }
 }
 
 pub spec fn Plan.has_bonding_leave_if_due(self, back: Day?) -> Bool {
   if not @is_due_bonding_leave() { return @ledger.has_none(:bonding) }
   start = @bonding_start()
-  @ledger.has_exactly(start, stopped(start + 7 * bonding_weeks(@ledger.answers), back), :bonding)
+  @ledger.has_exactly(
+    start,
+    until_return(start + 7 * bonding_weeks(@ledger.answers), back),
+    :bonding,
+  )
 }
 
 pub spec fn Plan.has_vacation_until_bonding(self, back: Day?) -> Bool {
-  not @is_due_bonding_leave() or every day in @recovery_end()..stopped(@bonding_start(), back) {
-    if @ledger.answers.workweek.includes(day) { @ledger.has(day, :vacation) }
-  }
+  not @is_due_bonding_leave()
+    or every day in @recovery_end()..until_return(@bonding_start(), back) {
+      if @ledger.answers.workweek.includes(day) { @ledger.has(day, :vacation) }
+    }
 }
 
 spec fn Plan.is_due_family_leave(self) -> Bool {
@@ -189,7 +194,7 @@ pub spec fn Plan.follows(self, longest: Plan, back: Day) -> Bool {
     and longest.costs_at_least(@ledger.lost_between(@birth, back), back)
 }
 
-// However the vacation is used, stopping this plan on any working day from `first` loses this much.
+// However the vacation is used, cutting this plan on any working day from `first` loses this much.
 pub spec fn Plan.costs_at_least(self, cost: Cents, first: Day) -> Bool {
   every other: Ledger {
     every back: Day {

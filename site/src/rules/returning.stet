@@ -1,9 +1,9 @@
-// Plans for a parent who sets their own return. Each is the longest plan, stopped on that day.
+// Plans for a parent who sets their own return. Each is the longest plan, cut short on that day.
 part of planner
 
-fn Plan.stopped_near(self, date: ReturnDay) -> Plan {
+fn Plan.cut_near(self, date: ReturnDay) -> Plan {
   proved require @is_longest()
-  claim if result.back_at_work() returns day { result.is_stopped(self, day) }
+  claim if result.back_at_work() returns day { result.is_cut_at(self, day) }
   claim result.is_made_from(self, :return_date(date))
   claim if result.back_at_work() returns day {
     day == @return_nearest(date) and day >= @first_possible_return()
@@ -12,33 +12,33 @@ fn Plan.stopped_near(self, date: ReturnDay) -> Plan {
   asked = @ledger.answers.workweek.first_from(date)
   (earliest, latest) = (@earliest_return(), @back_at_work())
   back = asked.clamp(earliest, latest)
-  plan = @stopped_at(back, :return_date(date))
+  plan = @cut_at(back, :return_date(date))
   prove if plan.back_at_work() returns day { day == back }
   plan
 }
 
 // A later return never costs less, so this can halve its way to the latest that fits.
-fn Plan.stopped_within(self, budget: Budget) -> Plan {
+fn Plan.cut_within(self, budget: Budget) -> Plan {
   proved require @is_longest()
-  claim if result.back_at_work() returns day { result.is_stopped(self, day) }
+  claim if result.back_at_work() returns day { result.is_cut_at(self, day) }
   claim result.is_made_from(self, :budget(budget))
   claim if result.back_at_work() returns day { result.is_latest_within(budget, self, day) }
 
   earliest = @earliest_return()
   var back = earliest, too_late = @back_at_work() + 1
-  var best = @stopped_at(back, :budget(budget))
+  var best = @cut_at(back, :budget(budget))
   prove not @ledger.is_off(too_late - 1)
   while back + 1 < too_late {
     decreases max(0, too_late - back)
     invariant earliest <= back and @works_no_day_before(too_late - 1)
     invariant best.is_made_from(self, :budget(budget))
-    invariant best.is_stopped(self, back)
+    invariant best.is_cut_at(self, back)
     invariant back == earliest or best.ledger.lost_between(@birth, back) < 100 * budget + 50
     invariant @costs_at_least(100 * budget + 50, too_late)
 
     middle = back + (too_late - back) / 2
     day = @ledger.answers.workweek.first_from(middle)
-    plan = @stopped_at(day, :budget(budget))
+    plan = @cut_at(day, :budget(budget))
     if whole_dollars(plan.pay_lost()) <= budget {
       back = day
       best = plan
@@ -65,12 +65,12 @@ fn Plan.earliest_return(self) -> Day {
 
 // The longest plan only has vacation on days that nothing else covers, so those get it first. Its
 // refusals carry over, and leave that's merely cut out gets none.
-fn Plan.stopped_at(self, back: CalendarDay, priority: Priority) -> Plan {
+fn Plan.cut_at(self, back: CalendarDay, priority: Priority) -> Plan {
   proved require @is_longest() and priority.sets_return()
   proved require @ledger.answers.workweek.includes(back) and @works_no_day_before(back)
   proved require back >= max(@medical_end(), @ledger.answers.hired)
   claim result.is_made_from(self, priority)
-  claim result.is_stopped(self, back)
+  claim result.is_cut_at(self, back)
 
   var plan = Plan { birth: @birth, ledger: @ledger.before(back, priority), refusals: @refusals }
   prove every day: Day {
@@ -80,20 +80,20 @@ fn Plan.stopped_at(self, back: CalendarDay, priority: Priority) -> Plan {
   prove plan.tops_up_nothing() and plan.saves_vacation_for_the_baby()
   plan.top_up_pay()
   prove plan.ledger.follows_until(back, @ledger)
-  proof stopping_gives_up_least(plan, self, back)
-  proof stopping_keeps_medical_leave(plan, self, back)
-  proof stopping_cuts_bonding_leave(plan, self, back)
-  proof stopping_cuts_family_leave(plan, self, back)
+  proof cutting_gives_up_least(plan, self, back)
+  proof cutting_keeps_medical_leave(plan, self, back)
+  proof cutting_shortens_bonding_leave(plan, self, back)
+  proof cutting_shortens_family_leave(plan, self, back)
   plan
 }
 
-// These hold whichever day the plan was stopped on.
+// These hold whichever day the plan was cut on.
 spec fn Plan.is_made_from(self, longest: Plan, priority: Priority) -> Bool {
   @birth == longest.birth
     and @ledger.answers == Answers { ..longest.ledger.answers, priority }
     and @keeps_fixed_promises()
 }
 
-spec fn Plan.is_stopped(self, longest: Plan, back: Day) -> Bool {
+spec fn Plan.is_cut_at(self, longest: Plan, back: Day) -> Bool {
   @is_back_on(back) and @follows(longest, back) and @keeps_promises_until(back)
 }

@@ -3,8 +3,8 @@ import time
 import ../editing
 import ../rules/answers { Shift, earliest_shift, latest_shift }
 import ../rules/days { Day }
-import ../rules/early_birth { losses }
 import ../rules/keeping { most_to_keep_for_bonding }
+import ../rules/moved_birth { losses }
 import ../rules/planner { Plan }
 import ../rules/prenatal { later_start }
 import ../rules/schedule

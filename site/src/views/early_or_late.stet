@@ -1,7 +1,7 @@
 // Several birth dates side by side.
 import extra/data_table { column }
 import ../rules/answers { Shift }
-import ../rules/early_birth { Scenario, scenario }
+import ../rules/moved_birth { Scenario, scenario }
 import ../state
 import ../words
 

@@ -31,22 +31,22 @@ pub view Priorities() {
         <Option choice={choice} on.choose={choose(choice)}/>
         match choice {
           :pay | :balance | :time => {}
-          :return_date => <Field label="Return date">
+          :return_date => <LimitField label="Return date">
             <input
               type="date"
               aria-invalid={problem is not none}
               value={edit @return_date}
               on.input={state.enter_return_date(@return_date)}
             />
-          </Field>
-          :budget => <Field label="Most pay to give up ($)">
+          </LimitField>
+          :budget => <LimitField label="Most pay to give up ($)">
             <input
               inputmode="numeric"
               aria-invalid={problem is not none}
               value={state.draft.choice.budget}
               on.input={state.enter_budget(value)}
             />
-          </Field>
+          </LimitField>
         }
         if problem is some(message) {
           <small class="problem danger" role="alert">{message}</small>
@@ -91,7 +91,7 @@ view Outcome(priority: Priority) {
   </span>
 }
 
-view Field(label: Str, children: view()) {
+view LimitField(label: Str, children: view()) {
   <label class="limit" on.focusin={editing.begin(state.accepted)} on.focusout={editing.end()}>
     {label} children()
   </label>

@@ -1,4 +1,4 @@
-// The proofs about a plan that's stopped at a return date or by a budget.
+// The proofs about a plan that's cut short by a return date or a budget.
 part of planner
 
 // If any return date's plan fits a budget, then the budget's own plan fits, and is back no sooner.
@@ -31,7 +31,7 @@ pub proof fn no_date_beats_a_budget(
   prove longest.works_no_day_before(asked) and longest.works_no_day_before(given)
 }
 
-proof fn stopping_gives_up_least(plan: Plan, longest: Plan, back: CalendarDay) {
+proof fn cutting_gives_up_least(plan: Plan, longest: Plan, back: CalendarDay) {
   require plan.birth == longest.birth and plan.ledger.follows_until(back, longest.ledger)
   require plan.birth <= back and plan.saves_vacation_for_the_baby()
   require plan.ledger.tops_up_worst_days_from(plan.birth)
@@ -72,7 +72,7 @@ proof fn block_is_cut(
   if longest.ledger.has_none(kind) { charged_for_each_day(plan.ledger, from, from, kind) }
 }
 
-proof fn stopping_keeps_medical_leave(plan: Plan, longest: Plan, back: CalendarDay) {
+proof fn cutting_keeps_medical_leave(plan: Plan, longest: Plan, back: CalendarDay) {
   require plan.birth == longest.birth and plan.ledger.follows_until(back, longest.ledger)
   require back >= longest.medical_end()
   claim if longest.has_prenatal_leave_if_due() { plan.has_prenatal_leave_if_due() }
@@ -85,7 +85,7 @@ proof fn stopping_keeps_medical_leave(plan: Plan, longest: Plan, back: CalendarD
   block_is_cut(plan, longest, back, plan.birth + 7, plan.recovery_end(), :disability)
 }
 
-proof fn stopping_cuts_bonding_leave(plan: Plan, longest: Plan, back: CalendarDay) {
+proof fn cutting_shortens_bonding_leave(plan: Plan, longest: Plan, back: CalendarDay) {
   require plan.birth == longest.birth and plan.ledger.follows_until(back, longest.ledger)
   require back >= longest.medical_end() and longest.tops_up_nothing()
   require longest.ledger.answers.workweek.includes(back)
@@ -99,7 +99,7 @@ proof fn stopping_cuts_bonding_leave(plan: Plan, longest: Plan, back: CalendarDa
   block_is_cut(plan, longest, back, start, start + 7 * weeks, :bonding)
 }
 
-proof fn stopping_cuts_family_leave(plan: Plan, longest: Plan, back: CalendarDay) {
+proof fn cutting_shortens_family_leave(plan: Plan, longest: Plan, back: CalendarDay) {
   require plan.birth == longest.birth and plan.ledger.follows_until(back, longest.ledger)
   require longest.ledger.answers.priority == :time and longest.has_family_leave_if_due(none)
   require longest.charges_family_leave_for_each_day_off()
