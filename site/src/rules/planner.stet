@@ -84,7 +84,11 @@ fn Plan.in_full(answers: Answers, birth: Birthday) -> Plan {
   plan.bridge_to_bonding_leave()
   plan.take_bonding_leave()
   plan.top_up_pay()
+
+  // Without these two steps, the proof of the fixed promises takes a very long search.
+  prove plan.has_medical_leave_if_due()
   plan.take_remaining_leave()
+  prove plan.has_medical_leave_if_due()
   plan
 }
 

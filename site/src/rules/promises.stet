@@ -40,6 +40,10 @@ pub spec fn Plan.has_disability_pay_if_due(self) -> Bool {
   @ledger.has_exactly(@birth + 7, @recovery_end(), :disability)
 }
 
+spec fn Plan.has_medical_leave_if_due(self) -> Bool {
+  @has_prenatal_leave_if_due() and @has_recovery_leave_if_due() and @has_disability_pay_if_due()
+}
+
 // Bonding leave follows the birth or recovery. Someone who's still too new by then gets it on the
 // day that they qualify, if their vacation covers every working day in between.
 spec fn Plan.bonding_start(self) -> Day { max(@recovery_end(), @ledger.answers.hired + 180) }
@@ -154,9 +158,7 @@ pub spec fn Plan.tops_up_nothing(self) -> Bool {
 
 // The promises that no return date or budget changes.
 pub spec fn Plan.keeps_fixed_promises(self) -> Bool {
-  @has_prenatal_leave_if_due()
-    and @has_recovery_leave_if_due()
-    and @has_disability_pay_if_due()
+  @has_medical_leave_if_due()
     and @charges_family_leave_for_each_day_off()
     and @saves_vacation_for_the_baby()
     and @is_unbroken()
