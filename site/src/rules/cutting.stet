@@ -95,7 +95,6 @@ proof fn cutting_shortens_bonding_leave(plan: Plan, longest: Plan, back: Calenda
 
   spec start = longest.bonding_start()
   spec weeks = bonding_weeks(longest.ledger.answers)
-  prove plan.bonding_start() == start and bonding_weeks(plan.ledger.answers) == weeks
   block_is_cut(plan, longest, back, start, start + 7 * weeks, :bonding)
 }
 

@@ -16,6 +16,7 @@ pub proof fn no_plan_does_harm(answers: Answers, birth: Birthday) {
 
   if Plan(answers, birth) returns plan {
     if not answers.priority.sets_return() {
+      // With no return to cut it short, bonding leave is taken whole.
       bonding_follows(plan, none)
     } else if plan.back_at_work() returns back {
       bonding_follows(plan, back)
@@ -49,11 +50,8 @@ proof fn bonding_follows(plan: Plan, back: CalendarDay?) {
   spec first = week.first_from(plan.birth)
   spec recovered = week.first_from(plan.recovery_end())
   spec start = plan.bonding_start()
-  prove first <= recovered
   if first >= plan.ledger.answers.hired + 180 {
-    prove start <= recovered < start + 7
     skip_free_days(week, plan.recovery_end(), start)
-    prove plan.is_due_bonding_leave()
     prove back == recovered or plan.ledger.has(recovered, :bonding)
   }
 }
