@@ -126,7 +126,7 @@ spec fn Notice.is_for(self, days: [Day], plan: Plan) -> Bool {
 
 // The day that the handbook gives for this notice, or none if the plan has no need of it.
 fn Notice.day_in(self, plan: Plan) -> Day? {
-  if plan.ledger.bookings.is_empty() { return none }
+  if not plan.has_leave() { return none }
   kind = @leave else return plan.back_at_work() - @days_before
   (try runs(plan, kind).first()).first - @days_before
 }

@@ -1,6 +1,13 @@
 // The questions that are asked of a plan, whether it's finished or still being built.
 part of planner
 
+pub fn Plan.has_leave(self) -> Bool { not @ledger.bookings.is_empty() }
+
+// Whether the handbook gives any leave for this birth, even if the return leaves no day for it.
+pub fn Plan.does_leave_apply(self) -> Bool {
+  @has_leave() or Plan.longest(@ledger.answers, @birth).has_leave()
+}
+
 // The first day that's worked after the birth. If the job hasn't begun by then, that's its first.
 pub fn Plan.back_at_work(self) -> Day {
   spec week = @ledger.answers.workweek

@@ -1,6 +1,7 @@
 // Reads a plan's bookings as the days, stages and totals that a parent wants to see.
 import ./answers { Cents }
 import ./days { Day }
+import ./ledger { Booking }
 import ./planner { Plan }
 import ./policy { Kind }
 
@@ -89,6 +90,11 @@ pub fn stages(plan: Plan) -> List<Stage> {
 pub fn Stage.is_bridge(self, plan: Plan) -> Bool {
   start = plan.ledger.answers.workweek.first_from(@last + 1)
   @kinds == [:vacation] and plan.ledger.has(start, :bonding)
+}
+
+// What each kind of leave adds to a day's pay in this stage, leaving out those that add nothing.
+pub fn Stage.shares(self, plan: Plan) -> List<Booking> {
+  plan.ledger.bookings.filter(it => it.day == @first and it.pay > 0)
 }
 
 // Working days in a row that are under one kind of leave, whatever else covers them.

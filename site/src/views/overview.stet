@@ -10,8 +10,7 @@ import ../words
 
 pub view Overview(plan: Plan, next_deadline: Day?, today: Day) {
   live totals = schedule.totals(plan)
-  live does_leave_apply = @totals.days_off > 0
-    or not Plan.longest(plan.ledger.answers, plan.birth).ledger.bookings.is_empty()
+  live does_leave_apply = plan.does_leave_apply()
   live is_interrupted = not days_worked_before_birth(plan).is_empty()
 
   answers = plan.ledger.answers
@@ -95,7 +94,7 @@ view NextDeadline(deadline: Day?, today: Day, plan: Plan) {
     <dd>
       if deadline is some(day) {
         {words.short_date(day, plan.ledger.answers)}
-      } else if plan.ledger.bookings.is_empty() {
+      } else if not plan.has_leave() {
         "None"
       } else {
         "All done"

@@ -8,7 +8,7 @@ import ./kind_tag { KindTag }
 pub view Sequence(plan: Plan) {
   answers = plan.ledger.answers
 
-  if plan.ledger.bookings.is_empty() { <p class="empty">"There's no leave to put in order."</p> }
+  if not plan.has_leave() { <p class="empty">"There's no leave to put in order."</p> }
   <ol class="sequence">
     for stage in stages(plan) {
       <li class="stage">

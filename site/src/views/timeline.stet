@@ -115,25 +115,16 @@ view PayColumn(scale: Axis, plan: Plan, stage: Stage) {
   span = plan.ledger.answers.workweek.absence(stage.first, stage.last)
   share = words.percent(stage.daily_pay, normal)
   dates = words.date_range(stage.first, stage.last, plan.ledger.answers)
-  description = "{dates}: {share}% of normal pay"
 
-  <div
-    class="column"
-    role="img"
-    aria-label={description}
-    data-tip={description}
-    style.left="{scale.position(span.from)}%"
-    style.width="{scale.width(span)}%"
-  >
-    for booking in plan.ledger.bookings.filter(it => it.day == stage.first and it.pay > 0)
-        key booking.kind {
+  <Column scale={scale} span={span} description="{dates}: {share}% of normal pay">
+    for booking in stage.shares(plan) key booking.kind {
       <div
         class="share kind-{booking.kind.name}"
         style.height="{words.percent(booking.pay, normal)}%"
       ></div>
     }
     <span class.unpaid={stage.daily_pay == 0}>"{share}%"</span>
-  </div>
+  </Column>
 }
 
 // Left empty, the days at work before a late birth would look like unpaid leave.
@@ -143,15 +134,22 @@ view WorkedColumn(scale: Axis, plan: Plan) {
   span = plan.ledger.answers.workweek.absence(first, last)
   description = "{words.date_range(first, last, plan.ledger.answers)}: at work, on normal pay"
 
+  <Column scale={scale} span={span} description={description} class="worked kind-other">
+    <div class="share" style.height="100%"></div>
+    <span>"Work"</span>
+  </Column>
+}
+
+view Column(scale: Axis, span: Span, description: Str, children: view(), ...div) {
   <div
-    class="column worked kind-other"
+    class="column"
     role="img"
     aria-label={description}
     data-tip={description}
     style.left="{scale.position(span.from)}%"
     style.width="{scale.width(span)}%"
+    ...
   >
-    <div class="share" style.height="100%"></div>
-    <span>"Work"</span>
+    children()
   </div>
 }

@@ -11,7 +11,7 @@ pub view Toolbar() {
       <Icon name={icons.rotate_ccw}/>"Start over"
     </button>
     <button
-      disabled={state.is_out_of_date or state.plan.ledger.bookings.is_empty()}
+      disabled={state.is_out_of_date or not state.plan.has_leave()}
       on.click={download_calendar()}
     >
       <Icon name={icons.calendar_plus}/>"Add to calendar"
