@@ -1,8 +1,9 @@
 // How what's been entered becomes what a plan is made from. A type with "Draft" in its name may
 // hold mistakes, and `Answers` and `Accepted` never do.
 import json { Json }
+import locale
 import time
-import ./answers { Answers, Priority, Shift }
+import ./answers { Answers, Priority, Shift, earliest_shift, latest_shift }
 import ./choice_draft { ChoiceDraft }
 import ./days { Day, date_of }
 import ./form_draft { FormDraft, FormField }
@@ -55,6 +56,13 @@ pub fn Draft.is_birth_refused(self) -> Bool {
 
   due = @form.due_day() else return @birth is :typed(none)
   @birth.shift_from(due) is none
+}
+
+pub fn Draft.birth_problem(self) -> Text? {
+  if not @is_birth_refused() { return none }
+  due = @form.due_day() else return "Enter a birth date."
+  (earliest, latest) = (date_of(due + earliest_shift), date_of(due + latest_shift))
+  "Enter a birth date from {locale.date(earliest)} to {locale.date(latest)}."
 }
 
 pub fn Draft.needs_fixing(self) -> Bool {

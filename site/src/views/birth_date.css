@@ -1,10 +1,10 @@
 .birth-control { display: grid; grid-template-columns: 12rem 1fr auto auto; gap: 0.5rem 1rem; align-items: center }
 h3 { font-size: 1.2rem }
 output { color: var(--primary-text); font-weight: 600 }
-input { width: 100%; min-width: 0 }
+.birth-control :global(input) { width: 100%; min-width: 0 }
 
 /* A scroll closes a tooltip, so the timeline's bars come into view before the keyboard gets to them. */
-.birth-control :is(input, button) { scroll-margin-bottom: 22rem }
+.birth-control :global(:is(input, button)) { scroll-margin-bottom: 22rem }
 
 .changes { display: grid; gap: 0.5rem }
 .changes:not(:has(p)) { position: absolute }

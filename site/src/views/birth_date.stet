@@ -1,8 +1,5 @@
 // Moves the birth away from the due date, and says what that changes.
-import time
-import ../editing
-import ../rules/answers { Shift, earliest_shift, latest_shift }
-import ../rules/days { Day }
+import ../rules/answers { Shift, latest_shift }
 import ../rules/keeping { most_to_keep_for_bonding }
 import ../rules/moved_birth { losses }
 import ../rules/planner { Plan }
@@ -10,22 +7,14 @@ import ../rules/prenatal { later_start }
 import ../rules/schedule
 import ../state
 import ../words
+import ./controls { DateInput, Editable, Problem }
 
 // The slider covers the likelier dates, and an earlier one can be typed.
 const earliest_on_slider = -56
 
 pub view BirthControl() {
-  live date = state.draft.birth_date()
-  var typed: time.Date? = @date
-
   // The plan may be held up on a different due date from the form's.
   live shift = state.draft.usable_shift() else state.accepted_shift
-
-  task follow_birth {
-    restart on @date
-
-    @typed = @date
-  }
 
   <div class="birth-control">
     <div>
@@ -42,27 +31,19 @@ pub view BirthControl() {
       value={@shift}
       on.input={state.move_birth(value)}
     />
-    <input
-      type="date"
-      aria-label="Birth date"
-      aria-invalid={state.is_birth_refused}
-      value={edit @typed}
-      on.focusin={editing.begin(state.accepted)}
-      on.focusout={editing.end()}
-      on.input={state.enter_birth(@typed)}
-    />
+    <Editable>
+      <DateInput
+        aria-label="Birth date"
+        aria-invalid={state.is_birth_refused}
+        date={state.draft.birth_date()}
+        on.enter={state.enter_birth(value)}
+      />
+    </Editable>
     <button class="ghost" disabled={state.draft.usable_shift() == 0} on.click={state.move_birth(0)}>
       "Use due date"
     </button>
   </div>
-  if state.is_birth_refused {
-    <small class="problem danger" role="alert">{ask_for_birth(state.draft.form.due_day())}</small>
-  }
-}
-
-fn ask_for_birth(due_day: Day?) -> Text {
-  due = due_day else return "Enter a birth date."
-  "Enter a birth date from {words.date(due + earliest_shift)} to {words.date(due + latest_shift)}."
+  <Problem class="danger" text={state.draft.birth_problem()}/>
 }
 
 pub view WhatChanges(expected: Plan, plan: Plan) {

@@ -25,8 +25,8 @@ legend { margin-bottom: 0.5rem; font: 600 1.2rem var(--font-heading) }
 .outcome { display: flex; flex-wrap: wrap; column-gap: 0.75rem; justify-content: space-between; font-size: 0.85rem; font-weight: 600; line-height: 1.3rem }
 
 .limit { display: flex; gap: 0.5rem; align-items: center; justify-content: space-between; padding: 0 0.9rem 0.7rem; font-size: 0.85rem }
-.limit input { flex: none; width: 9.5rem; min-width: 0 }
-.problem { padding: 0 0.9rem 0.7rem }
+.limit :global(input) { flex: none; width: 9.5rem; min-width: 0 }
+.choice :global(.problem) { padding: 0 0.9rem 0.7rem }
 
 @media (max-width: 40rem) {
   .choice, .choice:has(.limit) { grid-column: 1 / -1 }

@@ -1,11 +1,11 @@
 // Time, pay, a return date or a budget: the five plans side by side, to choose from.
-import ../editing
 import ../rules/answers { Answers, Priority }
 import ../rules/choice_draft { Choice }
 import ../rules/planner { Plan }
 import ../rules/schedule
 import ../state
 import ../words
+import ./controls { DateInput, Editable, Problem }
 
 table wording(choice: Choice) -> (Str, Str) {
   :pay         => ("Pay", "Vacation tops up the worst-paid days.")
@@ -16,27 +16,19 @@ table wording(choice: Choice) -> (Str, Str) {
 }
 
 pub view Priorities() {
-  var return_date = state.draft.choice.return_date
-
-  fn choose(choice: Choice) {
-    state.choose(choice)
-    @return_date = state.draft.choice.return_date
-  }
-
   <fieldset class="priorities">
     <legend>"What matters more?"</legend>
     for choice in Choice.all {
       problem = state.draft.choice.problem(choice)
       <div class="choice">
-        <Option choice={choice} on.choose={choose(choice)}/>
+        <Option choice={choice}/>
         match choice {
           :pay | :balance | :time => {}
           :return_date => <LimitField label="Return date">
-            <input
-              type="date"
+            <DateInput
               aria-invalid={problem is not none}
-              value={edit @return_date}
-              on.input={state.enter_return_date(@return_date)}
+              date={state.draft.choice.return_date}
+              on.enter={state.enter_return_date(value)}
             />
           </LimitField>
           :budget => <LimitField label="Most pay to give up ($)">
@@ -48,15 +40,13 @@ pub view Priorities() {
             />
           </LimitField>
         }
-        if problem is some(message) {
-          <small class="problem danger" role="alert">{message}</small>
-        }
+        <Problem class="danger" text={problem}/>
       </div>
     }
   </fieldset>
 }
 
-view Option(choice: Choice, on.choose) {
+view Option(choice: Choice) {
   live priority = state.draft.choice.priority(choice)
 
   (title, summary) = wording(choice)
@@ -68,7 +58,7 @@ view Option(choice: Choice, on.choose) {
       aria-label={title}
       aria-describedby="outcome-{choice.name}"
       checked={state.draft.choice.selected == choice}
-      on.change={on.choose()}
+      on.change={state.choose(choice)}
     />
     <strong>{title}</strong>
     <small>{summary}</small>
@@ -92,7 +82,5 @@ view Outcome(priority: Priority) {
 }
 
 view LimitField(label: Str, children: view()) {
-  <label class="limit" on.focusin={editing.begin(state.accepted)} on.focusout={editing.end()}>
-    {label} children()
-  </label>
+  <Editable><label class="limit">{label} children()</label></Editable>
 }

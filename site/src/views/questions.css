@@ -6,7 +6,7 @@ label, #working-days { font-size: 0.85rem; font-weight: 500 }
 input, select { width: 100%; min-width: 0 }
 .field { display: grid; gap: 0.35rem; align-content: start }
 .whole-row { grid-column: 1 / -1 }
-.problem { color: var(--destructive) }
+.field :global(.problem) { color: var(--destructive) }
 
 .example-note { grid-column: 1 / -1; margin: 0; padding: 0.6rem 0.8rem; border-radius: var(--radius); background: var(--selected); font-size: 0.85rem }
 

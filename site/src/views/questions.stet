@@ -1,36 +1,36 @@
 // The questions about the baby, the job and the partner. The plan follows each answer at once.
 import locale
 import time
-import ../editing
 import ../rules/answers { StopWork }
 import ../rules/form_draft { FormDraft }
 import ../rules/policy { bonding_weeks_each, bonding_weeks_per_couple }
 import ../state
 import ../words
+import ./controls { Editable, Problem }
 
 pub view Questions() {
   var typed = state.draft.form
 
-  <form
-    class="questions sheet"
-    aria-label="Your answers"
-    on.focusin={editing.begin(state.accepted)}
-    on.focusout={editing.end()}
-    on.input={state.enter_form(@typed)}
-    on.change={state.enter_form(@typed)}
-  >
-    if state.is_example {
-      <p class="example-note">
-        "These answers are an example. Make them yours, and the plan follows."
-      </p>
-    }
-    <BabyQuestions typed={edit @typed}/>
-    <JobQuestions typed={edit @typed}/>
-    <PartnerQuestions typed={edit @typed}/>
-    <button type="button" class="primary to-plan" on.click={Window.scroll_to("plan")}>
-      "See my plan"
-    </button>
-  </form>
+  <Editable>
+    <form
+      class="questions sheet"
+      aria-label="Your answers"
+      on.input={state.enter_form(@typed)}
+      on.change={state.enter_form(@typed)}
+    >
+      if state.is_example {
+        <p class="example-note">
+          "These answers are an example. Make them yours, and the plan follows."
+        </p>
+      }
+      <BabyQuestions typed={edit @typed}/>
+      <JobQuestions typed={edit @typed}/>
+      <PartnerQuestions typed={edit @typed}/>
+      <button type="button" class="primary to-plan" on.click={Window.scroll_to("plan")}>
+        "See my plan"
+      </button>
+    </form>
+  </Editable>
 }
 
 view BabyQuestions(edit typed: FormDraft) {
@@ -157,8 +157,4 @@ view NumberField(label: Str, edit text: Text, problem: Text?, ...input) {
     </label>
     <Problem text={problem}/>
   </div>
-}
-
-view Problem(text: Text?) {
-  if text is some(message) { <small class="problem" role="alert">{message}</small> }
 }

@@ -1,0 +1,2 @@
+/* This only listens for the focus, and takes no part in the layout. */
+.editable { display: contents }
