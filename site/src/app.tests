@@ -1,5 +1,5 @@
 // A test's clock starts on March 1, 2027, so the page's example is Ada from rules/samples.tests.
-import test_tabs { BrowserTab, css, open_tab, role, wait }
+import test_tabs { BrowserTab, css, open_blank_tab, open_tab, role, wait }
 import ./rules/days { Day, date_of }
 import ./rules/samples { ada }
 import ./views/filling { set_budget, set_return }
@@ -27,6 +27,24 @@ test "the first screen shows the example's plan" {
       "Sep 13 – Oct 22 6 weeks | Family leave | Unpaid",
       "Oct 25 – Nov 9 2 weeks, 2 days | Vacation | 100% pay $300 a day",
     ]
+}
+
+test "the example in README.md works as shown, on whatever day it's tried" {
+  tab = open_blank_tab()
+  wait(24h * each(0, 100, 2000))
+  tab.visit("/")
+  tab.type("Due date", "2027-06-07")
+  tab.type("Hire date", "2026-05-31")
+  expect headline(tab) == "24 weeks, 2 days off | $20,700 | $15,900"
+  expect tab.has_text(css(".overview"), "May 24, 2027, and you're back on Wed, Nov 10, 2027.")
+
+  tab.type("Birth date", "2027-05-28")
+  expect tab.is_visible("You lose family leave.")
+  expect outcome(tab) == "Sep 21 | $6,900 | 0 vacation days"
+
+  tab.click("Use due date")
+  set_budget(tab, "10,000")
+  expect outcome(tab) == "Oct 13 | $9,900 | 0 vacation days"
 }
 
 test "a plan with a cesarean, a colleague, a budget and a late birth is right after a reload too" {
