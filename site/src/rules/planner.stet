@@ -13,11 +13,11 @@ import ./policy {
   recovery_weeks,
 }
 
+part cutting
 part harms
 part promises
 part queries
 part returning
-part cutting
 
 // A kind of leave that couldn't start on the day when it was wanted.
 pub data Refusal { kind: Kind, day: Day, reason: Reason }
